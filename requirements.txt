@@ -1,0 +1,1 @@
+# Nothing to install: plistlib comes with Python.

@@ -1,0 +1,101 @@
+// These tests call the real plistlib.
+import ./samples { date, dictionary, real, xml }
+
+test "each XML element is read as its own type" {
+  contents = xml(
+    "<array><true/><integer>1</integer><real>1</real><string>1</string><data>MQ==</data>"
+      + "<date>2001-01-01T00:00:01Z</date><dict><key>a</key><false/></dict></array>"
+  )
+  root: Value = :array([
+    :boolean(true),
+    :integer(1),
+    real(1.0),
+    :string("1"),
+    :bytes(['1']),
+    date(1.0),
+    dictionary([("a", :boolean(false))]),
+  ])
+  expect Plists.parse(contents) == Document { format: :xml, root }
+}
+
+test "look-alikes and extremes read back in both formats" {
+  root: Value = :array([
+    :boolean(true),
+    :integer(1),
+    real(1.0),
+    real(0.0),
+    real(-0.0),
+    real(F64.infinity()),
+    :integer(Int.min_value()),
+    :integer(u64.max_value()),
+    :string(" é\n<&> "),
+    dictionary([("", :string(""))]),
+  ])
+  document = Document { format: each(Format.all), root }
+  expect Plists.parse(Plists.write(document)) == document
+}
+
+test "binary keeps what XML can't hold" {
+  distant_past = date(-63_114_076_800.0)
+  root: Value = :array([:null, :uid(7), :string("\r\0"), date(0.000_000_1), distant_past])
+  document = Document { format: :binary, root }
+  expect Plists.parse(Plists.write(document)) == document
+  expect Plists.write(Document { format: :xml, root }) fails Refusal { .. }
+}
+
+test "XML that plistlib would read only in part is refused" {
+  body = each(
+    "",
+    "<true/><false/>",
+    "<array><color>red</color></array>",
+    "<string>a<string>b</string></string>",
+    "<dict><key>a</key></dict>",
+    "<integer>18446744073709551616</integer>",
+  )
+  expect Plists.parse(xml(body)) fails Refusal { .. }
+}
+
+test "other files are refused" {
+  contents = each("", "hello", "bplist00", "<?xml version=\"1.0\"?><array/>")
+  expect Plists.parse(contents) fails Refusal { .. }
+}
+
+// Lays out a binary file whose first object is its root. The objects have to fit in 256 bytes.
+fn binary_file(objects: [List<u8>]) -> List<u8> {
+  var contents = copy "bplist00".bytes, offsets = List<u8>()
+  for object in objects {
+    offsets.push(u8(contents.size))
+    contents.extend(object)
+  }
+
+  table_at = contents.size
+  contents.extend(offsets)
+  contents.extend([0, 0, 0, 0, 0, 0, 1, 1])
+  for number in [objects.size, 0, table_at] { contents.put_be64(u64(number)) }
+  contents
+}
+
+test "an array that holds itself is refused" {
+  expect Plists.parse(binary_file([[0xa1, 0]])) fails Refusal { reason: "it's nested too deeply" }
+}
+
+test "a tiny file that stands for a trillion values is refused" {
+  var objects = List<List<u8>>()
+  for next in 1..=40 { objects.push([0xa2, u8(next), u8(next)]) }
+  objects.push([0x09])
+  expect Plists.parse(binary_file(objects)) fails Refusal {
+    reason: "its shared references expand to too many values",
+  }
+}
+
+fn nested_arrays(levels: Size) -> List<u8> {
+  xml("<array>".repeat(levels) + "</array>".repeat(levels))
+}
+
+test "256 levels cross from Python and back, and more are refused" {
+  document = Document { ..Plists.parse(nested_arrays(256)), format: each(Format.all) }
+  expect Plists.parse(Plists.write(document)) == document
+  expect Plists.parse(nested_arrays(each(257, 5000))) fails Refusal {
+    reason: "it's nested too deeply",
+  }
+}
