@@ -15,3 +15,4 @@ pub type Value =
   | uid(u64)
   | array(List<Value>)
   | dictionary(Map<Text, Value>)
+  | embedded(format: Format, root: Value)  // A property list that's stored as bytes, or as a file.
