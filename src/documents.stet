@@ -47,7 +47,7 @@ fn close_embedded(value: Value, previous: read Value?, level: Int) -> Value {
       :bytes(encode(format, root, if previous is some(:bytes(contents)) { contents } else { none }))
     }
     :array(items) => :array(List.filled_by(items.size, at => {
-      previous_item = if previous is some(:array(had)) { had.get(at) } else { none }
+      previous_item: read Value? = if previous is some(:array(had)) { had.get(at) } else { none }
       close_embedded(items[at], previous_item, level + 1)
     }))
     :dictionary(entries) => {

@@ -16,3 +16,26 @@ pub type Value =
   | array(List<Value>)
   | dictionary(Map<Text, Value>)
   | embedded(format: Format, root: Value)  // A property list that's stored as bytes, or as a file.
+
+// The keys that lead to a value, through dictionaries and embedded lists alike.
+pub type KeyPath = List<Text>
+
+// Returns the entries of a dictionary, even if it's stored as bytes. Any other value, an array
+// included, is only ever compared or copied whole.
+pub fn entries_of(value: read Value?) -> read Map<Text, Value>? {
+  match try value {
+    :dictionary(entries) | :embedded(_, :dictionary(entries)) => entries
+    else => none
+  }
+}
+
+// Returns none unless the value is stored as bytes.
+pub fn format_of(value: Value) -> Format? {
+  if value is :embedded(format, _) { format } else { none }
+}
+
+pub fn child_of(value: read Value?, key: Str) -> read Value? { (try entries_of(value)).get(key) }
+
+pub spec fn value_at(value: Value?, path: [Text]) -> Value? {
+  if path.is_empty() { value } else { value_at(child_of(value, path[0]), path[1..]) }
+}

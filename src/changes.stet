@@ -1,0 +1,106 @@
+// What a recipe does to a value. Changes nest as dictionaries do, so no two of them can overlap.
+import ./value { Format, KeyPath, Value, child_of, entries_of, format_of, value_at }
+
+pub type Change =
+  | set(Value)
+  | remove
+  // Changes some keys of a dictionary. A missing one is created, as bytes if there's a format,
+  // unless all the changes are removals. With no changes, this only makes sure that the dictionary
+  // exists.
+  | inside(format: Format?, changes: Map<Text, Change>)
+
+// The recipe has changes inside something that isn't a dictionary here.
+pub data Conflict { path: KeyPath }
+
+// Is the value already as the change wants it?
+pub spec fn is_applied(change: Change, value: Value?) -> Bool {
+  match change {
+    :set(wanted) => value is some(found) and identical(found, wanted)
+    :remove => value is none
+    :inside(_, changes) => (entries_of(value) is not none or (value is none and changes.size > 0))
+      and every key, inner in changes { is_applied(inner, child_of(value, key)) }
+  }
+}
+
+// Is the value at `path` set or removed, or inside one that is, or a dictionary on the way to one?
+pub spec fn touches(change: Change, path: [Text]) -> Bool {
+  :inside(_, changes) = change else return true
+  path.is_empty() or (changes.get(path[0]) is some(inner) and touches(inner, path[1..]))
+}
+
+pub spec fn has_conflict(change: Change, value: Value?) -> Bool {
+  :inside(_, changes) = change else return false
+  (value is not none and entries_of(value) is none)
+    or any key, inner in changes { has_conflict(inner, child_of(value, key)) }
+}
+
+// Returns what `current` becomes. A missing value is none.
+pub fn apply(change: Change, current: read Value?) -> Value? {
+  claim fails == has_conflict(change, current)
+  claim if succeeds { is_applied(change, result) }
+  claim if is_applied(change, current) { succeeds and identical(result, current) }
+
+  // **Untouched values keep their contents and their types.**
+  claim if succeeds {
+    every path: [Text] {
+      touches(change, path) or identical(value_at(result, path), value_at(current, path))
+    }
+  }
+
+  proof maps_go_by_entries()
+  match change {
+    :set(wanted) => wanted
+    :remove => none
+    :inside(format, changes) => {
+      var entries = Map<Text, Value>()
+      if current is not none {
+        entries = entries_of(current) else fail Conflict { path: [] }
+      }
+
+      spec original = entries
+      for key, inner in changes {
+        invariant every other: Text {
+          if _rest.has(other) or not changes.has(other) {
+            identical(entries.get(other), original.get(other))
+          }
+        }
+
+        invariant every done, change_there in changes {
+          if not _rest.has(done) {
+            is_applied(change_there, entries.get(done))
+              and not has_conflict(change_there, original.get(done))
+              and every path: [Text] {
+                touches(change_there, path)
+                  or identical(
+                    value_at(entries.get(done), path),
+                    value_at(original.get(done), path),
+                  )
+              }
+          }
+        }
+
+        invariant if is_applied(change, current) { identical(entries, original) }
+
+        changed = apply(inner, entries.get(key)) catch e { fail Conflict { path: [key] + e.path } }
+        if changed is some(child) { entries[key] = child } else { entries.swap_remove(key) }
+      }
+
+      if current is some(existing) { return stored_as(format_of(existing), entries) }
+      if entries.is_empty() and not changes.is_empty() { return none }
+      stored_as(format, entries)
+    }
+  }
+}
+
+fn stored_as(format: Format?, take entries: Map<Text, Value>) -> Value {
+  if format is some(chosen) {
+    :embedded(chosen, :dictionary(entries))
+  } else {
+    :dictionary(entries)
+  }
+}
+
+// **Applying a recipe twice equals applying it once.**
+pub proof fn twice_equals_once(change: Change, current: Value?) {
+  claim if apply(change, current) returns once { identical(apply(change, once), once) }
+}
