@@ -12,6 +12,21 @@ pub type Change =
 // The recipe has changes inside something that isn't a dictionary here.
 pub data Conflict { path: KeyPath }
 
+// A step is a change that holds no others.
+pub fn Change.is_step(self) -> Bool {
+  if self is :inside(_, changes) { changes.is_empty() } else { true }
+}
+
+pub spec fn step_at(change: Change?, path: [Text]) -> Change? {
+  found = try change
+  if path.is_empty() {
+    return if found.is_step() { found } else { none }
+  }
+
+  :inside(_, changes) = found else return none
+  step_at(changes.get(path[0]), path[1..])
+}
+
 // Is the value already as the change wants it?
 pub spec fn is_applied(change: Change, value: Value?) -> Bool {
   match change {

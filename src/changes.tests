@@ -1,8 +1,4 @@
-import ./samples { dictionary }
-
-fn inside(take changes: List<(Text, Change)>, format: Format? = none) -> Change {
-  :inside(format, Map.of_pairs(changes))
-}
+import ./samples { dictionary, inside }
 
 test "a change sets and removes its keys, and leaves the others" {
   current = dictionary([("size", :integer(1)), ("old", :null), ("flag", :boolean(true))])

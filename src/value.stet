@@ -17,6 +17,10 @@ pub type Value =
   | dictionary(Map<Text, Value>)
   | embedded(format: Format, root: Value)  // A property list that's stored as bytes, or as a file.
 
+// Code and claims both compare through this, since the prover can't match up two bare `==` of
+// Values.
+pub fn is_equal(a: read Value?, b: read Value?) -> Bool { a == b }
+
 // The keys that lead to a value, through dictionaries and embedded lists alike.
 pub type KeyPath = List<Text>
 
@@ -37,5 +41,7 @@ pub fn format_of(value: Value) -> Format? {
 pub fn child_of(value: read Value?, key: Str) -> read Value? { (try entries_of(value)).get(key) }
 
 pub spec fn value_at(value: Value?, path: [Text]) -> Value? {
+  claim if entries_of(value) is none and not path.is_empty() { result is none }
+
   if path.is_empty() { value } else { value_at(child_of(value, path[0]), path[1..]) }
 }

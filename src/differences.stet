@@ -1,0 +1,75 @@
+// Finds the change that leads from one snapshot to another.
+import ./changes { Change, is_applied, step_at, touches }
+import ./value { Value, child_of, entries_of, format_of, is_equal, value_at }
+
+// Two dictionaries never differ as a whole. Only their keys' values do.
+pub spec fn differs(before: Value?, after: Value?) -> Bool {
+  not is_equal(before, after) and (entries_of(before) is none or entries_of(after) is none)
+}
+
+// Returns none if nothing differs.
+pub fn between(before: read Value?, after: read Value?) -> Change? {
+  // The change leads to AFTER's values, covers every difference, and has no step anywhere else.
+  claim if result is some(change) { is_applied(change, after) }
+  claim every path: [Text] {
+    if differs(value_at(before, path), value_at(after, path)) {
+      result is some(change) and touches(change, path)
+    }
+  }
+
+  claim every path: [Text] {
+    if step_at(result, path) is not none { differs(value_at(before, path), value_at(after, path)) }
+  }
+
+  proof maps_go_by_entries()
+  some(value) = after else return if before is none { none } else { :remove }
+
+  // A new dictionary is added key by key too, since another machine may have one there already.
+  if entries_of(after) is none or (before is not none and entries_of(before) is none) {
+    return if is_equal(before, after) { none } else { :set(value) }
+  }
+
+  var changes = Map<Text, Change>()
+  keys = keys_of_either(before, after)
+  for key in keys {
+    invariant every done, change in changes { is_applied(change, child_of(after, done)) }
+    invariant every done in keys {
+      _rest.has(done) or every path: [Text] {
+        if differs(value_at(child_of(before, done), path), value_at(child_of(after, done), path)) {
+          changes.get(done) is some(change) and touches(change, path)
+        }
+      }
+    }
+
+    invariant every done, change in changes {
+      every path: [Text] {
+        if step_at(change, path) is not none {
+          differs(value_at(child_of(before, done), path), value_at(child_of(after, done), path))
+        }
+      }
+    }
+
+    if between(child_of(before, key), child_of(after, key)) is some(change) {
+      changes[key] = change
+    }
+  }
+
+  prove every path: [Text] {
+    if differs(value_at(before, path), value_at(after, path)) and not path.is_empty() {
+      keys.has(path[0]) and changes.get(path[0]) is some(change) and touches(change, path[1..])
+    }
+  }
+
+  if changes.is_empty() and before is not none { none } else { :inside(format_of(value), changes) }
+}
+
+fn keys_of_either(first: read Value?, second: read Value?) -> Set<Text> {
+  claim every key: Text {
+    result.has(key) == (child_of(first, key) is not none or child_of(second, key) is not none)
+  }
+
+  var keys = Set<Text>()
+  if entries_of(first) is some(entries) { keys.extend(entries.keys()) }
+  if entries_of(second) is some(entries) { keys.extend(entries.keys()) }
+  keys
+}
