@@ -1,0 +1,74 @@
+import ./changes { apply }
+import ./differences
+import ./samples { Sketch, dictionary, inside }
+
+fn window(x: Int) -> Value {
+  dictionary([("window", :embedded(:binary, dictionary([("x", :integer(x)), ("zoom", :null)])))])
+}
+
+fn moved_and_zoomed() -> Change {
+  inside([("window", inside([("x", :set(:integer(9))), ("zoom", :remove)]))])
+}
+
+test "a value that changed while idle is left out, and its neighbor isn't" {
+  // It's back where it began by the last snapshot.
+  filter = Filter { idle: [window(1), window(2), window(1)], requested: [] }
+  expect filter.keep(moved_and_zoomed(), []) == inside([("window", inside([("zoom", :remove)]))])
+}
+
+test "a request brings back a value, or all that's in a dictionary" {
+  request: KeyPath = each(["window", "x"], ["window"])
+  filter = Filter { idle: [window(1), window(2)], requested: [request] }
+  expect filter.keep(moved_and_zoomed(), []) == moved_and_zoomed()
+}
+
+test "a request is matched by whole keys" {
+  filter = Filter { idle: [window(1), window(2)], requested: [["win"], ["x"]] }
+  expect not filter.allows(["window", "x"])
+}
+
+test "appearing, disappearing and changing type all count" {
+  other = each(dictionary([]), dictionary([("a", :integer(1))]))
+  flag = dictionary([("a", :boolean(true))])
+  filter = Filter { idle: each([flag, other], [other, flag]), requested: [] }
+  expect not filter.allows(["a"]) and filter.allows(["b"])
+}
+
+test "removing a dictionary is left out if something in it changed while idle" {
+  filter = Filter { idle: [window(1), window(2)], requested: [] }
+  expect filter.keep(inside([("window", :remove)]), []) is none
+}
+
+// Lists every value that isn't a dictionary by its path. It shares no code with the program.
+fn leaves(value: Value, path: Str = "") -> Map<Text, Value> {
+  match value {
+    :embedded(_, root) => leaves(root, path)
+    :dictionary(entries) => {
+      var found = Map<Text, Value>()
+      for key, child in entries {
+        for below, leaf in leaves(child, "{path}/{key}") { found[below] = leaf }
+      }
+
+      found
+    }
+    else => Map.of_pairs([(copy path, value)])
+  }
+}
+
+test "another machine keeps its own value for whatever changed while idle" (
+  before: Sketch,
+  after: Sketch,
+  idle: (Sketch, Sketch),
+  target: Sketch,
+) {
+  filter = Filter { idle: [idle.0.value(), idle.1.value()], requested: [] }
+  change = differences.between(before.value(), after.value()) else return
+  kept = filter.keep(change, []) else return
+  applied = apply(kept, target.value()) catch _ { return }  // A conflict changes nothing.
+
+  (first, second) = (leaves(filter.idle[0]), leaves(filter.idle[1]))
+  (had, has) = (leaves(target.value()), leaves(applied else panic("the root isn't removed")))
+  for path in first.keys() + second.keys() {
+    if first.get(path) != second.get(path) { expect has.get(path) == had.get(path) }
+  }
+}
