@@ -13,7 +13,7 @@ pub fn steps_of(change: Change?) -> List<Step> {
   steps
 }
 
-fn add_steps(edit steps: List<Step>, change: Change, path: KeyPath) {
+fn add_steps(edit steps: List<Step>, change: Change, path: [Text]) {
   if change is :inside(_, changes) and not changes.is_empty() {
     for key, inner in changes { add_steps(edit steps, inner, path + [key]) }
   } else {

@@ -1,0 +1,2 @@
+// Why a command stopped, in words for its user.
+pub data Failure { message: Text }
