@@ -34,6 +34,8 @@ pub fn encode(format: Format, root: Value, original: [u8]?) -> List<u8> {
   }
 }
 
+pub fn is_property_list(contents: [u8]) -> Bool { try_parse(contents) is not none }
+
 fn try_parse(contents: [u8]) -> Document? {
   Plists.parse(contents) catch Refusal(_) { none }
 }

@@ -1,8 +1,11 @@
 // prefcopy extract BEFORE AFTER [--idle SNAPSHOT]... [--include PATH]... [--out RECIPE]
+// prefcopy apply RECIPE TARGET --out COPY
 import cli
 import io
+import printf
 import system
 import ./churn { Filter }
+import ./copies
 import ./extraction
 import ./failure { Failure }
 import ./key_paths
@@ -12,8 +15,8 @@ import ./steps { steps_of }
 
 // Copies deliberate preference changes between property list files.
 type Command =
-  // find the changes, and make a recipe
-  | extract(before: cli.File, after: cli.File, ExtractOptions)
+  | extract(before: cli.File, after: cli.File, ExtractOptions)  // find the changes, for a recipe
+  | apply(recipe: cli.File, target: cli.File, ApplyOptions)  // write a copy with the changes made
 
 data ExtractOptions {
   idle: List<cli.File>,  // a snapshot from a time when nothing was changed on purpose
@@ -21,7 +24,12 @@ data ExtractOptions {
   out: cli.File?,        // the new file to write. Without it, the changes are only listed
 } where idle.size != 1, "--idle needs at least two snapshots to compare"
 
+data ApplyOptions {
+  out: cli.File,  // where to write the copy, which mustn't exist yet
+}
+
 Command is cli.Cli
+ApplyOptions is cli.Cli { out as "--out COPY" }
 
 ExtractOptions is cli.Cli {
   idle as "--idle SNAPSHOT", include as "--include PATH", out as "--out RECIPE"
@@ -39,12 +47,12 @@ fn extract(before: Path, after: Path, options: ExtractOptions) {
     fail Failure { message: "--include {key_paths.show(unmatched.path)} matches no change" }
   }
 
-  if options.out is some(out) {
+  if options.out?.path() is some(out) {
     contents = Recipe { scope: :file, change: found.kept }.encode() catch refusal {
       fail Failure { message: "the recipe can't be written: {refusal.reason}" }
     }
 
-    io.save_new_private(out.path(), contents)
+    io.save_new_private(out, contents)
   }
 
   if options.idle.is_empty() {
@@ -54,6 +62,15 @@ fn extract(before: Path, after: Path, options: ExtractOptions) {
   for step in steps_of(found.kept) { Console.print(step.describe()) }
   for step in found.left_out { Console.print("left out: {step.describe()}") }
   if found.kept is none { Console.print("no changes to copy") }
+}
+
+fn apply(recipe_file: Path, target: Path, out: Path) {
+  recipe = recipes.decode(io.read(recipe_file)) catch recipes.BadRecipe(bad) {
+    fail Failure { message: "{recipe_file} isn't a recipe: {bad.reason}" }
+  }
+
+  copied = copies.copy_file(recipe.change, target, out)
+  Console.print(printf.replace_control_chars("{copied.name}: {copied.outcome.text}"))
 }
 
 fn warn(message: Str) { _ = report(0, "warning: {message}") }
@@ -66,6 +83,7 @@ fn report(exit_code: u8, message: Str) -> u8 {
 fn run(command: Command) {
   match command {
     :extract(before, after, options) => extract(before.path(), after.path(), options)
+    :apply(recipe, target, options) => apply(recipe.path(), target.path(), options.out.path())
   }
 }
 

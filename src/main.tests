@@ -1,5 +1,8 @@
 // These tests run the real main and the real plistlib, on a simulated machine.
-import server/scenarios { CommandResult, read_file, read_file_bytes, run_command, write_file }
+import server/scenarios {
+  CommandResult, check_all_or_nothing, read_file, read_file_bytes, run_command, write_file,
+}
+import ./documents
 import ./samples { inside }
 
 fn plist(entries: Str) -> Text { "<plist><dict>{entries}</dict></plist>" }
@@ -74,4 +77,69 @@ test "a recipe never replaces a file" with scenarios {
     expect run_command("{extract_command} --out after") == refusal("after: it already exists")
     expect read_file("after") == dock(true, 4)
   })
+}
+
+fn with_recipe(scene: fn()) {
+  with_files(() => {
+    expect run_command("{extract_command} --out recipe").exit_code == 0
+    scene()
+  })
+}
+
+test "the copy gets the change, and keeps its own other values" with scenarios {
+  with_recipe(() => {
+    expect run_command("apply recipe target --out once")
+      == CommandResult { stdout: "target: changed\n" }
+    expect documents.decode(contents_of("once")) == documents.decode(dock(true, 70, pinned))
+    expect read_file("target") == dock(false, 70, pinned)
+  })
+}
+
+test "applying twice gives the same bytes as applying once" with scenarios {
+  with_recipe(() => {
+    expect run_command("apply recipe target --out once").exit_code == 0
+    expect run_command("apply recipe once --out twice")
+      == CommandResult { stdout: "once: already as the recipe says\n" }
+    expect contents_of("twice") == contents_of("once")
+  })
+}
+
+test "a copy never replaces a file" with scenarios {
+  with_recipe(() => {
+    expect run_command("apply recipe target --out target") == refusal("target: it already exists")
+    expect read_file("target") == dock(false, 70, pinned)
+  })
+}
+
+test "nothing is written for a conflict, a damaged target or a bad recipe" with scenarios {
+  with_recipe(() => {
+    write_file("list", "<plist><array/></plist>")
+    expect run_command("apply recipe list --out copy")
+      == refusal("list: its top level isn't a dictionary, but the recipe has changes inside it")
+
+    write_file("junk", "")
+    expect run_command("apply recipe junk --out copy")
+      == refusal("junk can't be read as a property list: Invalid file")
+    expect run_command("apply target recipe --out copy")
+      == refusal(`target isn't a recipe: "prefcopy recipe" isn't 1`)
+
+    write_file("removal", Recipe { scope: :file, change: :remove }.encode())
+    expect run_command("apply removal target --out copy")
+      == refusal("target: its copy can't be written: the recipe doesn't leave it a property list")
+    expect read_file("copy") is none
+  })
+}
+
+test "a keyed archive is copied whole" with scenarios {
+  with_files(() => {
+    archive = plist("<key>$archiver</key><string>NSKeyedArchiver</string>")
+    write_file("after", archive)
+    expect run_command("extract before after --out recipe").exit_code == 0
+    expect run_command("apply recipe target --out copy").exit_code == 0
+    expect read_file("copy") == archive
+  })
+}
+
+test "whatever fails, a file's copy is whole or missing" with scenarios {
+  with_recipe(() => check_all_or_nothing("apply recipe target --out copy"))
 }
