@@ -19,10 +19,12 @@ type Command =
   | apply(recipe: cli.File, target: cli.File, ApplyOptions)  // write a copy with the changes made
 
 data ExtractOptions {
-  idle: List<cli.File>,  // a snapshot from a time when nothing was changed on purpose
-  include: List<Text>,   // copy the changes at or inside PATH even if they changed while idle
-  out: cli.File?,        // the new file to write. Without it, the changes are only listed
-} where idle.size != 1, "--idle needs at least two snapshots to compare"
+  idle: IdleSnapshots,  // a snapshot from a time when nothing was changed on purpose
+  include: List<Text>,  // copy the changes at or inside PATH even if they changed while idle
+  out: cli.File?,       // the new file to write. Without it, the changes are only listed
+}
+
+type IdleSnapshots = List<cli.File> where it.size != 1, "needs at least two snapshots to compare"
 
 data ApplyOptions {
   out: cli.File,  // where to write the copy, which mustn't exist yet
@@ -35,27 +37,28 @@ ExtractOptions is cli.Cli {
   idle as "--idle SNAPSHOT", include as "--include PATH", out as "--out RECIPE"
 }
 
-fn extract(before: Path, after: Path, options: ExtractOptions) {
-  requested = options.include.map(text => {
+fn extract(before: Path, after: Path, idle: [Path], include: [Text], out: Path?) {
+  requested = include.map(text => {
     key_paths.parse(text)
       else fail Failure { message: "--include {text} ends with a lone backslash" }
   })
 
-  read = snapshots.read_files(before, after, options.idle.map(file => file.path()))
+  read = snapshots.read(before, after, idle)
+  for warning in read.warnings { warn(warning) }
   filter = Filter { idle: read.idle, requested }
   found = extraction.extract(read.before, read.after, filter) catch unmatched {
     fail Failure { message: "--include {key_paths.show(unmatched.path)} matches no change" }
   }
 
-  if options.out?.path() is some(out) {
-    contents = Recipe { scope: :file, change: found.kept }.encode() catch refusal {
+  if out is some(recipe_file) {
+    contents = Recipe { scope: read.scope, change: found.kept }.encode() catch refusal {
       fail Failure { message: "the recipe can't be written: {refusal.reason}" }
     }
 
-    io.save_new_private(out, contents)
+    io.save_new_private(recipe_file, contents)
   }
 
-  if options.idle.is_empty() {
+  if idle.is_empty() {
     warn("there are no --idle snapshots, so no churn is left out")
   }
 
@@ -82,7 +85,10 @@ fn report(exit_code: u8, message: Str) -> u8 {
 
 fn run(command: Command) {
   match command {
-    :extract(before, after, options) => extract(before.path(), after.path(), options)
+    :extract(before, after, options) => {
+      idle = options.idle.map(file => file.path())
+      extract(before.path(), after.path(), idle, options.include, options.out?.path())
+    }
     :apply(recipe, target, options) => apply(recipe.path(), target.path(), options.out.path())
   }
 }

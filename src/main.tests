@@ -143,3 +143,60 @@ test "a keyed archive is copied whole" with scenarios {
 test "whatever fails, a file's copy is whole or missing" with scenarios {
   with_recipe(() => check_all_or_nothing("apply recipe target --out copy"))
 }
+
+// The same story in folders, where a file in a subfolder also appears between before and after.
+fn with_folders(scene: fn()) {
+  scenarios.run(main, autostart: false, files: [], () => {
+    for (folder, x) in [("idle1", 1), ("idle2", 2), ("before", 3), ("after", 4), ("target", 70)] {
+      write_file("{folder}/dock.plist", dock(folder == "after", x))
+      write_file("{folder}/damaged.plist", "")
+      write_file("{folder}/notes.txt", folder)
+    }
+
+    write_file("after/ByHost/saver.plist", plist(pinned))
+    scene()
+  })
+}
+
+const folder_changes = "set dock.plist:autohide to true\nset ByHost/saver.plist:pinned to true\n"
+
+test "changes are found in every property list of a folder" with scenarios {
+  with_folders(() => {
+    expect run_command(extract_command)
+      == CommandResult { stdout: "{folder_changes}left out: set dock.plist:x to integer 4\n" }
+    expect run_command("{extract_command} --include dock.plist:x").stdout
+      .contains("\nset dock.plist:x to integer 4\n")
+  })
+}
+
+test "a file that came or went while idle is churn" with scenarios {
+  with_folders(() => {
+    write_file("idle1/ByHost/saver.plist", plist(pinned))
+    expect run_command(extract_command).stdout.contains("left out: set ByHost/saver.plist:pinned")
+  })
+}
+
+test "a deleted file and a file with no idle snapshots get warnings" with scenarios {
+  with_folders(() => {
+    write_file("before/gone.plist", plist(pinned))
+    write_file("before/ByHost/saver.plist", plist(""))
+    expect run_command(extract_command).stderr
+      == "prefcopy: warning: ByHost/saver.plist isn't in any idle snapshot, so none of its churn is left out\n"
+        + "prefcopy: warning: gone.plist is gone, but a recipe never deletes a file\n"
+  })
+}
+
+test "a damaged file matters once it has changed" with scenarios {
+  with_folders(() => {
+    write_file("after/damaged.plist", plist(pinned))
+    expect run_command(extract_command)
+      == refusal("before/damaged.plist can't be read as a property list: Invalid file")
+  })
+}
+
+test "files and folders can't be mixed" with scenarios {
+  with_folders(() => {
+    expect run_command("extract before after/dock.plist")
+      == refusal("after/dock.plist is a file, but has to be a folder")
+  })
+}

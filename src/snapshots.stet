@@ -1,16 +1,44 @@
-// Reads the snapshots that a recipe is extracted from.
+// Reads the snapshots that a recipe is extracted from, which are all files or all folders.
 import io
 import ./documents
 import ./failure { Failure }
+import ./recipes { Scope }
 import ./value { Value }
 
-pub data Snapshots { before: Value, after: Value, idle: List<Value> }
+pub data Snapshots {
+  scope: Scope,
+  before: Value,
+  after: Value,
+  idle: List<Value>,
+  warnings: List<Text>,
+}
 
-pub fn read_files(before: Path, after: Path, idle: [Path]) -> Snapshots {
-  Snapshots {
-    before: read_file(before),
-    after: read_file(after),
-    idle: idle.map(path => read_file(path)),
+pub fn read(before: Path, after: Path, idle: [Path]) -> Snapshots {
+  scope = scope_of(before)
+  require_scope(after, scope)
+  for path in idle { require_scope(path, scope) }
+
+  match scope {
+    :file => Snapshots {
+      scope,
+      before: read_file(before),
+      after: read_file(after),
+      idle: idle.map(path => read_file(path)),
+      warnings: [],
+    }
+    :folder => read_folders(before, after, idle)
+  }
+}
+
+fn scope_of(path: Path) -> Scope {
+  stat = io.stat(path) else fail io.error(path, :missing)
+  if stat.kind is :folder { :folder } else { :file }
+}
+
+pub fn require_scope(path: Path, scope: Scope) {
+  found = scope_of(path)
+  if found != scope {
+    fail Failure { message: "{path} is a {found.name}, but has to be a {scope.name}" }
   }
 }
 
@@ -21,4 +49,70 @@ pub fn decode(contents: [u8], name: Str) -> Value {
   documents.decode(contents) catch refusal {
     fail Failure { message: "{name} can't be read as a property list: {refusal.reason}" }
   }
+}
+
+// Only the files that differ between BEFORE and AFTER are parsed, so the damaged ones that collect
+// in a preferences folder don't get in the way.
+fn read_folders(before_path: Path, after_path: Path, idle_paths: [Path]) -> Snapshots {
+  var warnings = List<Text>()
+  before = Listing.open(before_path, edit warnings)
+  after = Listing.open(after_path, edit warnings)
+  idle = idle_paths.map(path => Listing.open(path, edit warnings))
+
+  var changed = List<Text>()
+  for name in after.names {
+    if not before.names.has(name) {
+      changed.push(name)
+    } else if before.folder.read(name) != after.folder.read(name) {
+      changed.push(name)
+      if not idle.is_empty() and not idle.any(listing => listing.names.has(name)) {
+        warnings.push("{name} isn't in any idle snapshot, so none of its churn is left out")
+      }
+    }
+  }
+
+  for name in before.names {
+    if not after.names.has(name) {
+      warnings.push("{name} is gone, but a recipe never deletes a file")
+    }
+  }
+
+  Snapshots {
+    scope: :folder,
+    before: before.load(changed),
+    after: after.load(changed),
+    idle: idle.map(listing => listing.load(changed)),
+    warnings,
+  }
+}
+
+// The property lists in a folder and below it.
+type Listing { folder: io.Folder, names: Set<Text> }
+
+fn Listing.open(path: Path, edit warnings: List<Text>) -> Listing {
+  folder = io.Folder.open_to_read(path)
+  var names = Set<Text>()
+  for entry in folder.walk(enter: _ => true) {
+    if not entry.name.ends_with(".plist") or entry.stat.kind is :folder { continue }
+
+    if entry.stat.kind is :file {
+      names.add(entry.name)
+    } else {
+      warnings.push("{folder.name_of(entry.name)} is skipped, since it isn't a regular file")
+    }
+  }
+
+  Listing { folder, names }
+}
+
+// Returns a dictionary of those wanted files that the folder has.
+fn Listing.load(self, wanted: [Text]) -> Value {
+  var files = Map<Text, Value>()
+  for name in wanted {
+    if @names.has(name) {
+      files[name] = decode(@folder.read(name), @folder.name_of(name))
+    }
+  }
+
+  :dictionary(files)
 }
