@@ -1,6 +1,7 @@
 // prefcopy extract BEFORE AFTER [--idle SNAPSHOT]... [--include PATH]... [--out RECIPE]
 // prefcopy apply RECIPE TARGET --out COPY
 import cli
+import error
 import io
 import printf
 import system
@@ -72,8 +73,9 @@ fn apply(recipe_file: Path, target: Path, out: Path) {
     fail Failure { message: "{recipe_file} isn't a recipe: {bad.reason}" }
   }
 
-  copied = copies.copy_file(recipe.change, target, out)
-  Console.print(printf.replace_control_chars("{copied.name}: {copied.outcome.text}"))
+  for copied in copies.write(recipe, target, out) {
+    Console.print(printf.replace_control_chars("{copied.name}: {copied.outcome.text}"))
+  }
 }
 
 fn warn(message: Str) { _ = report(0, "warning: {message}") }
@@ -98,7 +100,8 @@ fn main() -> u8 {
   run(command) catch e {
     return match e {
       Failure(failure) => report(1, failure.message)
-      io.Error(error) => report(1, error.unquoted())
+      io.Error(file_error) => report(1, file_error.unquoted())
+      error.Error(tree_error) => report(1, "{tree_error.subject}: {tree_error}")
     }
   }
 

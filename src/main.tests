@@ -1,7 +1,9 @@
 // These tests run the real main and the real plistlib, on a simulated machine.
 import server/scenarios {
-  CommandResult, check_all_or_nothing, read_file, read_file_bytes, run_command, write_file,
+  CommandResult, check_all_or_nothing, check_concurrent, read_file, read_file_bytes, run_command,
+  write_file,
 }
+import ./changes { Change }
 import ./documents
 import ./samples { inside }
 
@@ -198,5 +200,76 @@ test "files and folders can't be mixed" with scenarios {
   with_folders(() => {
     expect run_command("extract before after/dock.plist")
       == refusal("after/dock.plist is a file, but has to be a folder")
+  })
+}
+
+fn with_folder_recipe(scene: fn()) {
+  with_folders(() => {
+    expect run_command("{extract_command} --out recipe").exit_code == 0
+    scene()
+  })
+}
+
+test "a folder's copy has the files that the recipe names, and twice equals once" with scenarios {
+  with_folder_recipe(() => {
+    expect run_command("apply recipe target --out once")
+      == CommandResult { stdout: "dock.plist: changed\nByHost/saver.plist: created\n" }
+    expect documents.decode(contents_of("once/dock.plist")) == documents.decode(dock(true, 70))
+    expect documents.decode(contents_of("once/ByHost/saver.plist"))
+      == documents.decode(plist(pinned))
+    expect read_file("once/damaged.plist") is none and read_file("once/notes.txt") is none
+
+    expect run_command("apply recipe once --out twice").exit_code == 0
+    for name in ["dock.plist", "ByHost/saver.plist"] {
+      expect contents_of("twice/{name}") == contents_of("once/{name}")
+    }
+  })
+}
+
+test "one conflict stops the whole folder" with scenarios {
+  with_folder_recipe(() => {
+    write_file("target/ByHost/saver.plist", "<plist><array/></plist>")
+    expect run_command("apply recipe target --out copy").exit_code == 1
+    expect read_file("copy/dock.plist") is none
+  })
+}
+
+test "a folder's copy never replaces a folder, and its recipe doesn't fit a file" with scenarios {
+  with_folder_recipe(() => {
+    expect run_command("apply recipe target --out target") == refusal("target: it already exists")
+    expect read_file("target/dock.plist") == dock(false, 70)
+    expect run_command("apply recipe target/dock.plist --out copy")
+      == refusal("target/dock.plist is a file, but has to be a folder")
+  })
+}
+
+fn write_folder_recipe(name: Str, change: Change) {
+  write_file("recipe", Recipe { scope: :folder, change: inside([(name, change)]) }.encode())
+}
+
+test "a recipe can't name a file outside the folder" with scenarios {
+  with_folders(() => {
+    name = each("../before/dock.plist", "../new.plist", "/new.plist", "")
+    write_folder_recipe(name, inside([("a", :set(:boolean(true)))], :xml))
+    expect run_command("apply recipe target --out copy").exit_code == 1
+    expect read_file("before/dock.plist") == dock(false, 3) and read_file("new.plist") is none
+  })
+}
+
+test "a missing file isn't created just to remove from it" with scenarios {
+  with_folders(() => {
+    write_folder_recipe("new.plist", inside([("a", :remove)], :xml))
+    expect run_command("apply recipe target --out copy") == CommandResult {}
+    expect read_file("copy/new.plist") is none
+  })
+}
+
+test "whatever fails, a folder's copy is whole or missing" with scenarios {
+  with_folder_recipe(() => check_all_or_nothing("apply recipe target --out copy"))
+}
+
+test "of two runs that write the same copy at once, one wins" with scenarios {
+  with_folder_recipe(() => {
+    check_concurrent("apply recipe target --out copy", "apply recipe before --out copy")
   })
 }
