@@ -1,0 +1,143 @@
+#!/usr/bin/env python3
+"""Runs the built program, $PROGRAM, on real files, and judges its copies with a stock plistlib."""
+import os
+import plistlib
+import random
+import struct
+import subprocess
+from datetime import datetime
+from pathlib import Path
+from plistlib import FMT_BINARY, FMT_XML
+
+LEAVES = [True, False, 0, 1, 1.0, 2**64 - 1, "1", "é😀", b"\x01", datetime(2027, 1, 6), [], [1, True]]
+
+
+def run(*arguments, exit_code=0):
+    done = subprocess.run([os.environ["PROGRAM"], *arguments], capture_output=True, text=True)
+    assert done.returncode == exit_code, (arguments, done)
+    return done
+
+
+def save(path, root, format):
+    Path(path).parent.mkdir(parents=True, exist_ok=True)
+    Path(path).write_bytes(plistlib.dumps(root, fmt=format))
+
+
+def nest(settings, format):
+    """Turns {(group, key): value} into a property list whose group "blob" is stored as bytes."""
+    root = {"plain": {}, "blob": {}}
+    for (group, key), value in settings.items():
+        root[group][key] = value
+    return {**root, "blob": plistlib.dumps(root["blob"], fmt=format)}
+
+
+def typed(settings):
+    """Python's == says that True, 1 and 1.0 are equal, but their reprs differ."""
+    return {place: repr(value) for place, value in settings.items()}
+
+
+def load_settings(path):
+    root = plistlib.loads(Path(path).read_bytes())
+    root["blob"] = plistlib.loads(root["blob"])
+    return {(group, key): value for group in root for key, value in root[group].items()}
+
+
+def check_against_model():
+    """Each file in the folders is a random case, whose answer is worked out from the spec."""
+    rng = random.Random(1)
+    places = [(group, key) for group in ("plain", "blob") for key in "abcd"]
+
+    def vary(settings, chance):
+        varied = dict(settings)
+        for place in places:
+            if rng.random() < chance:
+                varied[place] = rng.choice(LEAVES)
+                if rng.random() < 0.25:
+                    del varied[place]
+        return varied
+
+    expected, requests = {}, []
+    for number in range(500):
+        name = f"{number}.plist"
+        idle1, target = vary({}, 1), vary({}, 1)
+        idle2 = vary(idle1, 0.2)
+        before = vary(idle2, 0.2)
+        after = vary(before, 0.5)
+        for folder, settings in dict(idle1=idle1, idle2=idle2, before=before, after=after, target=target).items():
+            formats = rng.choices([FMT_XML, FMT_BINARY], k=2)
+            save(f"model/{folder}/{name}", nest(settings, formats[0]), formats[1])
+
+        expected[name] = target
+        for place in places:
+            if typed(before).get(place) == typed(after).get(place):
+                continue
+            if rng.random() < 0.2:
+                requests += ["--include", ":".join([name, *place])]
+            elif typed(idle1).get(place) != typed(idle2).get(place):
+                continue
+            target.pop(place, None)
+            if place in after:
+                target[place] = after[place]
+
+    idle = ["--idle", "model/idle1", "--idle", "model/idle2"]
+    run("extract", "model/before", "model/after", *idle, *requests, "--out", "model/recipe")
+    run("apply", "model/recipe", "model/target", "--out", "model/once")
+    run("apply", "model/recipe", "model/once", "--out", "model/twice")
+    for name, settings in expected.items():
+        once = Path("model/once", name)
+        assert typed(load_settings(once if once.exists() else Path("model/target", name))) == typed(settings), name
+        if once.exists():
+            assert once.read_bytes() == Path("model/twice", name).read_bytes(), name
+
+
+def make_flag_recipe():
+    save("before", {"flag": False}, FMT_XML)
+    save("after", {"flag": True}, FMT_XML)
+    run("extract", "before", "after", "--out", "flag")
+
+
+def check_exact_dates():
+    """plistlib can't write a date that's finer than a microsecond, so one is patched in."""
+    exact = b"\x33" + struct.pack(">d", 820_000_000.1234567)
+    contents = plistlib.dumps({"flag": False, "at": datetime(2001, 1, 1)}, fmt=FMT_BINARY)
+    Path("dated").write_bytes(contents.replace(b"\x33" + bytes(8), exact))
+    run("apply", "flag", "dated", "--out", "dated-copy")
+    assert exact in Path("dated-copy").read_bytes()
+    assert os.stat("dated-copy").st_mode & 0o077 == 0
+
+
+def check_links():
+    """A link mustn't be mistaken for a missing file, which would be created without its contents."""
+    save("links/before/a.plist", {"flag": False}, FMT_XML)
+    save("links/after/a.plist", {"flag": True}, FMT_XML)
+    os.symlink("a.plist", "links/after/b.plist")
+    done = run("extract", "links/before", "links/after", "--out", "links/recipe")
+    assert done.stdout == "set a.plist:flag to true\n" and "b.plist is skipped" in done.stderr
+
+    os.mkdir("links/target")
+    os.symlink("../before/a.plist", "links/target/a.plist")
+    run("apply", "links/recipe", "links/target", "--out", "links/copy", exit_code=1)
+    assert not os.path.exists("links/copy")
+
+
+def check_large_file():
+    """200,000 values, of which 20,000 drift and 2,000 are edited."""
+    idle = {f"group{g}": {f"key{k}": k for k in range(100)} for g in range(2000)}
+    before = {group: {**keys, **{f"key{k}": -1 for k in range(10)}} for group, keys in idle.items()}
+    after = {group: {**keys, "key0": -2, "key99": True} for group, keys in before.items()}
+    for name, root in dict(idle=idle, before=before, after=after).items():
+        save(f"large/{name}", root, FMT_BINARY)
+
+    run("extract", "large/before", "large/after", "--idle", "large/idle", "--idle", "large/before", "--out", "large/recipe")
+    run("apply", "large/recipe", "large/idle", "--out", "large/copy")
+    expected = {group: {**keys, "key99": True} for group, keys in idle.items()}
+    assert plistlib.dumps(expected, fmt=FMT_BINARY) == plistlib.dumps(
+        plistlib.loads(Path("large/copy").read_bytes()), fmt=FMT_BINARY
+    )
+
+
+check_against_model()
+make_flag_recipe()
+check_exact_dates()
+check_links()
+check_large_file()
