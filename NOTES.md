@@ -6,6 +6,9 @@
   idle. "Embedded lists" is read as embedded property lists.
 - **Does requesting a value copy it even if BEFORE and AFTER agree on it?** No. A request only lifts
   the idle filter, and one that matches no change is refused, since it's probably mistyped.
+- **Is a brand-new key churn, if other keys of its dictionary came and went while idle?** No, since
+  most preferences have no key until they're first set. So a list of recent files that's keyed by
+  file name can get into a recipe. `extract` lists it, and it can be deleted from the recipe.
 
 ## Rules that must always hold
 1. A value that changed during the idle snapshots is left out, unless I asked for it.
@@ -13,3 +16,31 @@
 3. Applying a recipe twice equals applying it once.
 4. A value that the recipe doesn't touch keeps its contents and its type. True never becomes 1.
 5. None of my files is overwritten, and a run that fails leaves no half-made copy.
+
+## Other rules
+- Idle snapshots are compared only with each other. To count BEFORE as one, pass it as `--idle` too.
+- One idle snapshot is refused, and none gets a warning. So does a changed file that BEFORE has and
+  no idle snapshot does.
+- A value that appears, disappears or changes type while idle has changed, and so has every value in
+  a file that appears or disappears.
+- The order of keys is never a change, and nor is how a dictionary is stored: inline, XML or binary.
+- A new dictionary is added key by key. One that's removed, or replaced by another type, goes whole,
+  or is left out whole if anything in it changed while idle.
+- A dictionary or a file that the target lacks is created the way that AFTER stores it, unless the
+  recipe only removes from it. One that the target has stays stored the target's way.
+- A recipe never deletes a file. One that's missing from AFTER gets a warning.
+- Snapshots are all files or all folders, and the target has to be the same kind.
+- In a folder, the files named *.plist count, at any depth, and are matched by their exact names. So
+  a ByHost file, whose name has the machine's id, has to be renamed in the recipe.
+- A link named *.plist is skipped with a warning in a snapshot. In a target, it's refused if the
+  recipe names it.
+- A damaged file stops the run, except in a folder where BEFORE and AFTER have the same bytes for
+  it, or where the recipe doesn't name it. Data that can't be read as a property list is just data.
+- A changed file is written afresh, so it loses its XML comments and layout, and 32-bit reals are
+  stored in 64 bits. As XML requires, a literal CR or CR LF in it is read as LF.
+- A file, embedded list or recipe that should be XML is written in binary if plistlib's XML can't
+  hold one of its values, such as a UID, a carriage return or a fraction of a second.
+- A property list is refused if it nests over 256 levels, which is all that can cross from Python, or
+  if its shared references expand to a million more values than it has bytes. A recipe uses two
+  levels for each key of a path.
+- Recipes and copies can be read only by their owner.

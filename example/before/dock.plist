@@ -1,0 +1,13 @@
+<?xml version="1.0" encoding="UTF-8"?>
+<!DOCTYPE plist PUBLIC "-//Apple//DTD PLIST 1.0//EN" "http://www.apple.com/DTDs/PropertyList-1.0.dtd">
+<plist version="1.0">
+<dict>
+	<key>autohide</key>
+	<false/>
+	<key>view</key>
+	<data>
+	YnBsaXN0MDDSAQIDBFlpY29uIHNpemVYd2luZG93IHgQMBDwCA0XICIAAAAAAAABAQAA
+	AAAAAAAFAAAAAAAAAAAAAAAAAAAAJA==
+	</data>
+</dict>
+</plist>
