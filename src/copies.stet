@@ -56,7 +56,9 @@ fn copy_folder(change: Change?, target: Path, out: Path) -> List<FileCopy> {
     for copied in copies {
       tree.add_file(copied.name, fill: add => add(copied.contents))
     }
-  })
+  }) catch e {
+    fail Failure { message: "{out}: {e}" }
+  }
 
   copies
 }

@@ -1,7 +1,6 @@
 // prefcopy extract BEFORE AFTER [--idle SNAPSHOT]... [--include PATH]... [--out RECIPE]
 // prefcopy apply RECIPE TARGET --out COPY
 import cli
-import error
 import io
 import printf
 import system
@@ -101,7 +100,6 @@ fn main() -> u8 {
     return match e {
       Failure(failure) => report(1, failure.message)
       io.Error(file_error) => report(1, file_error.unquoted())
-      error.Error(tree_error) => report(1, "{tree_error.subject}: {tree_error}")
     }
   }
 

@@ -238,6 +238,8 @@ test "a folder's copy never replaces a folder, and its recipe doesn't fit a file
   with_folder_recipe(() => {
     expect run_command("apply recipe target --out target") == refusal("target: it already exists")
     expect read_file("target/dock.plist") == dock(false, 70)
+    expect run_command("apply recipe target --out after/ByHost")
+      == refusal("after/ByHost: it already exists")
     expect run_command("apply recipe target/dock.plist --out copy")
       == refusal("target/dock.plist is a file, but has to be a folder")
   })
