@@ -73,10 +73,6 @@ pub fn Filter.keep(self, change: Change, at: [Text]) -> Change? {
     }
 
     prove every path: [Text] {
-      path.is_empty() or identical(at + [path[0]] + path[1..], at + path)
-    }
-
-    prove every path: [Text] {
       path.is_empty()
         or identical(
           step_at(kept.get(path[0]), path[1..]),

@@ -21,7 +21,6 @@ pub fn between(before: read Value?, after: read Value?) -> Change? {
     if step_at(result, path) is not none { differs(value_at(before, path), value_at(after, path)) }
   }
 
-  proof maps_go_by_entries()
   some(value) = after else return if before is none { none } else { :remove }
 
   // A new dictionary is added key by key too, since another machine may have one there already.

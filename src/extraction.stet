@@ -25,7 +25,6 @@ pub fn extract(before: Value, after: Value, filter: Filter) -> Extraction {
     }
   }
 
-  proof maps_go_by_entries()
   found = differences.between(before, after)
   all_steps = steps_of(found)
   for request in filter.requested {
