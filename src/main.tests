@@ -267,6 +267,7 @@ test "a missing file isn't created just to remove from it" with scenarios {
 }
 
 test "whatever fails, a folder's copy is whole or missing" with scenarios {
+  set_time_limit(120s)
   with_folder_recipe(() => check_all_or_nothing("apply recipe target --out copy"))
 }
 
