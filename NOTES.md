@@ -24,6 +24,7 @@
 - A value that appears, disappears or changes type while idle has changed, and so has every value in
   a file that appears or disappears.
 - The order of keys is never a change, and nor is how a dictionary is stored: inline, XML or binary.
+  That holds inside arrays too. Nor is the format of any other embedded list or file a change.
 - A new dictionary is added key by key. One that's removed, or replaced by another type, goes whole,
   or is left out whole if anything in it changed while idle.
 - A dictionary or a file that the target lacks is created the way that AFTER stores it, unless the

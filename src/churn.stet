@@ -1,6 +1,6 @@
 // Leaves out the values that change by themselves.
 import ./changes { Change, step_at }
-import ./value { KeyPath, Value, child_of, is_equal, value_at }
+import ./value { KeyPath, Value, child_of, is_same, same, value_at }
 
 pub data Filter {
   idle: List<Value>,         // Snapshots between which nobody changed anything on purpose.
@@ -9,7 +9,7 @@ pub data Filter {
 
 pub spec fn changed_while_idle(idle: [Value], path: [Text]) -> Bool {
   any i in 1..idle.size {
-    not is_equal(value_at(idle[i - 1], path), value_at(idle[i], path))
+    not same(value_at(idle[i - 1], path), value_at(idle[i], path))
   }
 }
 
@@ -27,7 +27,7 @@ pub fn Filter.allows(self, path: [Text]) -> Bool {
 
   if @requested.any(request => covers(request, path)) { return true }
   for i in 1..@idle.size {
-    if not is_equal(look_up(@idle[i - 1], path), look_up(@idle[i], path)) { return false }
+    if not is_same(look_up(@idle[i - 1], path), look_up(@idle[i], path)) { return false }
   }
 
   true

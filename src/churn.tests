@@ -1,5 +1,6 @@
 import ./changes { apply }
 import ./differences
+import ./drawn { Draw }
 import ./samples { Sketch, dictionary, inside }
 
 fn window(x: Int) -> Value {
@@ -37,6 +38,22 @@ test "appearing, disappearing and changing type all count" {
 test "removing a dictionary is left out if something in it changed while idle" {
   filter = Filter { idle: [window(1), window(2)], requested: [] }
   expect filter.keep(inside([("window", :remove)]), []) is none
+}
+
+test "a removal is kept if the dictionary was only stored another way while idle" {
+  entries = dictionary([("k", :integer(1))])
+  first = dictionary([("d", :embedded(:xml, entries))])
+  second = dictionary([("d", each(:embedded(:binary, entries), entries))])
+  removal = inside([("d", :remove)])
+  expect Filter { idle: [first, second], requested: [] }.keep(removal, []) == removal
+}
+
+test "storage is never churn" (seed: u64) {
+  var draw = Draw.new(seed)
+  before = draw.file()
+  change = differences.between(before, draw.edited(before, 3)) else return
+  filter = Filter { idle: [before, draw.restored(before), draw.restored(before)], requested: [] }
+  expect filter.keep(change, []) == change
 }
 
 // Lists every value that isn't a dictionary by its path. It shares no code with the program.

@@ -1,14 +1,16 @@
 // Finds the change that leads from one snapshot to another.
 import ./changes { Change, is_applied, step_at, touches }
-import ./value { Value, child_of, entries_of, format_of, is_equal, value_at }
+import ./value { Value, child_of, entries_of, format_of, is_same, same, same_by_keys, value_at }
 
 // Two dictionaries never differ as a whole. Only their keys' values do.
 pub spec fn differs(before: Value?, after: Value?) -> Bool {
-  not is_equal(before, after) and (entries_of(before) is none or entries_of(after) is none)
+  not same(before, after) and (entries_of(before) is none or entries_of(after) is none)
 }
 
 // Returns none if nothing differs.
 pub fn between(before: read Value?, after: read Value?) -> Change? {
+  claim (result is none) == same(before, after)
+
   // The change leads to AFTER's values, covers every difference, and has no step anywhere else.
   claim if result is some(change) { is_applied(change, after) }
   claim every path: [Text] {
@@ -25,12 +27,16 @@ pub fn between(before: read Value?, after: read Value?) -> Change? {
 
   // A new dictionary is added key by key too, since another machine may have one there already.
   if entries_of(after) is none or (before is not none and entries_of(before) is none) {
-    return if is_equal(before, after) { none } else { :set(value) }
+    return if is_same(before, after) { none } else { :set(value) }
   }
 
   var changes = Map<Text, Change>()
   keys = keys_of_either(before, after)
   for key in keys {
+    invariant changes.is_empty() == every done in keys {
+      _rest.has(done) or same(child_of(before, done), child_of(after, done))
+    }
+
     invariant every done, change in changes { is_applied(change, child_of(after, done)) }
     invariant every done in keys {
       _rest.has(done) or every path: [Text] {
@@ -59,6 +65,7 @@ pub fn between(before: read Value?, after: read Value?) -> Change? {
     }
   }
 
+  proof same_by_keys(before, after)
   if changes.is_empty() and before is not none { none } else { :inside(format_of(value), changes) }
 }
 

@@ -1,4 +1,6 @@
 import ./changes { apply }
+import ./drawn { Draw }
+import ./model { plain }
 import ./samples { Sketch, dictionary, inside, real }
 
 test "only the keys that differ are in the change" {
@@ -38,4 +40,30 @@ test "the change turns BEFORE into AFTER" (first: Sketch, second: Sketch) {
     some(change) => expect apply(change, before) == after
     none => expect before == after
   }
+}
+
+test "an array hasn't changed if a dictionary in it is only stored another way" {
+  item = dictionary([("k", :integer(1))])
+  before = dictionary([("l", :array([:embedded(:xml, item)]))])
+  after = dictionary([("l", :array([each(:embedded(:binary, item), item)]))])
+  expect between(before, after) is none
+}
+
+test "storage is never a change" (seed: u64) {
+  var draw = Draw.new(seed)
+  before = draw.file()
+  expect between(before, draw.restored(before)) is none
+}
+
+test "the change gives BEFORE the contents of AFTER, however each is stored" (seed: u64) {
+  var draw = Draw.new(seed)
+  before = draw.file()
+  after = draw.edited(before, 5)
+  changed: Value? = if between(before, after) is some(change) {
+    apply(change, before)
+  } else {
+    before
+  }
+
+  expect changed.map(value => plain(value)) == plain(after)
 }

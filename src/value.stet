@@ -17,10 +17,6 @@ pub type Value =
   | dictionary(Map<Text, Value>)
   | embedded(format: Format, root: Value)  // A property list that's stored as bytes, or as a file.
 
-// Code and claims both compare through this, since the prover can't match up two bare `==` of
-// Values.
-pub fn is_equal(a: read Value?, b: read Value?) -> Bool { a == b }
-
 // The keys that lead to a value, through dictionaries and embedded lists alike.
 pub type KeyPath = List<Text>
 
@@ -44,4 +40,65 @@ pub spec fn value_at(value: Value?, path: [Text]) -> Value? {
   claim if entries_of(value) is none and not path.is_empty() { result is none }
 
   if path.is_empty() { value } else { value_at(child_of(value, path[0]), path[1..]) }
+}
+
+// Do two values have the same contents and types? How a dictionary is stored doesn't count, at any
+// depth, and nor does the format of an embedded list, or the order of keys.
+pub spec fn same(a: Value?, b: Value?) -> Bool {
+  if a is some(first) { matches(first, b) } else { b is none }
+}
+
+spec fn matches(first: Value, b: Value?) -> Bool {
+  some(second) = b else return false
+  match first {
+    :dictionary(entries) => entries_of(b) is some(others)
+      and (every key, child in entries { matches(child, others.get(key)) })
+      and (every key, _ in others { entries.has(key) })
+    :embedded(_, root) => if root is :dictionary(_) {
+      matches(root, b)
+    } else {
+      entries_of(b) is none and second is :embedded(_, other) and matches(root, other)
+    }
+    :array(items) => second is :array(others)
+      and items.size == others.size
+      and every at in 0..items.size { matches(items[at], others[at]) }
+    else => identical(first, second)
+  }
+}
+
+// Snapshots are compared by this and never by `==`, which counts how each value is stored.
+pub fn is_same(a: read Value?, b: read Value?) -> Bool {
+  claim result == same(a, b)
+
+  first = a else return b is none
+  second = b else return false
+  if entries_of(first) is some(entries) {
+    others = entries_of(second) else return false
+    for key, child in entries {
+      if not is_same(child, others.get(key)) { return false }
+    }
+
+    return others.all((key, _) => entries.has(key))
+  }
+
+  if entries_of(second) is not none { return false }
+  match first {
+    :embedded(_, root) => second is :embedded(_, other) and is_same(root, other)
+    :array(items) => {
+      :array(others) = second else return false
+      if items.size != others.size { return false }
+      for at, item in items {
+        if not is_same(item, others[at]) { return false }
+      }
+
+      true
+    }
+    else => first == second
+  }
+}
+
+pub proof fn same_by_keys(a: Value?, b: Value?) {
+  claim if entries_of(a) is not none and entries_of(b) is not none {
+    same(a, b) == every key: Text { same(child_of(a, key), child_of(b, key)) }
+  }
 }
