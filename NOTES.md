@@ -9,6 +9,10 @@
 - **Is a brand-new key churn, if other keys of its dictionary came and went while idle?** No, since
   most preferences have no key until they're first set. So a list of recent files that's keyed by
   file name can get into a recipe. `extract` lists it, and it can be deleted from the recipe.
+- **Is a brand-new key churn, if its dictionary or file itself came, went or changed type while
+  idle?** Yes, since copying the key would create a value that changed while idle. So if an app
+  first writes its file between two idle snapshots, all its edits are listed as left out, and
+  `--include` with the file's name brings them back.
 
 ## Rules that must always hold
 1. A value that changed during the idle snapshots is left out, unless I asked for it.
@@ -21,8 +25,8 @@
 - Idle snapshots are compared only with each other. To count BEFORE as one, pass it as `--idle` too.
 - One idle snapshot is refused, and none gets a warning. So does a changed file that BEFORE has and
   no idle snapshot does.
-- A value that appears, disappears or changes type while idle has changed, and so has every value in
-  a file that appears or disappears.
+- A value or a file that appears, disappears or changes type while idle has changed, and so has
+  every path inside it. Requesting one of those paths creates the dictionaries that lead to it.
 - The order of keys is never a change, and nor is how a dictionary is stored: inline, XML or binary.
   That holds inside arrays too. Nor is the format of any other embedded list or file a change.
 - A new dictionary is added key by key. One that's removed, or replaced by another type, goes whole,

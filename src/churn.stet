@@ -1,16 +1,25 @@
 // Leaves out the values that change by themselves.
-import ./changes { Change, step_at }
-import ./value { KeyPath, Value, child_of, is_same, same, value_at }
+import ./changes { Change, step_at, touches }
+import ./differences { differs }
+import ./value { KeyPath, Value, child_of, entries_of, is_same, same, same_everywhere, value_at }
 
 pub data Filter {
   idle: List<Value>,         // Snapshots between which nobody changed anything on purpose.
   requested: List<KeyPath>,  // These values, and all that's inside them, are kept anyway.
 }
 
-pub spec fn changed_while_idle(idle: [Value], path: [Text]) -> Bool {
-  any i in 1..idle.size {
-    not same(value_at(idle[i - 1], path), value_at(idle[i], path))
+// A value that appears, disappears or is replaced takes every path inside it along, since a step
+// at one of those would create it.
+pub spec fn changed_at(first: Value?, second: Value?, path: [Text]) -> Bool {
+  if path.is_empty() or entries_of(first) is none or entries_of(second) is none {
+    not same(first, second)
+  } else {
+    changed_at(child_of(first, path[0]), child_of(second, path[0]), path[1..])
   }
+}
+
+pub spec fn changed_while_idle(idle: [Value], path: [Text]) -> Bool {
+  any i in 1..idle.size { changed_at(idle[i - 1], idle[i], path) }
 }
 
 pub spec fn is_requested(requested: [KeyPath], path: [Text]) -> Bool {
@@ -22,12 +31,24 @@ pub spec fn is_wanted(filter: Filter, path: [Text]) -> Bool {
   is_requested(filter.requested, path) or not changed_while_idle(filter.idle, path)
 }
 
+// Is one path at or inside the other?
+pub spec fn overlap(a: [Text], b: [Text]) -> Bool { a.is_prefix_of(b) or b.is_prefix_of(a) }
+
+// Did this very value change while idle, with no request at, around or inside it? This says what
+// has to be protected, apart from `is_wanted`, which says how.
+pub spec fn is_unrequested_churn(filter: Filter, path: [Text]) -> Bool {
+  opaque
+  (any i in 1..filter.idle.size {
+    differs(value_at(filter.idle[i - 1], path), value_at(filter.idle[i], path))
+  }) and every request in filter.requested { not overlap(request, path) }
+}
+
 pub fn Filter.allows(self, path: [Text]) -> Bool {
   claim result == is_wanted(self, path)
 
   if @requested.any(request => covers(request, path)) { return true }
   for i in 1..@idle.size {
-    if not is_same(look_up(@idle[i - 1], path), look_up(@idle[i], path)) { return false }
+    if has_changed(@idle[i - 1], @idle[i], path) { return false }
   }
 
   true
@@ -39,10 +60,14 @@ pub fn covers(request: [Text], path: [Text]) -> Bool {
   request.size <= path.size and path[..request.size] == request
 }
 
-fn look_up(value: read Value?, path: [Text]) -> read Value? {
-  claim identical(result, value_at(value, path))
+fn has_changed(first: read Value?, second: read Value?, path: [Text]) -> Bool {
+  claim result == changed_at(first, second, path)
 
-  if path.is_empty() { value } else { look_up(child_of(value, path[0]), path[1..]) }
+  if path.is_empty() or entries_of(first) is none or entries_of(second) is none {
+    return not is_same(first, second)
+  }
+
+  has_changed(child_of(first, path[0]), child_of(second, path[0]), path[1..])
 }
 
 // Returns the steps of `change` that the filter allows, or none if there aren't any. `at` is the
@@ -53,6 +78,14 @@ pub fn Filter.keep(self, change: Change, at: [Text]) -> Change? {
       step_at(result, path),
       if is_wanted(self, at + path) { step_at(change, path) } else { none },
     )
+  }
+
+  // Nothing that's kept is inside unrequested churn, or on the way to it.
+  claim every path: [Text] {
+    if is_unrequested_churn(self, path) and result is some(allowed) {
+      not path.is_prefix_of(at)
+        and not (at.is_prefix_of(path) and touches(allowed, path[at.size..]))
+    }
   }
 
   proof maps_go_by_entries()
@@ -66,6 +99,18 @@ pub fn Filter.keep(self, change: Change, at: [Text]) -> Change? {
             step_at(kept.get(done), path),
             if is_wanted(self, at + [done] + path) { step_at(below, path) } else { none },
           )
+        }
+      }
+
+      invariant every path: [Text] {
+        if is_unrequested_churn(self, path) {
+          every done, allowed in kept {
+            not path.is_prefix_of(at)
+              and not (at.is_prefix_of(path)
+                and path.size > at.size
+                and path[at.size] == done
+                and touches(allowed, path[at.size + 1..]))
+          }
         }
       }
 
@@ -83,5 +128,38 @@ pub fn Filter.keep(self, change: Change, at: [Text]) -> Change? {
     return if kept.is_empty() { none } else { :inside(format, kept) }
   }
 
+  prove every path: [Text] {
+    if is_unrequested_churn(self, path) and overlap(at, path) { not is_wanted(self, at) }
+  } by {
+    no_step_overlaps_churn(self, path, at)
+  }
+
   if @allows(at) { change } else { none }
+}
+
+proof fn no_step_overlaps_churn(filter: Filter, path: [Text], step: [Text]) {
+  require is_unrequested_churn(filter, path), overlap(step, path)
+
+  claim not is_wanted(filter, step)
+
+  prove every request in filter.requested { not request.is_prefix_of(step) }
+  prove every i in 1..filter.idle.size {
+    if differs(value_at(filter.idle[i - 1], path), value_at(filter.idle[i], path)) {
+      changed_at(filter.idle[i - 1], filter.idle[i], step)
+    }
+  } by {
+    changed_along_path(filter.idle[i - 1], filter.idle[i], path, step)
+  }
+}
+
+// A difference counts as a change of everything around it and everything inside it.
+proof fn changed_along_path(first: Value?, second: Value?, path: [Text], other: [Text]) {
+  require differs(value_at(first, path), value_at(second, path)), overlap(other, path)
+
+  claim changed_at(first, second, other)
+
+  same_everywhere(first, second, path)
+  if not path.is_empty() and not other.is_empty() {
+    changed_along_path(child_of(first, path[0]), child_of(second, path[0]), path[1..], other[1..])
+  }
 }

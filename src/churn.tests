@@ -1,7 +1,8 @@
 import ./changes { apply }
 import ./differences
 import ./drawn { Draw }
-import ./samples { Sketch, dictionary, inside }
+import ./model { contents_by_path }
+import ./samples { dictionary, inside }
 
 fn window(x: Int) -> Value {
   dictionary([("window", :embedded(:binary, dictionary([("x", :integer(x)), ("zoom", :null)])))])
@@ -48,6 +49,21 @@ test "a removal is kept if the dictionary was only stored another way while idle
   expect Filter { idle: [first, second], requested: [] }.keep(removal, []) == removal
 }
 
+test "a value that changed while idle isn't created by a key inside it" {
+  first = each(dictionary([("d", :integer(1))]), dictionary([]))
+  second = dictionary([("d", each(:integer(2), dictionary([])))])
+  change = inside([("d", inside([("k", :set(:integer(1)))]))])
+  expect Filter { idle: [first, second], requested: [] }.keep(change, []) is none
+
+  request: KeyPath = each(["d"], ["d", "k"])
+  expect Filter { idle: [first, second], requested: [request] }.keep(change, []) == change
+}
+
+test "a brand-new key isn't churn, though others came and went beside it" {
+  idle: List<Value> = [dictionary([("old", :null)]), dictionary([("newer", :null)])]
+  expect Filter { idle, requested: [] }.allows(["newest"])
+}
+
 test "storage is never churn" (seed: u64) {
   var draw = Draw.new(seed)
   before = draw.file()
@@ -56,35 +72,19 @@ test "storage is never churn" (seed: u64) {
   expect filter.keep(change, []) == change
 }
 
-// Lists every value that isn't a dictionary by its path. It shares no code with the program.
-fn leaves(value: Value, path: Str = "") -> Map<Text, Value> {
-  match value {
-    :embedded(_, root) => leaves(root, path)
-    :dictionary(entries) => {
-      var found = Map<Text, Value>()
-      for key, child in entries {
-        for below, leaf in leaves(child, "{path}/{key}") { found[below] = leaf }
-      }
-
-      found
-    }
-    else => Map.of_pairs([(copy path, value)])
-  }
-}
-
-test "another machine keeps its own value for whatever changed while idle" (
-  before: Sketch,
-  after: Sketch,
-  idle: (Sketch, Sketch),
-  target: Sketch,
-) {
-  filter = Filter { idle: [idle.0.value(), idle.1.value()], requested: [] }
-  change = differences.between(before.value(), after.value()) else return
+test "another machine keeps its own value for whatever changed while idle" (seed: u64) {
+  var draw = Draw.new(seed)
+  idle = draw.file()
+  filter = Filter { idle: [idle, draw.edited(idle, 4)], requested: [] }
+  before = draw.edited(idle, 4)
+  target = draw.edited(idle, 4)
+  change = differences.between(before, draw.edited(before, 3)) else return
   kept = filter.keep(change, []) else return
-  applied = apply(kept, target.value()) catch _ { return }  // A conflict changes nothing.
+  applied = apply(kept, target) catch _ { return }  // A conflict changes nothing.
 
-  (first, second) = (leaves(filter.idle[0]), leaves(filter.idle[1]))
-  (had, has) = (leaves(target.value()), leaves(applied else panic("the root isn't removed")))
+  (first, second) = (contents_by_path(filter.idle[0]), contents_by_path(filter.idle[1]))
+  had = contents_by_path(target)
+  has = contents_by_path(applied else panic("the root isn't removed"))
   for path in first.keys() + second.keys() {
     if first.get(path) != second.get(path) { expect has.get(path) == had.get(path) }
   }

@@ -1,6 +1,6 @@
 // Decides what goes in a recipe.
-import ./changes { Change, step_at }
-import ./churn { Filter, covers, is_wanted }
+import ./changes { Change, step_at, touches }
+import ./churn { Filter, covers, is_unrequested_churn, is_wanted }
 import ./differences
 import ./steps { Step, steps_of }
 import ./value { KeyPath, Value }
@@ -22,6 +22,12 @@ pub fn extract(before: Value, after: Value, filter: Filter) -> Extraction {
           none
         },
       )
+    }
+  }
+
+  claim if succeeds and result.kept is some(change) {
+    every path: [Text] {
+      not (is_unrequested_churn(filter, path) and touches(change, path))
     }
   }
 

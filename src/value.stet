@@ -102,3 +102,12 @@ pub proof fn same_by_keys(a: Value?, b: Value?) {
     same(a, b) == every key: Text { same(child_of(a, key), child_of(b, key)) }
   }
 }
+
+pub proof fn same_everywhere(a: Value?, b: Value?, path: [Text]) {
+  claim if same(a, b) { same(value_at(a, path), value_at(b, path)) }
+
+  same_by_keys(a, b)
+  if not path.is_empty() {
+    same_everywhere(child_of(a, path[0]), child_of(b, path[0]), path[1..])
+  }
+}
