@@ -31,6 +31,24 @@ pub fn extract(before: Value, after: Value, filter: Filter) -> Extraction {
     }
   }
 
+  // Every other step is listed as left out, and no step that's kept is.
+  claim if succeeds {
+    every step in result.left_out {
+      identical(step_at(differences.between(before, after), step.path), step.change)
+        and step_at(result.kept, step.path) is none
+    }
+  }
+
+  claim if succeeds {
+    every path: [Text] {
+      step_at(differences.between(before, after), path) is none
+        or step_at(result.kept, path) is not none
+        or any step in result.left_out { step.path == path }
+    }
+  }
+
+  claim if filter.requested.is_empty() { succeeds }
+
   found = differences.between(before, after)
   all_steps = steps_of(found)
   for request in filter.requested {
@@ -43,4 +61,17 @@ pub fn extract(before: Value, after: Value, filter: Filter) -> Extraction {
     kept: if found is some(change) { filter.keep(change, []) } else { none },
     left_out: all_steps.filter(step => not filter.allows(step.path)),
   }
+}
+
+// The lines that an administrator approves a recipe by.
+pub fn Extraction.listing(self) -> List<Text> {
+  spec kept_count = steps_of(@kept).size
+  claim result.size == kept_count + @left_out.size + if @kept is none { 1 } else { 0 }
+  claim every i, step in steps_of(@kept) { result[i] == step.describe() }
+  claim every i, step in @left_out { result[kept_count + i] == "left out: {step.describe()}" }
+
+  var lines = steps_of(@kept).map(step => step.describe())
+  lines.append(@left_out.map(step => "left out: {step.describe()}"))
+  if @kept is none { lines.push("no changes to copy") }
+  lines
 }

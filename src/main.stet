@@ -11,7 +11,6 @@ import ./failure { Failure }
 import ./key_paths
 import ./recipes { Recipe }
 import ./snapshots
-import ./steps { steps_of }
 
 // Copies deliberate preference changes between property list files.
 type Command =
@@ -38,6 +37,20 @@ ExtractOptions is cli.Cli {
 }
 
 fn extract(before: Path, after: Path, idle: [Path], include: [Text], out: Path?) {
+  // **The recipe that's saved and the list that's printed come from one extraction.**
+  claim extraction.extract.calls.size <= 1
+  claim before Recipe.encode(recipe) {
+    last extraction.extract returned extracted and identical(recipe.change, extracted.kept)
+  }
+
+  claim before io.save_new_private(_, saved, _) {
+    last Recipe.encode returned encoded and saved == encoded
+  }
+
+  claim if succeeds {
+    last extraction.extract returned extracted and io.printed() == joined_lines(extracted.listing())
+  }
+
   requested = include.map(text => {
     key_paths.parse(text)
       else fail Failure { message: "--include {text} ends with a lone backslash" }
@@ -62,9 +75,15 @@ fn extract(before: Path, after: Path, idle: [Path], include: [Text], out: Path?)
     warn("there are no --idle snapshots, so no churn is left out")
   }
 
-  for step in steps_of(found.kept) { Console.print(step.describe()) }
-  for step in found.left_out { Console.print("left out: {step.describe()}") }
-  if found.kept is none { Console.print("no changes to copy") }
+  print_lines(found.listing())
+}
+
+spec fn joined_lines(lines: [Text]) -> [u8] { lines.flat_map(line => "{line}\n".bytes) }
+
+fn print_lines(lines: [Text]) {
+  claim io.printed() == joined_lines(lines)
+
+  for line in lines { Console.print(line) }
 }
 
 fn apply(recipe_file: Path, target: Path, out: Path) {

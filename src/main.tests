@@ -5,7 +5,11 @@ import server/scenarios {
 }
 import ./changes { Change }
 import ./documents
+import ./drawn { Draw }
+import ./model
 import ./samples { inside }
+import ./steps { Step }
+import ./value { KeyPath, Value }
 
 fn plist(entries: Str) -> Text { "<plist><dict>{entries}</dict></plist>" }
 
@@ -78,6 +82,53 @@ test "a recipe never replaces a file" with scenarios {
   with_files(() => {
     expect run_command("{extract_command} --out after") == refusal("after: it already exists")
     expect read_file("after") == dock(true, 4)
+  })
+}
+
+// Returns the value that the file has, which is binary wherever XML can't hold `drawn`.
+fn write_drawn(path: Str, drawn: Value) -> Value {
+  :embedded(format, root) = drawn else panic("a file is drawn as an embedded list")
+  write_file(path, documents.encode(format, root, none))
+  documents.decode(contents_of(path))
+}
+
+fn lines_for(steps: [Step], prefix: Str = "") -> List<Text> {
+  steps.map(step => "{prefix}{step.describe()}")
+}
+
+test "the list has exactly the recipe's steps, and every other edit as left out" (seed: u64)
+    with scenarios {
+  var draw = Draw.new(seed)
+  with_files(() => {
+    idle1 = write_drawn("idle1", draw.file())
+    idle2 = write_drawn("idle2", draw.edited(idle1, 8))
+    idle3 = write_drawn("idle3", draw.edited(idle2, 8))
+    before = write_drawn("before", draw.edited(idle3, 8))
+    after = write_drawn("after", draw.edited(before, 3))
+    edits = model.edits(before, after)
+
+    var requested = List<KeyPath>(), command = "{extract_command} --idle idle3 --out recipe"
+    for edit_made in edits {
+      if draw.one_in(5) {
+        request = edit_made.path.first_items(if draw.one_in(2) { 1 } else { edit_made.path.size })
+        requested.push(request)
+        command.add(" --include {key_paths.show(request)}")
+      }
+    }
+
+    ran = run_command(command)
+    expect ran.exit_code == 0 and ran.stderr == ""
+
+    kept = edits.filter(step => not model.is_left_out(step.path, [idle1, idle2, idle3], requested))
+    left_out = edits.filter(step => not kept.has(step))
+    var expected = lines_for(kept) + lines_for(left_out, "left out: ")
+    if kept.is_empty() { expected.push("no changes to copy") }
+    expect ran.stdout.lines().map(line => copy line).sorted() == expected.sorted()
+
+    saved =
+      recipes.decode(contents_of("recipe")).change.map(change => model.steps_in(change)) else []
+    expect lines_for(saved).sorted() == lines_for(kept).sorted()
+    expect saved.all(step => step.change is not :set(_) or kept.has(step))
   })
 }
 

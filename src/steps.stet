@@ -1,24 +1,57 @@
 // Lists a change's steps, and words them for a person to review.
 import json
 import printf
-import ./changes { Change }
+import ./changes { Change, step_at }
 import ./key_paths
 import ./value { KeyPath, Value }
 
 pub data Step { path: KeyPath, change: Change }
 
+// Does the list have every step of the change, and nothing else?
+pub spec fn lists_exactly(steps: [Step], change: Change?) -> Bool {
+  (every step in steps { identical(step_at(change, step.path), step.change) })
+    and every path: [Text] {
+      step_at(change, path) is none or any step in steps { step.path == path }
+    }
+}
+
 pub fn steps_of(change: Change?) -> List<Step> {
+  claim lists_exactly(result, change)
+
   var steps = List<Step>()
   if change is some(found) { add_steps(edit steps, found, []) }
   steps
 }
 
-fn add_steps(edit steps: List<Step>, change: Change, path: [Text]) {
-  if change is :inside(_, changes) and not changes.is_empty() {
-    for key, inner in changes { add_steps(edit steps, inner, path + [key]) }
-  } else {
-    steps.push(Step { path, change })
+// `at` is the path that `change` applies to.
+fn add_steps(edit steps: List<Step>, change: Change, at: [Text]) {
+  claim steps.size >= (old steps).size
+  claim every i in 0..(old steps).size { identical(steps[i], (old steps)[i]) }
+  claim every i in (old steps).size..steps.size { is_step_of(steps[i], change, at) }
+  claim every path: [Text] {
+    step_at(change, path) is none or any step in steps { step.path == at + path }
   }
+
+  if change is :inside(_, changes) and not changes.is_empty() {
+    for key, inner in changes {
+      invariant steps.size >= (old steps).size
+      invariant every i in 0..(old steps).size { identical(steps[i], (old steps)[i]) }
+      invariant every i in (old steps).size..steps.size { is_step_of(steps[i], change, at) }
+      invariant every done, below in changes {
+        _rest.has(done) or every path: [Text] {
+          step_at(below, path) is none or any step in steps { step.path == at + [done] + path }
+        }
+      }
+
+      add_steps(edit steps, inner, at + [key])
+    }
+  } else {
+    steps.push(Step { path: at, change })
+  }
+}
+
+spec fn is_step_of(step: Step, change: Change, at: [Text]) -> Bool {
+  at.is_prefix_of(step.path) and identical(step_at(change, step.path[at.size..]), step.change)
 }
 
 // Returns one line, which is safe to print whatever the keys and strings hold.
