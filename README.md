@@ -22,7 +22,8 @@ more while you change nothing on purpose, one before your edits and one after. e
 - Without `--out`, `extract` only lists the changes. `--out` is never allowed to exist already.
 - `--include 'dock.plist:view:window x'` copies the changes at or inside that path even though they
   changed while idle. Write a path as it's listed: `\:` and `\\` stand for a colon and a backslash
-  in a key, and `:` alone is the whole snapshot.
+  in a key, `\u{a}` for a control character by its number in hex, and `:` alone is the whole
+  snapshot.
 - For a folder, the copy has just the files that the recipe names. Installing them is up to you.
 - The recipe is a property list that you can edit. Each change in it has `set`, `remove`, or more
   changes `inside`.

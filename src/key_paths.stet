@@ -1,49 +1,77 @@
 // How a key path is typed and shown: its keys with colons between them, as in `View:Size`.
+import printf
 import ./value { KeyPath }
 
 // Stands for the path that has no keys, which is the whole snapshot.
 const whole = ":"
 
-// A backslash makes the next character part of the key. Returns none if there's none after it.
-pub fn parse(text: Str) -> KeyPath? {
-  var path = List<Text>(), key = "", is_escaped = false
-  if text == whole { return path }
+// Two empty keys would look like that too, so the first is written as an escape with no number.
+const two_empty_keys = `\u{}:`
 
-  for char in text.chars {
-    if is_escaped or char is not ':' | '\\' {
-      key.push_char(char)
-      is_escaped = false
-    } else if char == ':' {
+// A backslash makes the next character part of the key, and `\u{a}` gives one by its number in hex.
+// Returns none if an escape is cut short or isn't a character.
+pub fn parse(text: Str) -> KeyPath? {
+  if text == whole { return [] }
+  if text == two_empty_keys { return ["", ""] }
+
+  var path = List<Text>(), key = "", rest = text
+  while not rest.is_empty() {
+    if rest.strip_prefix(":") is some(next_key) {
       path.push(replace(edit key, ""))
+      rest = next_key
+    } else if rest.strip_prefix(`\u{`) is some(escape) {
+      (digits, after_escape) = escape.cut('}')
+      key.push_char(try Char.of(try u32.of(try digits.parse_digits(16))))
+      rest = try after_escape
     } else {
-      is_escaped = true
+      rest = rest.trim_prefix("\\")
+      (char, size) = try rest.decode_char(0)
+      key.push_char(char)
+      rest = rest[size..]
     }
   }
 
-  if is_escaped { return none }
   path.push(key)
   path
 }
 
+// No two paths are shown alike, since a recipe is approved by its list and requested from it.
 pub fn show(path: [Text]) -> Text {
   if path.is_empty() { return whole }
-  path.map(key => key.replace("\\", "\\\\").replace(":", "\\:")).join(":")
+  if path == ["", ""] { return two_empty_keys }
+  path.map(key => show_key(key)).join(":")
+}
+
+fn show_key(key: Str) -> Text {
+  var shown = ""
+  for char in key.chars {
+    if char.is_unsafe_to_print() {
+      shown.add("\\u\{{Int(char).hex(1)}}")
+    } else {
+      if char is ':' | '\\' { shown.push('\\') }
+      shown.push_char(char)
+    }
+  }
+
+  shown
 }
 
 expect parse("ByHost/a.plist:View:Size") == ["ByHost/a.plist", "View", "Size"]
 expect parse(`http\://a\\:é`) == [`http://a\`, "é"]
-expect parse(`a\`) is none
+expect parse(each(`a\`, `\u{a`, `\u{}`, `\u{d800}`, `\u{100000000}`)) is none
+expect show(["a\nb", "a\tb"]) == `a\u{a}b:a\u{9}b`
+expect parse(show(["", ""])) == ["", ""]
 
-table Fragment | text: Str {
-  letter       | "a"
-  colon        | ":"
-  backslash    | "\\"
+table Fragment  | text: Str {
+  letter        | "a"
+  colon         | ":"
+  backslash     | "\\"
+  like_escape   | `u{a}`
+  line_break    | "\n"
+  right_to_left | "\u{202e}"
 }
 
 test "a path that's shown can be typed back" (keys: List<List<Fragment>>) {
   path = keys.map(key => key.map(fragment => fragment.text).join(""))
-
-  // Two empty keys look like the whole snapshot, and a request for that covers them.
-  expected: KeyPath = if path == ["", ""] { [] } else { path }
-  expect parse(show(path)) == expected
+  expect parse(printf.replace_control_chars(show(path))) == path
 }

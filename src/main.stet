@@ -11,6 +11,7 @@ import ./failure { Failure }
 import ./key_paths
 import ./recipes { Recipe }
 import ./snapshots
+import ./value { KeyPath }
 
 // Copies deliberate preference changes between property list files.
 type Command =
@@ -51,11 +52,7 @@ fn extract(before: Path, after: Path, idle: [Path], include: [Text], out: Path?)
     last extraction.extract returned extracted and io.printed() == joined_lines(extracted.listing())
   }
 
-  requested = include.map(text => {
-    key_paths.parse(text)
-      else fail Failure { message: "--include {text} ends with a lone backslash" }
-  })
-
+  requested = include.map(text => parse_request(text))
   read = snapshots.read(before, after, idle)
   for warning in read.warnings { warn(warning) }
   filter = Filter { idle: read.idle, requested }
@@ -76,6 +73,11 @@ fn extract(before: Path, after: Path, idle: [Path], include: [Text], out: Path?)
   }
 
   print_lines(found.listing())
+}
+
+fn parse_request(text: Str) -> KeyPath {
+  problem = if text.contains(`\u{`) { "has a bad escape" } else { "ends with a lone backslash" }
+  key_paths.parse(text) else fail Failure { message: "--include {text} {problem}" }
 }
 
 spec fn joined_lines(lines: [Text]) -> [u8] { lines.flat_map(line => "{line}\n".bytes) }

@@ -58,6 +58,26 @@ test "churn is copied on request, and a request that matches nothing is refused"
   })
 }
 
+test "a request that's badly escaped is refused" with scenarios {
+  with_files(() => {
+    expect run_command(`extract before after --include 'x\'`)
+      == refusal(`--include x\ ends with a lone backslash`)
+    expect run_command(`extract before after --include '\u{z}'`)
+      == refusal(`--include \u{z} has a bad escape`)
+  })
+}
+
+test "two keys that differ in a control character are listed and requested apart" with scenarios {
+  with_files(() => {
+    write_file("idle1", plist(""))
+    write_file("before", plist(""))
+    write_file("idle2", plist("<key>a\nb</key><true/><key>a\tb</key><true/>"))
+    expect run_command(`extract before idle2 --idle idle1 --idle idle2 --include 'a\u{9}b'`).stdout
+        .lines()
+      == [`set a\u{9}b to true`, `left out: set a\u{a}b to true`]
+  })
+}
+
 test "no idle snapshots get a warning, and one is a mistake" with scenarios {
   with_files(() => {
     expect run_command("extract before before") == CommandResult {
