@@ -32,7 +32,8 @@
 - A new dictionary is added key by key. One that's removed, or replaced by another type, goes whole,
   or is left out whole if anything in it changed while idle.
 - A dictionary or a file that the target lacks is created the way that AFTER stores it, unless the
-  recipe only removes from it. One that the target has stays stored the target's way.
+  recipe only removes from it. One that the target has stays stored the target's way, even if it's
+  set whole. What's inside a value that's set whole is stored as in AFTER.
 - A recipe never deletes a file. One that's missing from AFTER gets a warning.
 - Snapshots are all files or all folders, and the target has to be the same kind.
 - In a folder, the files named *.plist count, at any depth, and are matched by their exact names. So

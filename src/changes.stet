@@ -27,10 +27,19 @@ pub spec fn step_at(change: Change?, path: [Text]) -> Change? {
   step_at(changes.get(path[0]), path[1..])
 }
 
+// Only the outermost level may be stored another way.
+pub spec fn identical_but_for_storage(a: Value, b: Value) -> Bool {
+  identical(a, b)
+    or (entries_of(a) is some(entries)
+      and entries_of(b) is some(others)
+      and identical(entries, others))
+    or (a is :embedded(_, root) and b is :embedded(_, other) and identical(root, other))
+}
+
 // Is the value already as the change wants it?
 pub spec fn is_applied(change: Change, value: Value?) -> Bool {
   match change {
-    :set(wanted) => value is some(found) and identical(found, wanted)
+    :set(wanted) => value is some(found) and identical_but_for_storage(found, wanted)
     :remove => value is none
     :inside(_, changes) => (entries_of(value) is not none or (value is none and changes.size > 0))
       and every key, inner in changes { is_applied(inner, child_of(value, key)) }
@@ -64,7 +73,7 @@ pub fn apply(change: Change, current: read Value?) -> Value? {
 
   proof maps_go_by_entries()
   match change {
-    :set(wanted) => wanted
+    :set(wanted) => in_place_of(current, wanted)
     :remove => none
     :inside(format, changes) => {
       var entries = Map<Text, Value>()
@@ -105,6 +114,20 @@ pub fn apply(change: Change, current: read Value?) -> Value? {
       stored_as(format, entries)
     }
   }
+}
+
+// A dictionary or an embedded list that replaces another is stored the way that one was.
+fn in_place_of(current: read Value?, wanted: Value) -> Value {
+  existing = current else return wanted
+  if entries_of(existing) is not none and entries_of(wanted) is some(entries) {
+    return stored_as(format_of(existing), entries)
+  }
+
+  if format_of(existing) is some(format) and wanted is :embedded(_, root) {
+    return :embedded(format, root)
+  }
+
+  wanted
 }
 
 fn stored_as(format: Format?, take entries: Map<Text, Value>) -> Value {

@@ -13,6 +13,13 @@ test "a dictionary stays stored the way that it was" {
   expect apply(change, Value.embedded(:xml, dictionary([]))) == :embedded(:xml, changed)
 }
 
+test "so does one that's replaced whole" {
+  wanted = dictionary([("a", :null)])
+  change: Change = :set(each(wanted, :embedded(:binary, wanted)))
+  expect apply(change, dictionary([("mine", :null)])) == wanted
+  expect apply(change, Value.embedded(:xml, dictionary([]))) == :embedded(:xml, wanted)
+}
+
 test "a missing dictionary is created the way that the recipe says" {
   change = inside([("view", inside([("a", :set(:null))], :binary)), ("empty", inside([]))])
   view: Value = :embedded(:binary, dictionary([("a", :null)]))

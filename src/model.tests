@@ -67,7 +67,7 @@ pub fn edits(before: Value, after: Value) -> List<Step> {
 }
 
 // Returns the value at a path that exists, as it's stored.
-fn stored_value(value: Value, path: [Text]) -> Value {
+pub fn stored_value(value: Value, path: [Text]) -> Value {
   key = path.first() else return value
   match value {
     :embedded(_, root) => stored_value(root, path)

@@ -1,0 +1,146 @@
+// These tests are about the bytes that a user gets, and call the real plistlib.
+import ./differences
+import ./drawn { Draw }
+import ./model { plain, starts_with }
+import ./plists { Document, Plists }
+import ./recipes
+import ./samples { dictionary, inside }
+import ./value { Format, KeyPath }
+
+// Is it a value that XML can hold, as far as those that are drawn go?
+fn fits_xml(closed: Value) -> Bool {
+  match closed {
+    :array(items) => items.all(item => fits_xml(item))
+    :dictionary(entries) => entries.all((_, child) => fits_xml(child))
+    :uid(_) | :date(_) => false
+    :string(text) => not text.has('\r')
+    else => true
+  }
+}
+
+// Turns embedded lists into bytes without the program's help. Each XML one ends with a comment,
+// which is lost if it's written again.
+fn closed(value: Value) -> Value {
+  match value {
+    :embedded(format, root) => {
+      inner = closed(root)
+      if format is :xml and fits_xml(inner) {
+        :bytes(concat([Plists.write(Document { format, root: inner }), "<!-- as it was -->"]))
+      } else {
+        :bytes(Plists.write(Document { format: :binary, root: inner }))
+      }
+    }
+    :array(items) => :array(items.map(item => closed(item)))
+    :dictionary(entries) => {
+      :dictionary(Map.of_pairs(entries.map((key, child) => (copy key, closed(child)))))
+    }
+    else => value
+  }
+}
+
+fn file_of(value: Value) -> List<u8> {
+  :bytes(contents) = closed(value) else panic("a file is an embedded list")
+  contents
+}
+
+fn opened(stored: Value) -> Document? {
+  :bytes(contents) = stored else return none
+  Plists.parse(contents) catch _ { none }
+}
+
+// Lists each value by its path just as it's stored, so an embedded list is its exact bytes.
+fn stored_by_path(stored: Value, path: KeyPath = []) -> Map<KeyPath, Value> {
+  var found = Map.of_pairs([(path, stored)])
+  if (opened(stored)?.root else stored) is :dictionary(entries) {
+    for key, child in entries {
+      for below, value in stored_by_path(child, path + [key]) { found[below] = value }
+    }
+  }
+
+  found
+}
+
+// A recipe, as it's read back from its file, and a target that resembles its snapshots.
+data Case { change: Change, target: List<u8> }
+
+fn drawn_case(seed: u64) -> Case? {
+  var draw = Draw.new(seed)
+  drawn = draw.file()
+  before = documents.decode(file_of(drawn))
+  after = documents.decode(file_of(draw.edited(drawn, 5)))
+  saved = Recipe { scope: :file, change: differences.between(before, after) }.encode()
+  change = try recipes.decode(saved).change
+  target = file_of(draw.edited(drawn, 10))
+  _ = changes.apply(change, documents.decode(target)) catch Conflict(_) { return none }
+  Case { change, target }
+}
+
+fn applied(change: Change, target: [u8]) -> FileCopy {
+  changed_copy(change, target, "target") else panic("a file that exists has a copy")
+}
+
+test "applying twice gives the same bytes as applying once" (seed: u64) {
+  case = drawn_case(seed) else return
+  once = applied(case.change, case.target)
+  expect applied(case.change, once.contents) == FileCopy { ..once, outcome: :unchanged }
+}
+
+test "the copy has each step's value, and every untouched one exactly as it was stored" (
+  seed: u64,
+) {
+  case = drawn_case(seed) else return
+  copied = applied(case.change, case.target).contents
+  steps = model.steps_in(case.change)
+  (had, has) = (stored_by_path(:bytes(case.target)), stored_by_path(:bytes(copied)))
+  for path in had.keys() + has.keys() {
+    if not steps.any(step => starts_with(path, step.path) or starts_with(step.path, path)) {
+      expect has.get(path) == had.get(path)
+    }
+  }
+
+  for step in steps {
+    if step.change is :set(wanted) {
+      expect plain(model.stored_value(documents.decode(copied), step.path)) == plain(wanted)
+    } else {
+      expect has.has(step.path) == (step.change is not :remove)
+    }
+  }
+}
+
+fn is_dictionary(stored: Value) -> Bool { (opened(stored)?.root else stored) is :dictionary(_) }
+
+test "what the target has stays stored its way, unless XML can't hold it" (seed: u64) {
+  case = drawn_case(seed) else return
+  has = stored_by_path(:bytes(applied(case.change, case.target).contents))
+  steps = model.steps_in(case.change)
+  for path, had in stored_by_path(:bytes(case.target)) {
+    // What's inside a value that's set whole comes from AFTER.
+    if steps.any(
+      step => step.change is :set(_) and step.path != path and starts_with(path, step.path)
+    ) {
+      continue
+    }
+
+    now = has.get(path) else continue
+    if is_dictionary(had) and is_dictionary(now) { expect (had is :bytes(_)) == (now is :bytes(_)) }
+    if opened(had) is some(was) and opened(now) is some(document) {
+      expect document.format == if fits_xml(document.root) { was.format } else { Format.binary }
+    }
+  }
+}
+
+test "a value that XML can't hold turns only its own list into binary" {
+  sibling: Value = :array([:embedded(:xml, :embedded(:xml, :boolean(true)))])
+  inner = dictionary([("flag", :boolean(true)), ("sibling", sibling)])
+  target = file_of(:embedded(:xml, dictionary([("inner", :embedded(:xml, inner))])))
+  change = inside([("inner", inside([("id", :set(:uid(1)))]))])
+  has = stored_by_path(:bytes(applied(change, target).contents))
+  expect opened(has[[]])?.format == :xml and opened(has[["inner"]])?.format == :binary
+  expect has[["inner", "flag"]] == :boolean(true) and has[["inner", "sibling"]] == closed(sibling)
+}
+
+test "a file that's set whole keeps the target's format" {
+  change: Change = :set(:embedded(:binary, :array([:integer(2)])))
+  copied = applied(change, file_of(:embedded(:xml, :array([]))))
+  expect documents.decode(copied.contents) == :embedded(:xml, :array([:integer(2)]))
+}
