@@ -34,6 +34,8 @@
 - A dictionary or a file that the target lacks is created the way that AFTER stores it, unless the
   recipe only removes from it. One that the target has stays stored the target's way, even if it's
   set whole. What's inside a value that's set whole is stored as in AFTER.
+- A file or an embedded list with the key `$archiver` is a keyed archive, which is compared by its
+  bytes. A recipe that would add that key to another list is refused.
 - A recipe never deletes a file. One that's missing from AFTER gets a warning.
 - Snapshots are all files or all folders, and the target has to be the same kind.
 - In a folder, the files named *.plist count, at any depth, and are matched by their exact names. So

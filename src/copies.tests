@@ -144,3 +144,11 @@ test "a file that's set whole keeps the target's format" {
   copied = applied(change, file_of(:embedded(:xml, :array([]))))
   expect documents.decode(copied.contents) == :embedded(:xml, :array([:integer(2)]))
 }
+
+test "a list isn't turned into a keyed archive, which a second run couldn't look inside" {
+  change = inside([("d", inside([("$archiver", :set(:string("x")))]))])
+  target = file_of(:embedded(:xml, dictionary([("d", :embedded(:binary, dictionary([])))])))
+  expect applied(change, target) fails Failure {
+    message: "target: its copy can't be written: the key $archiver would make it a keyed archive",
+  }
+}

@@ -6,11 +6,13 @@ import ./value { Format, Value }
 // other by position, so it only makes sense as a whole.
 pub fn decode(contents: [u8]) -> Value {
   var document = Plists.parse(contents)
-  if document.root is :dictionary(entries) and entries.has("$archiver") { return :bytes(contents) }
+  if is_archive(document.root) { return :bytes(contents) }
 
   open_embedded(edit document.root)
   :embedded(document.format, document.root)
 }
+
+fn is_archive(root: Value) -> Bool { root is :dictionary(entries) and entries.has("$archiver") }
 
 fn open_embedded(edit value: Value) {
   match edit value {
@@ -24,6 +26,11 @@ fn open_embedded(edit value: Value) {
 // Returns the bytes of a property list. `original` is what they replace: each list in it that
 // hasn't changed keeps its exact bytes, the outermost one included, and keys keep their order.
 pub fn encode(format: Format, root: Value, original: [u8]?) -> List<u8> {
+  // It would be read back as data, so the same recipe couldn't be applied to it again.
+  if is_archive(root) {
+    fail Refusal { reason: "the key $archiver would make it a keyed archive" }
+  }
+
   previous: Document? = if original is some(contents) { try_parse(contents) } else { none }
   document = Document { format, root: close_embedded(root, previous?.root, 1) }
   if original is some(contents) and previous == document { return contents }
