@@ -142,3 +142,13 @@ fn stored_as(format: Format?, take entries: Map<Text, Value>) -> Value {
 pub proof fn twice_equals_once(change: Change, current: Value?) {
   claim if apply(change, current) returns once { identical(apply(change, once), once) }
 }
+
+pub proof fn step_is_applied(change: Change, value: Value?, path: [Text]) {
+  require is_applied(change, value)
+
+  claim if step_at(change, path) is some(step) { is_applied(step, value_at(value, path)) }
+
+  if not path.is_empty() and change is :inside(_, changes) and changes.get(path[0]) is some(inner) {
+    step_is_applied(inner, child_of(value, path[0]), path[1..])
+  }
+}

@@ -1,21 +1,11 @@
 // Leaves out the values that change by themselves.
 import ./changes { Change, step_at, touches }
-import ./differences { differs }
+import ./differences { changed_at, differs }
 import ./value { KeyPath, Value, child_of, entries_of, is_same, same, same_everywhere, value_at }
 
 pub data Filter {
   idle: List<Value>,         // Snapshots between which nobody changed anything on purpose.
   requested: List<KeyPath>,  // These values, and all that's inside them, are kept anyway.
-}
-
-// A value that appears, disappears or is replaced takes every path inside it along, since a step
-// at one of those would create it.
-pub spec fn changed_at(first: Value?, second: Value?, path: [Text]) -> Bool {
-  if path.is_empty() or entries_of(first) is none or entries_of(second) is none {
-    not same(first, second)
-  } else {
-    changed_at(child_of(first, path[0]), child_of(second, path[0]), path[1..])
-  }
 }
 
 pub spec fn changed_while_idle(idle: [Value], path: [Text]) -> Bool {
@@ -80,6 +70,10 @@ pub fn Filter.keep(self, change: Change, at: [Text]) -> Change? {
     )
   }
 
+  claim every path: [Text] {
+    if result is some(allowed) and touches(allowed, path) { touches(change, path) }
+  }
+
   // Nothing that's kept is inside unrequested churn, or on the way to it.
   claim every path: [Text] {
     if is_unrequested_churn(self, path) and result is some(allowed) {
@@ -111,6 +105,12 @@ pub fn Filter.keep(self, change: Change, at: [Text]) -> Change? {
                 and path[at.size] == done
                 and touches(allowed, path[at.size + 1..]))
           }
+        }
+      }
+
+      invariant every done, allowed in kept {
+        every path: [Text] {
+          if touches(allowed, path) { changes.get(done) is some(below) and touches(below, path) }
         }
       }
 

@@ -7,6 +7,26 @@ pub spec fn differs(before: Value?, after: Value?) -> Bool {
   not same(before, after) and (entries_of(before) is none or entries_of(after) is none)
 }
 
+// A value that appears, disappears or is replaced takes every path inside it along, since a step
+// at one of those would create it.
+pub spec fn changed_at(first: Value?, second: Value?, path: [Text]) -> Bool {
+  if path.is_empty() or entries_of(first) is none or entries_of(second) is none {
+    not same(first, second)
+  } else {
+    changed_at(child_of(first, path[0]), child_of(second, path[0]), path[1..])
+  }
+}
+
+// Was the value at `path` added, removed or replaced by itself, and not as part of something
+// around it? A new dictionary isn't an edit, but each of its other values is.
+pub spec fn is_edit(before: Value?, after: Value?, path: [Text]) -> Bool {
+  if entries_of(after) is not none and (before is none or entries_of(before) is not none) {
+    not path.is_empty() and is_edit(child_of(before, path[0]), child_of(after, path[0]), path[1..])
+  } else {
+    path.is_empty() and not same(before, after)
+  }
+}
+
 // Returns none if nothing differs.
 pub fn between(before: read Value?, after: read Value?) -> Change? {
   claim (result is none) == same(before, after)
@@ -21,6 +41,14 @@ pub fn between(before: read Value?, after: read Value?) -> Change? {
 
   claim every path: [Text] {
     if step_at(result, path) is not none { differs(value_at(before, path), value_at(after, path)) }
+  }
+
+  claim every path: [Text] {
+    if is_edit(before, after, path) { step_at(result, path) is some(:set(_) | :remove) }
+  }
+
+  claim every path: [Text] {
+    if result is some(change) and touches(change, path) { changed_at(before, after, path) }
   }
 
   some(value) = after else return if before is none { none } else { :remove }
@@ -50,6 +78,22 @@ pub fn between(before: read Value?, after: read Value?) -> Change? {
       every path: [Text] {
         if step_at(change, path) is not none {
           differs(value_at(child_of(before, done), path), value_at(child_of(after, done), path))
+        }
+      }
+    }
+
+    invariant every done in keys {
+      _rest.has(done) or every path: [Text] {
+        if is_edit(child_of(before, done), child_of(after, done), path) {
+          step_at(changes.get(done), path) is some(:set(_) | :remove)
+        }
+      }
+    }
+
+    invariant every done, change in changes {
+      every path: [Text] {
+        if touches(change, path) {
+          changed_at(child_of(before, done), child_of(after, done), path)
         }
       }
     }

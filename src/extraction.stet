@@ -1,9 +1,9 @@
 // Decides what goes in a recipe.
-import ./changes { Change, step_at, touches }
+import ./changes { Change, is_applied, step_at, step_is_applied, touches }
 import ./churn { Filter, covers, is_unrequested_churn, is_wanted }
-import ./differences
+import ./differences { changed_at, is_edit }
 import ./steps { Step, steps_of }
-import ./value { KeyPath, Value }
+import ./value { KeyPath, Value, value_at }
 
 pub data Extraction { kept: Change?, left_out: List<Step> }
 
@@ -31,6 +31,20 @@ pub fn extract(before: Value, after: Value, filter: Filter) -> Extraction {
     }
   }
 
+  claim if succeeds and result.kept is some(change) {
+    every path: [Text] { changed_at(before, after, path) or not touches(change, path) }
+  }
+
+  claim if succeeds {
+    every path: [Text] {
+      if is_edit(before, after, path) and is_wanted(filter, path) {
+        step_at(result.kept, path) is some(step)
+          and step is :set(_) | :remove
+          and is_applied(step, value_at(after, path))
+      }
+    }
+  }
+
   // Every other step is listed as left out, and no step that's kept is.
   claim if succeeds {
     every step in result.left_out {
@@ -50,6 +64,14 @@ pub fn extract(before: Value, after: Value, filter: Filter) -> Extraction {
   claim if filter.requested.is_empty() { succeeds }
 
   found = differences.between(before, after)
+  prove every path: [Text] {
+    if found is some(change) and step_at(change, path) is some(step) {
+      is_applied(step, value_at(after, path))
+    }
+  } by {
+    if found is some(whole) { step_is_applied(whole, after, path) }
+  }
+
   all_steps = steps_of(found)
   for request in filter.requested {
     if not all_steps.any(step => covers(request, step.path)) {

@@ -1,9 +1,10 @@
 // What becomes of a target's values when a recipe is extracted and then applied. These claims are
 // about the snapshots and the copy, and not about the recipe's steps.
-import ./changes { apply }
-import ./churn { Filter, is_unrequested_churn }
+import ./changes { Change, apply, is_applied, step_at, step_is_applied }
+import ./churn { Filter, is_unrequested_churn, is_wanted }
+import ./differences { changed_at, is_edit }
 import ./extraction { extract }
-import ./value { Value, value_at }
+import ./value { Value, same, same_as_itself, value_at }
 
 // **The target keeps its own value for whatever changed while idle,** or still has none.
 pub proof fn churn_never_reaches_the_target(
@@ -21,4 +22,54 @@ pub proof fn churn_never_reaches_the_target(
       }
     }
   }
+}
+
+// **The target keeps its own value for whatever wasn't changed between BEFORE and AFTER.**
+pub proof fn only_edits_reach_the_target(
+  before: Value,
+  after: Value,
+  filter: Filter,
+  target: Value?,
+) {
+  claim if extract(before, after, filter) returns found
+      and found.kept is some(change)
+      and apply(change, target) returns copied {
+    every path: [Text] {
+      changed_at(before, after, path) or identical(value_at(copied, path), value_at(target, path))
+    }
+  }
+}
+
+// **Each edit that isn't churn, or is requested, gives the copy AFTER's value.**
+pub proof fn every_wanted_edit_reaches_the_target(
+  before: Value,
+  after: Value,
+  filter: Filter,
+  target: Value?,
+  path: [Text],
+) {
+  require is_edit(before, after, path), is_wanted(filter, path)
+
+  claim if extract(before, after, filter) returns found {
+    found.kept is some(change)
+      and if apply(change, target) returns copied {
+        same(value_at(copied, path), value_at(after, path))
+      }
+  }
+
+  if extract(before, after, filter) returns found
+      and found.kept is some(change)
+      and step_at(change, path) is some(step)
+      and apply(change, target) returns copied {
+    step_is_applied(change, copied, path)
+    one_outcome(step, value_at(copied, path), value_at(after, path))
+  }
+}
+
+proof fn one_outcome(step: Change, a: Value?, b: Value?) {
+  require step is :set(_) | :remove, is_applied(step, a), is_applied(step, b)
+
+  claim same(a, b)
+
+  if step is :set(wanted) { same_as_itself(wanted) }
 }

@@ -111,3 +111,16 @@ pub proof fn same_everywhere(a: Value?, b: Value?, path: [Text]) {
     same_everywhere(child_of(a, path[0]), child_of(b, path[0]), path[1..])
   }
 }
+
+pub proof fn same_as_itself(value: Value) {
+  claim same(value, value)
+
+  match value {
+    :dictionary(entries) => prove every _, child in entries { same(child, child) } by {
+      same_as_itself(child)
+    }
+    :array(items) => prove every item in items { same(item, item) } by { same_as_itself(item) }
+    :embedded(_, root) => same_as_itself(root)
+    else => {}
+  }
+}
