@@ -1,6 +1,7 @@
 // prefcopy extract BEFORE AFTER [--idle SNAPSHOT]... [--include PATH]... [--out RECIPE]
 // prefcopy apply RECIPE TARGET --out COPY
 import cli
+import file_trees
 import io
 import printf
 import system
@@ -12,6 +13,16 @@ import ./key_paths
 import ./recipes { Recipe }
 import ./snapshots
 import ./value { KeyPath }
+
+// **No file is overwritten.** These calls only create what doesn't exist, whole or not at all.
+claim never uses files except [
+  files.read,
+  io.save_new_private,
+  file_trees.save_tree_with,
+  file_trees.TreeWriter.add_file,
+]
+
+claim before file_trees.save_tree_with(_, options, _) { not options.replace_target }
 
 // Copies deliberate preference changes between property list files.
 type Command =

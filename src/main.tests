@@ -105,6 +105,10 @@ test "a recipe never replaces a file" with scenarios {
   })
 }
 
+test "whatever fails, a recipe is whole or missing" with scenarios {
+  with_files(() => check_all_or_nothing("{extract_command} --out recipe"))
+}
+
 // Returns the value that the file has, which is binary wherever XML can't hold `drawn`.
 fn write_drawn(path: Str, drawn: Value) -> Value {
   :embedded(format, root) = drawn else panic("a file is drawn as an embedded list")
@@ -246,6 +250,15 @@ test "a file that came or went while idle is churn" with scenarios {
   with_folders(() => {
     write_file("idle1/ByHost/saver.plist", plist(pinned))
     expect run_command(extract_command).stdout.contains("left out: set ByHost/saver.plist:pinned")
+  })
+}
+
+test "so is a new key in it, until the file is requested" with scenarios {
+  with_folders(() => {
+    write_file("idle2/ByHost/saver.plist", plist(""))
+    expect run_command(extract_command).stdout.contains("left out: set ByHost/saver.plist:pinned")
+    expect run_command("{extract_command} --include ByHost/saver.plist").stdout
+      .starts_with(folder_changes)
   })
 }
 

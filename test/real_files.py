@@ -90,6 +90,73 @@ def check_against_model():
             assert once.read_bytes() == Path("model/twice", name).read_bytes(), name
 
 
+def store(value, rng, is_file=False):
+    """Draws how each dictionary is stored: the order of its keys, and inline, XML or binary."""
+    if isinstance(value, list):
+        return [store(item, rng) for item in value]
+    if not isinstance(value, dict):
+        return value
+    entries = {key: store(value[key], rng) for key in rng.sample(list(value), len(value))}
+    if not is_file and rng.random() < 0.3:
+        return entries
+    try:
+        return plistlib.dumps(entries, fmt=rng.choice([FMT_XML, FMT_BINARY]), sort_keys=False)
+    except TypeError:  # XML can't hold a UID.
+        return plistlib.dumps(entries, fmt=FMT_BINARY, sort_keys=False)
+
+
+def contents_of(stored):
+    """Undoes `store`, and gives each leaf as its repr, so that == tells types apart."""
+    if isinstance(stored, bytes) and stored.startswith((b"bplist00", b"<?xml")):
+        return contents_of(plistlib.loads(stored))
+    if isinstance(stored, dict):
+        return {key: contents_of(child) for key, child in stored.items()}
+    return [contents_of(item) for item in stored] if isinstance(stored, list) else repr(stored)
+
+
+def check_nested_storage():
+    """Every snapshot stores the same nested values its own way, around one edit and some churn."""
+    rng = random.Random(2)
+
+    def nested(depth):
+        if depth == 0:
+            return rng.choice(LEAVES)
+        children = [nested(rng.randrange(depth)) for _ in range(3)]
+        return children if rng.random() < 0.4 else dict(zip("abc", children))
+
+    expected, lines = {}, []
+    for number in range(100):
+        name = f"{number}.plist"
+        shared, gone, own, edit = [nested(3)], {"k": nested(3)}, nested(3), rng.choice([True, plistlib.UID(7)])
+        roots = dict(
+            idle1={"list": shared, "gone": gone, "drift": 1},
+            idle2={"list": shared, "gone": gone, "drift": 2},
+            before={"list": shared, "gone": gone, "in": {"in": {}}},
+            after={"list": shared, "in": {"in": {"edit": edit}}, "drift": {"k": 1}},
+            target={"list": [own], "gone": gone, "in": {"own": own, "in": {"own": own}}},
+        )
+        for folder, root in roots.items():
+            Path("nested", folder).mkdir(parents=True, exist_ok=True)
+            Path("nested", folder, name).write_bytes(store(root, rng, is_file=True))
+
+        expected[name] = {"list": [own], "in": {"own": own, "in": {"own": own, "edit": edit}}}
+        lines += [
+            f"remove {name}:gone",
+            f"set {name}:in:in:edit to {'true' if edit is True else 'UID 7'}",
+            f"left out: set {name}:drift:k to integer 1",
+        ]
+
+    idle = ["--idle", "nested/idle1", "--idle", "nested/idle2"]
+    done = run("extract", "nested/before", "nested/after", *idle, "--out", "nested/recipe")
+    assert sorted(done.stdout.splitlines()) == sorted(lines)
+    run("apply", "nested/recipe", "nested/target", "--out", "nested/once")
+    run("apply", "nested/recipe", "nested/once", "--out", "nested/twice")
+    for name, root in expected.items():
+        once = Path("nested/once", name).read_bytes()
+        assert contents_of(once) == contents_of(root), name
+        assert once == Path("nested/twice", name).read_bytes(), name
+
+
 def make_flag_recipe():
     save("before", {"flag": False}, FMT_XML)
     save("after", {"flag": True}, FMT_XML)
@@ -120,6 +187,17 @@ def check_links():
     assert not os.path.exists("links/copy")
 
 
+def check_taken_names():
+    """A plain rename would replace an empty folder, and a plain write would follow a broken link."""
+    os.mkdir("empty")
+    os.symlink("nowhere", "broken")
+    for out in ("empty", "broken"):
+        run("extract", "before", "after", "--out", out, exit_code=1)
+        run("apply", "flag", "before", "--out", out, exit_code=1)
+        run("apply", "nested/recipe", "nested/target", "--out", out, exit_code=1)
+    assert os.listdir("empty") == [] and os.readlink("broken") == "nowhere" and not os.path.exists("nowhere")
+
+
 def check_large_file():
     """200,000 values, of which 20,000 drift and 2,000 are edited."""
     idle = {f"group{g}": {f"key{k}": k for k in range(100)} for g in range(2000)}
@@ -137,7 +215,9 @@ def check_large_file():
 
 
 check_against_model()
+check_nested_storage()
 make_flag_recipe()
 check_exact_dates()
 check_links()
+check_taken_names()
 check_large_file()
