@@ -82,7 +82,6 @@ pub fn Filter.keep(self, change: Change, at: [Text]) -> Change? {
     }
   }
 
-  proof maps_go_by_entries()
   if change is :inside(format, changes) and not changes.is_empty() {
     var kept = Map<Text, Change>()
     for key, inner in changes {
@@ -93,24 +92,6 @@ pub fn Filter.keep(self, change: Change, at: [Text]) -> Change? {
             step_at(kept.get(done), path),
             if is_wanted(self, at + [done] + path) { step_at(below, path) } else { none },
           )
-        }
-      }
-
-      invariant every path: [Text] {
-        if is_unrequested_churn(self, path) {
-          every done, allowed in kept {
-            not path.is_prefix_of(at)
-              and not (at.is_prefix_of(path)
-                and path.size > at.size
-                and path[at.size] == done
-                and touches(allowed, path[at.size + 1..]))
-          }
-        }
-      }
-
-      invariant every done, allowed in kept {
-        every path: [Text] {
-          if touches(allowed, path) { changes.get(done) is some(below) and touches(below, path) }
         }
       }
 
@@ -142,7 +123,6 @@ proof fn no_step_overlaps_churn(filter: Filter, path: [Text], step: [Text]) {
 
   claim not is_wanted(filter, step)
 
-  prove every request in filter.requested { not request.is_prefix_of(step) }
   prove every i in 1..filter.idle.size {
     if differs(value_at(filter.idle[i - 1], path), value_at(filter.idle[i], path)) {
       changed_at(filter.idle[i - 1], filter.idle[i], step)

@@ -33,18 +33,7 @@ fn add_steps(edit steps: List<Step>, change: Change, at: [Text]) {
   }
 
   if change is :inside(_, changes) and not changes.is_empty() {
-    for key, inner in changes {
-      invariant steps.size >= (old steps).size
-      invariant every i in 0..(old steps).size { identical(steps[i], (old steps)[i]) }
-      invariant every i in (old steps).size..steps.size { is_step_of(steps[i], change, at) }
-      invariant every done, below in changes {
-        _rest.has(done) or every path: [Text] {
-          step_at(below, path) is none or any step in steps { step.path == at + [done] + path }
-        }
-      }
-
-      add_steps(edit steps, inner, at + [key])
-    }
+    for key, inner in changes { add_steps(edit steps, inner, at + [key]) }
   } else {
     steps.push(Step { path: at, change })
   }

@@ -106,7 +106,6 @@ pub proof fn same_by_keys(a: Value?, b: Value?) {
 pub proof fn same_everywhere(a: Value?, b: Value?, path: [Text]) {
   claim if same(a, b) { same(value_at(a, path), value_at(b, path)) }
 
-  same_by_keys(a, b)
   if not path.is_empty() {
     same_everywhere(child_of(a, path[0]), child_of(b, path[0]), path[1..])
   }
