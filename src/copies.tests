@@ -63,8 +63,18 @@ fn stored_by_path(stored: Value, path: KeyPath = []) -> Map<KeyPath, Value> {
 // A recipe, as it's read back from its file, and a target that resembles its snapshots.
 data Case { change: Change, target: List<u8> }
 
-fn drawn_case(seed: u64) -> Case? {
-  var draw = Draw.new(seed)
+// A test gets only a few hundred seeds, which is too few to reach the rarer shapes.
+fn drawn_cases(seed: u64) -> List<Case> {
+  var draw = Draw.new(seed), cases = List<Case>()
+  while cases.size < 8 {
+    if drawn_case(edit draw) is some(case) { cases.push(case) }
+  }
+
+  cases
+}
+
+// Returns none if nothing was edited, or if the recipe doesn't fit the target.
+fn drawn_case(edit draw: Draw) -> Case? {
   drawn = draw.file()
   before = documents.decode(file_of(drawn))
   after = documents.decode(file_of(draw.edited(drawn, 5)))
@@ -80,29 +90,31 @@ fn applied(change: Change, target: [u8]) -> FileCopy {
 }
 
 test "applying twice gives the same bytes as applying once" (seed: u64) {
-  case = drawn_case(seed) else return
-  once = applied(case.change, case.target)
-  expect applied(case.change, once.contents) == FileCopy { ..once, outcome: :unchanged }
+  for case in drawn_cases(seed) {
+    once = applied(case.change, case.target)
+    expect applied(case.change, once.contents) == FileCopy { ..once, outcome: :unchanged }
+  }
 }
 
 test "the copy has each step's value, and every untouched one exactly as it was stored" (
   seed: u64,
 ) {
-  case = drawn_case(seed) else return
-  copied = applied(case.change, case.target).contents
-  steps = model.steps_in(case.change)
-  (had, has) = (stored_by_path(:bytes(case.target)), stored_by_path(:bytes(copied)))
-  for path in had.keys() + has.keys() {
-    if not steps.any(step => starts_with(path, step.path) or starts_with(step.path, path)) {
-      expect has.get(path) == had.get(path)
+  for case in drawn_cases(seed) {
+    copied = applied(case.change, case.target).contents
+    steps = model.steps_in(case.change)
+    (had, has) = (stored_by_path(:bytes(case.target)), stored_by_path(:bytes(copied)))
+    for path in had.keys() + has.keys() {
+      if not steps.any(step => starts_with(path, step.path) or starts_with(step.path, path)) {
+        expect has.get(path) == had.get(path)
+      }
     }
-  }
 
-  for step in steps {
-    if step.change is :set(wanted) {
-      expect plain(model.stored_value(documents.decode(copied), step.path)) == plain(wanted)
-    } else {
-      expect has.has(step.path) == (step.change is not :remove)
+    for step in steps {
+      if step.change is :set(wanted) {
+        expect plain(model.stored_value(documents.decode(copied), step.path)) == plain(wanted)
+      } else {
+        expect has.has(step.path) == (step.change is not :remove)
+      }
     }
   }
 }
@@ -110,27 +122,31 @@ test "the copy has each step's value, and every untouched one exactly as it was 
 fn is_dictionary(stored: Value) -> Bool { (opened(stored)?.root else stored) is :dictionary(_) }
 
 test "what the target has stays stored its way, unless XML can't hold it" (seed: u64) {
-  case = drawn_case(seed) else return
-  has = stored_by_path(:bytes(applied(case.change, case.target).contents))
-  steps = model.steps_in(case.change)
-  for path, had in stored_by_path(:bytes(case.target)) {
-    // What's inside a value that's set whole comes from AFTER.
-    if steps.any(
-      step => step.change is :set(_) and step.path != path and starts_with(path, step.path)
-    ) {
-      continue
-    }
+  for case in drawn_cases(seed) {
+    has = stored_by_path(:bytes(applied(case.change, case.target).contents))
+    steps = model.steps_in(case.change)
+    for path, had in stored_by_path(:bytes(case.target)) {
+      // What's inside a value that's set whole comes from AFTER.
+      if steps.any(
+        step => step.change is :set(_) and step.path != path and starts_with(path, step.path)
+      ) {
+        continue
+      }
 
-    now = has.get(path) else continue
-    if is_dictionary(had) and is_dictionary(now) { expect (had is :bytes(_)) == (now is :bytes(_)) }
-    if opened(had) is some(was) and opened(now) is some(document) {
-      expect document.format == if fits_xml(document.root) { was.format } else { Format.binary }
+      now = has.get(path) else continue
+      if is_dictionary(had) and is_dictionary(now) {
+        expect (had is :bytes(_)) == (now is :bytes(_))
+      }
+
+      if opened(had) is some(was) and opened(now) is some(document) {
+        expect document.format == if fits_xml(document.root) { was.format } else { Format.binary }
+      }
     }
   }
 }
 
 test "a value that XML can't hold turns only its own list into binary" {
-  sibling: Value = :array([:embedded(:xml, :embedded(:xml, :boolean(true)))])
+  sibling: Value = :array([:integer(1), :embedded(:xml, :embedded(:xml, :boolean(true)))])
   inner = dictionary([("flag", :boolean(true)), ("sibling", sibling)])
   target = file_of(:embedded(:xml, dictionary([("inner", :embedded(:xml, inner))])))
   change = inside([("inner", inside([("id", :set(:uid(1)))]))])
