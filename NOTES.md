@@ -13,6 +13,9 @@
   idle?** Yes, since copying the key would create a value that changed while idle. So if an app
   first writes its file between two idle snapshots, all its edits are listed as left out, and
   `--include` with the file's name brings them back.
+- **Should the limit on shared references count across embedded lists?** It's for each list by
+  itself, since a total would also refuse a large file that repeats one embedded list. So a crafted
+  file of 1 KB, whose embedded lists each hold the next one twice, can take minutes or more to read.
 
 ## Rules that must always hold
 1. A value that changed during the idle snapshots is left out, unless I asked for it.
@@ -50,5 +53,5 @@
   hold one of its values, such as a UID, a carriage return or a fraction of a second.
 - A property list is refused if it nests over 256 levels, which is all that can cross from Python, or
   if its shared references expand to a million more values than it has bytes. A recipe uses two
-  levels for each key of a path.
+  levels for each key of a path. Each embedded list is counted by itself.
 - Recipes and copies can be read only by their owner.

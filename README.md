@@ -33,15 +33,29 @@ more while you change nothing on purpose, one before your edits and one after. e
 NOTES.md has the finer rules.
 
 ## What's proved
-These are about the values once they've been read, and not about the bytes of the files.
-- The changes that are found cover every difference between BEFORE and AFTER, lead to AFTER's values,
-  and have no step at a value that's the same in both.
-- A step is left out exactly when the value at its path changed between idle snapshots and wasn't
-  requested.
+These are about the values once they've been read, and not about the bytes of the files. Two values
+count as the same if only their storage or the order of their keys differs. A dictionary that's new,
+or is in both snapshots, is judged key by key.
+- Where a value changed between idle snapshots, the copy has the target's own value, or still has
+  none, unless a request is at, around or inside it. That holds even if a dictionary around it was
+  removed, or a key was added inside it.
+- Each value that was added, removed or replaced between BEFORE and AFTER is in the copy as AFTER
+  has it. The exception is one that isn't requested, where it or something in it changed while idle,
+  or something around it appeared, disappeared or was replaced then. Exactly those are left out.
+- The copy has the target's own value at each path where nothing changed between BEFORE and AFTER,
+  and nothing around it appeared, disappeared or was replaced. The recipe has no step at a value
+  that's the same in both.
+- The printed list has a line for each step of the recipe, a `left out:` line for each other change
+  that was found, and no others but `no changes to copy`. The recipe that's handed on to be saved is
+  the one that's listed.
 - Applying a recipe makes all of its changes, and is refused exactly when it has changes inside
-  something that isn't a dictionary.
+  something that isn't a dictionary. Writing the copy can still be refused after that.
 - Applying a recipe twice equals applying it once.
 - A value that the recipe doesn't touch keeps its contents and its type.
+- Files are written only by the library's calls for a new file or a new folder, and never with
+  their option to replace one.
+
+src/guarantees.stet has the claims that join extracting to applying.
 
 ## What's checked at run time
 - Each property list that plistlib writes is read back, and is used only if every value and type is
@@ -49,8 +63,15 @@ These are about the values once they've been read, and not about the bytes of th
 - The program can write only at `--out`, and the Python has no access to your files or the network.
 
 ## What's only tested
-- Reading property lists, looking up a key in a dictionary or an embedded list, and comparing two
-  values. So it's only tested that churn inside a dictionary also holds back its removal.
-- That an unchanged file or embedded list keeps its exact bytes, and a changed one its format.
-- The recipe's file, typed paths, the printed list, and which files of a folder are read.
-- That no file is overwritten, and that a copy is whole or missing after a crash or a disk fault.
+- Reading property lists and opening the embedded ones, and looking up a key in a dictionary or an
+  embedded list, which the claims share with the code.
+- Twice equals once for the bytes of a file. An untouched file or embedded list keeps its exact
+  bytes, and a changed one its format unless XML can't hold it. The drawn files have lists embedded
+  in arrays and in each other, and values that turn XML into binary.
+- That the recipe's file reads back with the same steps, and that no step is listed twice.
+- How a line is worded. It gives only the size of an array, a dictionary or data, so read the recipe
+  to see what's in one.
+- Typed paths, refusing a request that matches no change, which files of a folder are read and
+  copied, and that the snapshots and requests on the command line are the ones that are used.
+- That those library calls overwrite nothing, and that a recipe or a copy is whole or missing after
+  a crash or a disk fault.
