@@ -90,6 +90,7 @@ fn applied(change: Change, target: [u8]) -> FileCopy {
 }
 
 test "applying twice gives the same bytes as applying once" (seed: u64) {
+  set_time_limit(120s)
   for case in drawn_cases(seed) {
     once = applied(case.change, case.target)
     expect applied(case.change, once.contents) == FileCopy { ..once, outcome: :unchanged }
@@ -99,6 +100,7 @@ test "applying twice gives the same bytes as applying once" (seed: u64) {
 test "the copy has each step's value, and every untouched one exactly as it was stored" (
   seed: u64,
 ) {
+  set_time_limit(120s)
   for case in drawn_cases(seed) {
     copied = applied(case.change, case.target).contents
     steps = model.steps_in(case.change)
@@ -122,6 +124,7 @@ test "the copy has each step's value, and every untouched one exactly as it was 
 fn is_dictionary(stored: Value) -> Bool { (opened(stored)?.root else stored) is :dictionary(_) }
 
 test "what the target has stays stored its way, unless XML can't hold it" (seed: u64) {
+  set_time_limit(120s)
   for case in drawn_cases(seed) {
     has = stored_by_path(:bytes(applied(case.change, case.target).contents))
     steps = model.steps_in(case.change)

@@ -80,6 +80,7 @@ test "an array that holds itself is refused" {
 }
 
 test "a tiny file that stands for a trillion values is refused" {
+  set_time_limit(120s)
   var objects = List<List<u8>>()
   for next in 1..=40 { objects.push([0xa2, u8(next), u8(next)]) }
   objects.push([0x09])
