@@ -1,4 +1,5 @@
 // These tests run the real main and the real plistlib, on a simulated machine.
+import file_details
 import server/scenarios {
   CommandResult, check_all_or_nothing, check_concurrent, read_file, read_file_bytes, run_command,
   write_file,
@@ -269,6 +270,16 @@ test "a deleted file and a file with no idle snapshots get warnings" with scenar
     expect run_command(extract_command).stderr
       == "prefcopy: warning: ByHost/saver.plist isn't in any idle snapshot, so none of its churn is left out\n"
         + "prefcopy: warning: gone.plist is gone, but a recipe never deletes a file\n"
+  })
+}
+
+test "a file that's a link in BEFORE isn't taken for a new one" with scenarios {
+  with_folders(() => {
+    write_file("before/ByHost/real.plist", plist(pinned))
+    write_file("after/ByHost/real.plist", plist(pinned))
+    file_details.make_symlink("real.plist", "before/ByHost/saver.plist")
+    expect run_command(extract_command).stdout
+      == "set dock.plist:autohide to true\nleft out: set dock.plist:x to integer 4\n"
   })
 }
 
