@@ -283,6 +283,61 @@ test "a file that's a link in BEFORE isn't taken for a new one" with scenarios {
   })
 }
 
+// What a snapshot has at sub/a.plist.
+table Presence  | is_hidden: Bool | is_absent: Bool {
+  file          | false           | false
+  missing       | false           | true
+  folder        | false           | true
+  link          | true            | false
+  linked_folder | true            | false
+}
+
+// Returns the warning that the snapshot should get.
+fn lay_out(snapshot: Path, presence: Presence, contents: Str) -> Text {
+  write_file("{snapshot}/sub-notes.txt", "")
+  skipped = match presence {
+    :link => "{snapshot}/sub/a.plist"
+    :linked_folder => "{snapshot}/sub"
+    else => ""
+  }
+
+  match presence {
+    :file => write_file("{snapshot}/sub/a.plist", contents)
+    :missing => {}
+    :folder => write_file("{snapshot}/sub/a.plist/notes.txt", "")
+    :link => {
+      write_file("{snapshot}/sub/real", contents)
+      file_details.make_symlink("real", "{snapshot}/sub/a.plist")
+    }
+    :linked_folder => {
+      write_file("elsewhere/a.plist", contents)
+      file_details.make_symlink("../elsewhere", "{snapshot}/sub")
+    }
+  }
+
+  if skipped.is_empty() { return "" }
+  "prefcopy: warning: {skipped} is skipped, since it isn't a regular file\n"
+}
+
+test "a file counts as new or gone only if the other snapshot really lacks it" with scenarios {
+  (before, after) = (each(Presence.all), each(Presence.all))
+  scenarios.run(main, autostart: false, files: [], () => {
+    var warnings = lay_out("before", before, dock(false, 1))
+    warnings.add(lay_out("after", after, dock(true, 1)))
+    if before is :file and after.is_absent {
+      warnings.add("prefcopy: warning: sub/a.plist is gone, but a recipe never deletes a file\n")
+    }
+
+    var listed = "set sub/a.plist:autohide to true\n"
+    if before.is_absent { listed.add("set sub/a.plist:x to integer 1\n") }
+    if before.is_hidden or after is not :file { listed = "no changes to copy\n" }
+    expect run_command("extract before after") == CommandResult {
+      stdout: listed,
+      stderr: "{warnings}prefcopy: warning: there are no --idle snapshots, so no churn is left out\n",
+    }
+  })
+}
+
 test "a damaged file matters once it has changed" with scenarios {
   with_folders(() => {
     write_file("after/damaged.plist", plist(pinned))
