@@ -43,8 +43,9 @@
 - Snapshots are all files or all folders, and the target has to be the same kind.
 - In a folder, the files named *.plist count, at any depth, and are matched by their exact names. So
   a ByHost file, whose name has the machine's id, has to be renamed in the recipe.
-- A link named *.plist is skipped with a warning in a snapshot. In a target, it's refused if the
-  recipe names it.
+- A link in a snapshot's folder is skipped with a warning. A file that's a link in BEFORE or AFTER,
+  or is behind one, has no changes, and in an idle snapshot it counts as missing. In a target, it's
+  refused if the recipe names it.
 - A damaged file stops the run, except in a folder where BEFORE and AFTER have the same bytes for
   it, or where the recipe doesn't name it. Data that can't be read as a property list is just data.
 - A changed file is written afresh, so it loses its XML comments and layout, and 32-bit reals are

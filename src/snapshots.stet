@@ -61,9 +61,9 @@ fn read_folders(before_path: Path, after_path: Path, idle_paths: [Path]) -> Snap
 
   var changed = List<Text>()
   for name in after.names {
-    if not before.names.has(name) {
+    if before.lacks(name) {
       changed.push(name)
-    } else if before.folder.read(name) != after.folder.read(name) {
+    } else if before.names.has(name) and before.folder.read(name) != after.folder.read(name) {
       changed.push(name)
       if not idle.is_empty() and not idle.any(listing => listing.names.has(name)) {
         warnings.push("{name} isn't in any idle snapshot, so none of its churn is left out")
@@ -72,7 +72,7 @@ fn read_folders(before_path: Path, after_path: Path, idle_paths: [Path]) -> Snap
   }
 
   for name in before.names {
-    if not after.names.has(name) {
+    if after.lacks(name) {
       warnings.push("{name} is gone, but a recipe never deletes a file")
     }
   }
@@ -86,23 +86,31 @@ fn read_folders(before_path: Path, after_path: Path, idle_paths: [Path]) -> Snap
   }
 }
 
-// The property lists in a folder and below it.
-type Listing { folder: io.Folder, names: Set<Text> }
+// The property lists in a folder and below it, and the entries that might hide others.
+type Listing { folder: io.Folder, names: Set<Text>, skipped: List<Text> }
 
 fn Listing.open(path: Path, edit warnings: List<Text>) -> Listing {
   folder = io.Folder.open_to_read(path)
-  var names = Set<Text>()
+  var names = Set<Text>(), skipped = List<Text>()
   for entry in folder.walk(enter: _ => true) {
-    if not entry.name.ends_with(".plist") or entry.stat.kind is :folder { continue }
+    // A link isn't followed, so whatever its name, it may be a folder of property lists.
+    may_hold_lists = entry.name.ends_with(".plist") or entry.stat.kind is :link
+    if not may_hold_lists or entry.stat.kind is :folder { continue }
 
     if entry.stat.kind is :file {
       names.add(entry.name)
     } else {
+      skipped.push(entry.name)
       warnings.push("{folder.name_of(entry.name)} is skipped, since it isn't a regular file")
     }
   }
 
-  Listing { folder, names }
+  Listing { folder, names, skipped }
+}
+
+// Is the file known not to be there? Nothing is known of one that's at or behind a skipped entry.
+fn Listing.lacks(self, name: Str) -> Bool {
+  not @names.has(name) and not @skipped.any(entry => name == entry or name.starts_with("{entry}/"))
 }
 
 // Returns a dictionary of those wanted files that the folder has.
