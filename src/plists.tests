@@ -55,6 +55,22 @@ test "XML that plistlib would read only in part is refused" {
   expect Plists.parse(xml(body)) fails Refusal { .. }
 }
 
+// With a DTD that it hasn't loaded, an XML parser passes over the entities that it doesn't know.
+const doctype = `<?xml version="1.0"?><!DOCTYPE plist SYSTEM "PropertyList-1.0.dtd">`
+
+test "so is XML in which plistlib would drop some of a value" {
+  body = each(
+    "<string>a&nbsp;b</string>",
+    "<data>AQ==AgM=</data>",
+    "<data>_-_-AQID</data>",
+    "<array>red</array>",
+    "<true>false</true>",
+    "<date>2020-01-01T00:00:00Z+05</date>",
+    "<dict><key>a</key><dict><key/></dict><true/></dict>",
+  )
+  expect Plists.parse(concat([doctype, xml(body)])) fails Refusal { .. }
+}
+
 test "other files are refused" {
   contents = each("", "hello", "bplist00", "<?xml version=\"1.0\"?><array/>")
   expect Plists.parse(contents) fails Refusal { .. }
@@ -73,6 +89,11 @@ fn binary_file(objects: [List<u8>]) -> List<u8> {
   contents.extend([0, 0, 0, 0, 0, 0, 1, 1])
   for number in [objects.size, 0, table_at] { contents.put_be64(u64(number)) }
   contents
+}
+
+test "a binary dictionary that has a key twice is refused" {
+  contents = binary_file([[0xd2, 1, 1, 2, 3], [0x51, 'a'], [0x08], [0x09]])
+  expect Plists.parse(contents) fails Refusal { .. }
 }
 
 test "an array that holds itself is refused" {

@@ -41,6 +41,17 @@ test "a change that's unclear is refused" {
   expect decode(with_change(change)) fails BadRecipe { .. }
 }
 
+test "a key that was pasted in twice is refused, and its first changes aren't dropped" {
+  contents = with_change(
+    "<dict><key>inside</key><dict>"
+      + "<key>view</key><dict><key>inside</key><dict><key>a</key><dict><key>set</key><true/></dict>"
+      + "</dict></dict>"
+      + "<key>view</key><dict><key>inside</key><dict><key>b</key><dict><key>set</key><true/></dict>"
+      + "</dict></dict></dict></dict>"
+  )
+  expect decode(contents) fails BadRecipe { reason: "the key 'view' is in one dictionary twice" }
+}
+
 test "other files and other versions are refused" {
   newer = with_change("<dict><key>set</key><true/></dict>").replace(">1<", ">2<")
   expect decode(each(concat(["text"]), xml("<dict/>"), xml("<array/>"), newer)) fails BadRecipe {
