@@ -71,6 +71,40 @@ test "so is XML in which plistlib would drop some of a value" {
   expect Plists.parse(concat([doctype, xml(body)])) fails Refusal { .. }
 }
 
+const every_element = "<dict><key>a</key><array><true/><false></false><integer>1</integer>"
+  + "<real>1.5</real><string>s</string><data>MQ==</data><date>2001-01-01T00:00:01Z</date></array>"
+  + "<key>b</key><dict></dict></dict>"
+
+// The positions in `every_element` that aren't inside a tag.
+fn places() -> List<Size> {
+  List.filled_by(every_element.size + 1, at => Size(at)).filter(at => {
+    every_element[..at].count("<") == every_element[..at].count(">")
+  })
+}
+
+fn read_with(piece: Str, at: Size) -> Document? {
+  body = "{every_element[..at]}{piece}{every_element[at..]}"
+  Plists.parse(concat([doctype, xml(body)])) catch Refusal(_) { none }
+}
+
+test "whatever is added to a file, at any place, changes what's read or gets it refused" {
+  piece = each("x", "!", "AQ==", "&nbsp;", "<true/>", "<key/>", "<key>b</key><dict/>", "<color/>")
+  for at in places() {
+    expect read_with(piece, at) != Plists.parse(xml(every_element))
+  }
+}
+
+test "but a comment can go anywhere, and so can white space between elements or in data" {
+  for at in places() {
+    expect read_with("<!-- x -->", at) == Plists.parse(xml(every_element))
+
+    last_tag = every_element[..at].cut_last('<').1 else ""
+    if not ["key>", "string>", "integer>", "real>", "date>"].any(tag => last_tag.starts_with(tag)) {
+      expect read_with(" \t\r\n", at) == Plists.parse(xml(every_element))
+    }
+  }
+}
+
 test "other files are refused" {
   contents = each("", "hello", "bplist00", "<?xml version=\"1.0\"?><array/>")
   expect Plists.parse(contents) fails Refusal { .. }
