@@ -48,6 +48,8 @@
   refused if the recipe names it.
 - A damaged file stops the run, except in a folder where BEFORE and AFTER have the same bytes for
   it, or where the recipe doesn't name it. Data that can't be read as a property list is just data.
+- A file or a recipe counts as damaged if plistlib would pass over part of it: a key that's in one
+  dictionary twice, stray text, an unknown entity such as `&nbsp;`, or data that isn't base64.
 - A changed file is written afresh, so it loses its XML comments and layout, and 32-bit reals are
   stored in 64 bits. As XML requires, a literal CR or CR LF in it is read as LF.
 - A file, embedded list or recipe that should be XML is written in binary if plistlib's XML can't

@@ -1,6 +1,7 @@
 """The Python side of plists.stet."""
 import io
 import plistlib
+import re
 import struct
 import sys
 from dataclasses import dataclass
@@ -11,7 +12,14 @@ from stet import Document, Format, Refusal, Value
 
 EPOCH = datetime(2001, 1, 1)
 REAL_MARKER, DATE_MARKER = b"\x23", b"\x33"
-XML_ELEMENTS = {"plist", "dict", "key", "array", "string", "data", "date", "integer", "real", "true", "false"}
+
+# Each XML element, and the text in it that plistlib either reads in full or refuses.
+XML_TEXT = {
+    **dict.fromkeys(["plist", "dict", "array", "true", "false"], re.compile(r"\s*")),
+    **dict.fromkeys(["key", "string", "integer", "real"], re.compile(r".*", re.DOTALL)),
+    "data": re.compile(r"[A-Za-z0-9+/\s]*+[=\s]*"),
+    "date": re.compile(r"[^Z]*Z\s*"),
+}
 
 # A binary file can refer to one array many times, so a few hundred bytes can stand for billions of
 # values. Without such sharing, a file has fewer values than bytes.
@@ -32,6 +40,15 @@ class RawFloat:
 
     marker: bytes
     bits: int
+
+
+class UniqueKeys(dict):
+    """Left to itself, plistlib keeps only the last value of a key that's repeated."""
+
+    def __setitem__(self, key, value):
+        if key in self:
+            raise ValueError(f"the key {key!r} is in one dictionary twice")
+        super().__setitem__(key, value)
 
 
 class BinaryParser(plistlib._BinaryPlistParser):
@@ -59,25 +76,47 @@ def float_of(bits):
     return struct.unpack(">d", struct.pack(">Q", bits))[0]
 
 
-def check_xml_elements(contents):
-    """plistlib skips the elements that it doesn't know, and a rewrite would then lose them."""
-    open_elements, root_count = [], 0
+@dataclass
+class OpenElement:
+    name: str
+    texts: list
+    child_count: int = 0
+
+
+def check_xml(contents):
+    """plistlib skips whatever it doesn't expect, and a rewrite would then lose it."""
+    open_elements = [OpenElement("", [])]  # The first stands for the whole file.
 
     def start(name, _attributes):
-        nonlocal root_count
-        if name not in XML_ELEMENTS or open_elements[-1:] not in ([], ["plist"], ["dict"], ["array"]):
+        parent = open_elements[-1]
+        if name not in XML_TEXT or parent.name not in ("", "plist", "dict", "array"):
             raise ValueError(f"unexpected element <{name}>")
-        if (name == "plist") != (not open_elements):
+        if (name == "plist") != (parent.name == ""):
             raise ValueError("<plist> has to be the outermost element")
-        root_count += len(open_elements) == 1
-        open_elements.append(name)
+        if (name == "key") != (parent.name == "dict" and parent.child_count % 2 == 0):
+            raise ValueError("each key needs one value")
+        parent.child_count += 1
+        open_elements.append(OpenElement(name, []))
+
+    def end(name):
+        element = open_elements.pop()
+        if name == "plist" and element.child_count != 1:
+            raise ValueError("<plist> has to hold one value")
+        if name == "dict" and element.child_count % 2 != 0:
+            raise ValueError("each key needs one value")
+        if not XML_TEXT[name].fullmatch("".join(element.texts)):
+            raise ValueError(f"unexpected text in the <{name}> that ends at line {parser.CurrentLineNumber}")
+
+    def refuse_entity(name, _is_parameter):
+        raise ValueError(f"unknown entity &{name};")
 
     parser = expat.ParserCreate()
+    parser.buffer_text = True
     parser.StartElementHandler = start
-    parser.EndElementHandler = lambda _name: open_elements.pop()
+    parser.EndElementHandler = end
+    parser.CharacterDataHandler = lambda text: open_elements[-1].texts.append(text)
+    parser.SkippedEntityHandler = refuse_entity
     parser.Parse(contents, True)
-    if root_count != 1:
-        raise ValueError("<plist> has to hold one value")
 
 
 def to_value(root, max_values):
@@ -147,10 +186,10 @@ def from_value(value, format):
 def parse(contents):
     try:
         if contents.startswith(b"bplist00"):
-            format, root = Format.binary, BinaryParser(dict_type=dict).parse(io.BytesIO(contents))
+            format, root = Format.binary, BinaryParser(dict_type=UniqueKeys).parse(io.BytesIO(contents))
         else:
-            format, root = Format.xml, plistlib.loads(contents)
-            check_xml_elements(contents)
+            format, root = Format.xml, plistlib.loads(contents, dict_type=UniqueKeys)
+            check_xml(contents)
         return Document(format, to_value(root, len(contents) + MAX_REPEATED_VALUES))
     except RecursionError:
         raise Refusal("it's nested too deeply") from None
