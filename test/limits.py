@@ -2,6 +2,7 @@
 """Gives the built program, $PROGRAM, small files that stand for very large or very deep values."""
 import os
 import plistlib
+import struct
 import subprocess
 import sys
 from pathlib import Path
@@ -18,7 +19,7 @@ def binary(root):
 
 
 def run(*arguments):
-    done = subprocess.run([os.environ["PROGRAM"], *arguments], capture_output=True, text=True)
+    done = subprocess.run([os.environ["PROGRAM"], *arguments], capture_output=True, text=True, timeout=120)
     return done.returncode, done.stderr
 
 
@@ -44,4 +45,70 @@ def check_known_cases():
     expect_refusal(nested(1200, 250), TOO_DEEP)
 
 
+# Each of these counts as about a thousand values.
+PAYLOADS = dict(values=[True] * 1000, string=["x" * 100_000], data=[b"x" * 100_000], key={"x" * 100_000: True})
+
+# Each of these repeats a payload 50 times `count` times.
+WAYS_TO_REPEAT = dict(
+    arrays=lambda payload, count: [[payload] * 50] * count,
+    embedded=lambda payload, count: [binary([payload] * 50)] * count,
+    archives=lambda payload, count: [binary({"$archiver": "a", "$objects": [payload] * 50})] * count,
+)
+
+
+def expect_copied(value):
+    """The value has to survive as a target's own, and as an edit that goes through a recipe."""
+    for name, root in dict(before={}, after={"edit": value}, target={"own": value}).items():
+        Path(name).write_bytes(binary(root))
+    assert run("extract", "before", "after", "--out", "recipe")[0] == 0
+    assert run("apply", "recipe", "target", "--out", "copy") == (0, "")
+    assert plistlib.loads(Path("copy").read_bytes()) == {"own": value, "edit": value}
+    os.remove("recipe")
+    os.remove("copy")
+
+
+def check_every_repeat():
+    """The limit is on the whole file, whatever is repeated and however it's done."""
+    for repeat in WAYS_TO_REPEAT.values():
+        for payload in PAYLOADS.values():
+            expect_refusal(binary(repeat(payload, 21)), TOO_LARGE)
+            expect_copied(repeat(payload, 1))
+
+
+def check_every_depth():
+    for lists, levels_each in [(1100, 0), (100, 10), (5, 250)]:
+        expect_refusal(nested(lists, levels_each), TOO_DEEP)
+    for lists, levels_each in [(1000, 0), (90, 10), (4, 250)]:
+        expect_copied(nested(lists, levels_each))
+
+
+def aliased(stored, count):
+    """Returns an array of that many objects, whose offsets all lead to the same bytes."""
+    array = b"\xaf\x11" + struct.pack(f">{count + 1}H", count, *range(1, count + 1))
+    body = b"bplist00" + array + stored
+    offsets = struct.pack(f">{count + 1}L", 8, *[8 + len(array)] * count)
+    return body + offsets + struct.pack(">6xBBQQQ", 4, 2, count + 1, 0, len(body))
+
+
+def check_wasted_work():
+    """Finding that a list is damaged mustn't cost more than its own bytes do."""
+    for stored in (b"\x4f\x11\x80\x00" + bytes(1 << 15), b"\x1f" + bytes(1 << 15)):
+        expect_refusal(aliased(stored, 100), "Invalid file")
+    expect_copied([binary([[[True] * 100] * 100] * 90 + [{"a": 1}]).replace(b"\x51a", b"\x10a")] * 1000)
+
+
+def check_recipe_that_adds_up():
+    """Each file is within the limit, but a recipe that had both couldn't be read."""
+    for folder in ("none", "both"):
+        os.mkdir(folder)
+    for name in ("a", "b"):
+        Path(f"both/{name}.plist").write_bytes(binary({"k": WAYS_TO_REPEAT["embedded"](PAYLOADS["values"], 12)}))
+    outcome = run("extract", "none", "both", "--out", "recipe")
+    assert outcome == (1, f"prefcopy: the recipe can't be written: {TOO_LARGE}\n"), outcome
+
+
 check_known_cases()
+check_every_repeat()
+check_every_depth()
+check_wasted_work()
+check_recipe_that_adds_up()
