@@ -13,9 +13,6 @@
   idle?** Yes, since copying the key would create a value that changed while idle. So if an app
   first writes its file between two idle snapshots, all its edits are listed as left out, and
   `--include` with the file's name brings them back.
-- **Should the limit on shared references count across embedded lists?** It's for each list by
-  itself, since a total would also refuse a large file that repeats one embedded list. So a crafted
-  file of 1 KB, whose embedded lists each hold the next one twice, can take minutes or more to read.
 
 ## Rules that must always hold
 1. A value that changed during the idle snapshots is left out, unless I asked for it.
@@ -55,6 +52,8 @@
 - A file, embedded list or recipe that should be XML is written in binary if plistlib's XML can't
   hold one of its values, such as a UID, a carriage return or a fraction of a second.
 - A property list is refused if it nests over 256 levels, which is all that can cross from Python, or
-  if its shared references expand to a million more values than it has bytes. A recipe uses two
-  levels for each key of a path. Each embedded list is counted by itself.
+  if its shared references expand to a million more values than it has bytes. Every 100 bytes of
+  strings, keys or data count as one more value. A recipe uses two levels for each key of a path.
+- An embedded list that's past those limits by itself is just data. The others count toward their
+  file's values, and with them it may nest 1,024 levels. A recipe or a copy has the same limits.
 - Recipes and copies can be read only by their owner.

@@ -2,23 +2,53 @@
 import ./plists { Document, Plists, Refusal }
 import ./value { Format, Value }
 
+// How deeply a file's values can nest, through all of its embedded lists.
+const max_total_levels = 1024
+
 // Returns an `:embedded` value, or `:bytes` for a keyed archive. An archive's objects refer to each
 // other by position, so it only makes sense as a whole.
 pub fn decode(contents: [u8]) -> Value {
-  var document = Plists.parse(contents)
+  var room = plists.value_size * (contents.size + plists.max_repeated_values)
+  open_list(contents, Plists.parse(contents), edit room) catch TooDeep(_) {
+    fail Refusal { reason: "it's nested too deeply" }
+  }
+}
+
+// `room` is the size that the file's values may still take up, in this list and all its others.
+fn open_list(contents: [u8], take document: Document, edit room: Int) -> Value {
+  room -= size_of(document.root)
+  if room < 0 {
+    fail Refusal { reason: "its shared references expand to too many values" }
+  }
+
   if is_archive(document.root) { return :bytes(contents) }
 
-  open_embedded(edit document.root)
+  open_embedded(edit document.root, edit room)
   :embedded(document.format, document.root)
+}
+
+fn size_of(value: Value) -> Int {
+  plists.value_size + match value {
+    :string(text) => text.size
+    :bytes(contents) => contents.size
+    :array(items) => items.sum(item => size_of(item))
+    :dictionary(entries) => entries.map((key, child) => key.size + size_of(child)).sum()
+    else => 0
+  }
 }
 
 fn is_archive(root: Value) -> Bool { root is :dictionary(entries) and entries.has("$archiver") }
 
-fn open_embedded(edit value: Value) {
+fn open_embedded(edit value: Value, edit room: Int) {
+  max_depth max_total_levels
+
   match edit value {
-    :array(items) => for edit item in items { open_embedded(edit item) }
-    :dictionary(entries) => for _, edit child in entries { open_embedded(edit child) }
-    :bytes(contents) => value = decode(contents) catch Refusal(_) { return }  // It's other data.
+    :array(items) => for edit item in items { open_embedded(edit item, edit room) }
+    :dictionary(entries) => for _, edit child in entries { open_embedded(edit child, edit room) }
+    :bytes(contents) => {
+      document = try_parse(contents) else return  // It's other data.
+      value = open_list(contents, document, edit room)
+    }
     else => {}
   }
 }
@@ -26,6 +56,12 @@ fn open_embedded(edit value: Value) {
 // Returns the bytes of a property list. `original` is what they replace: each list in it that
 // hasn't changed keeps its exact bytes, the outermost one included, and keys keep their order.
 pub fn encode(format: Format, root: Value, original: [u8]?) -> List<u8> {
+  contents = encode_list(format, root, original)
+  _ = decode(contents)  // Its lists may be within the limits one by one, and not together.
+  contents
+}
+
+fn encode_list(format: Format, root: Value, original: [u8]?) -> List<u8> {
   // It would be read back as data, so the same recipe couldn't be applied to it again.
   if is_archive(root) {
     fail Refusal { reason: "the key $archiver would make it a keyed archive" }
@@ -53,7 +89,8 @@ fn close_embedded(value: Value, previous: read Value?, level: Int) -> Value {
 
   match value {
     :embedded(format, root) => {
-      :bytes(encode(format, root, if previous is some(:bytes(contents)) { contents } else { none }))
+      original: [u8]? = if previous is some(:bytes(contents)) { contents } else { none }
+      :bytes(encode_list(format, root, original))
     }
     :array(items) => :array(List.filled_by(items.size, at => {
       previous_item: read Value? = if previous is some(:array(had)) { had.get(at) } else { none }

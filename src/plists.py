@@ -21,8 +21,8 @@ XML_TEXT = {
     "date": re.compile(r"[^Z]*Z\s*"),
 }
 
-# A binary file can refer to one array many times, so a few hundred bytes can stand for billions of
-# values. Without such sharing, a file has fewer values than bytes.
+# These are explained in plists.stet.
+VALUE_SIZE = 100
 MAX_REPEATED_VALUES = 1_000_000
 
 # Deeper values can't cross between Python and Stet.
@@ -52,11 +52,26 @@ class UniqueKeys(dict):
 
 
 class BinaryParser(plistlib._BinaryPlistParser):
+    """Also refuses objects that overlap or are oversized, which take more memory than the file has bytes."""
+
+    def __init__(self, byte_count):
+        super().__init__(dict_type=UniqueKeys)
+        self.bytes_left = byte_count
+
+    def _get_size(self, token):
+        size = super()._get_size(token)
+        self.bytes_left -= size
+        if self.bytes_left < 0:
+            raise ValueError("its objects overlap")
+        return size
+
     def _read_object(self, ref):
         self._fp.seek(self._object_offsets[ref])
         marker = self._fp.read(1)
         if marker in (REAL_MARKER, DATE_MARKER):
             return RawFloat(marker, *struct.unpack(">Q", self._fp.read(8)))
+        if b"\x15" <= marker <= b"\x1f":
+            raise ValueError("an integer has over 16 bytes")
         return super()._read_object(ref)
 
 
@@ -119,47 +134,71 @@ def check_xml(contents):
     parser.Parse(contents, True)
 
 
-def to_value(root, max_values):
-    value_count = 0
+def check_values(root, max_size):
+    """Looks at a shared array or dictionary just once, so a refusal never waits for it to expand."""
+    measured = {}
 
-    def convert(item, level):
-        nonlocal value_count
-        value_count += 1
+    def measure(item, level):
+        """Returns the item's size, and how many levels it has."""
+        if isinstance(item, (str, bytes)):
+            return VALUE_SIZE + len(item), 1
+        if isinstance(item, int) and not -(1 << 63) <= item < 1 << 64:
+            raise ValueError("an integer doesn't fit in 64 bits")
+        if not isinstance(item, (dict, list)):
+            return VALUE_SIZE, 1
+
+        if id(item) not in measured:
+            measured[id(item)] = None
+            measured[id(item)] = measure_container(item, level)
+        if measured[id(item)] is None:  # It's inside itself.
+            raise RecursionError
+        return measured[id(item)]
+
+    def measure_container(item, level):
+        keys, children = (item, item.values()) if isinstance(item, dict) else ((), item)
         if level > MAX_LEVELS:
             raise RecursionError
-        if value_count > max_values:
-            raise ValueError("its shared references expand to too many values")
+        if not all(isinstance(key, str) for key in keys):
+            raise ValueError("a key isn't a string")
 
-        match item:
-            case str():
-                return Value.string(item)
-            case bool():  # This has to come before int, since Python's True is also an int.
-                return Value.boolean(item)
-            case int() if -(1 << 63) <= item < 1 << 64:
-                return Value.integer(item)
-            case int():
-                raise ValueError("an integer doesn't fit in 64 bits")
-            case dict() if all(isinstance(key, str) for key in item):
-                return Value.dictionary({key: convert(child, level + 1) for key, child in item.items()})
-            case dict():
-                raise ValueError("a key isn't a string")
-            case list():
-                return Value.array([convert(child, level + 1) for child in item])
-            case RawFloat(marker, bits):
-                return Value.real(bits) if marker == REAL_MARKER else Value.date(bits)
-            case float():
-                return Value.real(bits_of(item))
-            case datetime():
-                return Value.date(bits_of((item - EPOCH).total_seconds()))
-            case bytes():
-                return Value.bytes(item)
-            case plistlib.UID():
-                return Value.uid(item.data)
-            case None:
-                return Value.null
-        raise TypeError(f"plistlib returned a {type(item).__name__}")
+        size, levels = VALUE_SIZE + sum(map(len, keys)), 1
+        for child in children:
+            child_size, child_levels = measure(child, level + 1)
+            size, levels = size + child_size, max(levels, child_levels + 1)
+        return size, levels
 
-    return convert(root, 1)
+    size, levels = measure(root, 1)
+    if levels > MAX_LEVELS:
+        raise RecursionError
+    if size > max_size:
+        raise ValueError("its shared references expand to too many values")
+
+
+def to_value(item):
+    match item:
+        case str():
+            return Value.string(item)
+        case bool():  # This has to come before int, since Python's True is also an int.
+            return Value.boolean(item)
+        case int():
+            return Value.integer(item)
+        case dict():
+            return Value.dictionary({key: to_value(child) for key, child in item.items()})
+        case list():
+            return Value.array([to_value(child) for child in item])
+        case RawFloat(marker, bits):
+            return Value.real(bits) if marker == REAL_MARKER else Value.date(bits)
+        case float():
+            return Value.real(bits_of(item))
+        case datetime():
+            return Value.date(bits_of((item - EPOCH).total_seconds()))
+        case bytes():
+            return Value.bytes(item)
+        case plistlib.UID():
+            return Value.uid(item.data)
+        case None:
+            return Value.null
+    raise TypeError(f"plistlib returned a {type(item).__name__}")
 
 
 def from_value(value, format):
@@ -186,11 +225,12 @@ def from_value(value, format):
 def parse(contents):
     try:
         if contents.startswith(b"bplist00"):
-            format, root = Format.binary, BinaryParser(dict_type=UniqueKeys).parse(io.BytesIO(contents))
+            format, root = Format.binary, BinaryParser(len(contents)).parse(io.BytesIO(contents))
         else:
             format, root = Format.xml, plistlib.loads(contents, dict_type=UniqueKeys)
             check_xml(contents)
-        return Document(format, to_value(root, len(contents) + MAX_REPEATED_VALUES))
+        check_values(root, VALUE_SIZE * (len(contents) + MAX_REPEATED_VALUES))
+        return Document(format, to_value(root))
     except RecursionError:
         raise Refusal("it's nested too deeply") from None
     except Exception as error:  # plistlib raises many kinds of exception for damaged input.

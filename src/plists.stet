@@ -4,6 +4,14 @@ import ./value { Format, Value }
 // How deeply values can nest and still cross to or from Python. plists.py has the same number.
 pub const max_levels = 256
 
+// A binary file can refer to one value many times, so a few hundred bytes can stand for billions of
+// values. Without such sharing, a file has fewer values than bytes. plists.py has these numbers
+// too, and holds each list to them by itself.
+pub const max_repeated_values = 1_000_000
+
+// A value's size is this, plus the bytes of its string, its data or its keys.
+pub const value_size = 100
+
 // One property list as it's stored: any that are embedded in it are still bytes.
 pub data Document { format: Format, root: Value }
 pub data Refusal { reason: Text }

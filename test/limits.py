@@ -62,7 +62,11 @@ def expect_copied(value):
         Path(name).write_bytes(binary(root))
     assert run("extract", "before", "after", "--out", "recipe")[0] == 0
     assert run("apply", "recipe", "target", "--out", "copy") == (0, "")
-    assert plistlib.loads(Path("copy").read_bytes()) == {"own": value, "edit": value}
+    copy = plistlib.loads(Path("copy").read_bytes())
+    assert list(copy) == ["own", "edit"] and copy["own"] == value
+
+    # An edit's embedded lists are written afresh, and their arrays are then no longer shared.
+    assert copy["edit"] == value or list(map(plistlib.loads, copy["edit"])) == list(map(plistlib.loads, value))
     os.remove("recipe")
     os.remove("copy")
 
@@ -71,7 +75,7 @@ def check_every_repeat():
     """The limit is on the whole file, whatever is repeated and however it's done."""
     for repeat in WAYS_TO_REPEAT.values():
         for payload in PAYLOADS.values():
-            expect_refusal(binary(repeat(payload, 21)), TOO_LARGE)
+            expect_refusal(binary(repeat(payload, 23)), TOO_LARGE)
             expect_copied(repeat(payload, 1))
 
 
@@ -102,7 +106,7 @@ def check_recipe_that_adds_up():
     for folder in ("none", "both"):
         os.mkdir(folder)
     for name in ("a", "b"):
-        Path(f"both/{name}.plist").write_bytes(binary({"k": WAYS_TO_REPEAT["embedded"](PAYLOADS["values"], 12)}))
+        Path(f"both/{name}.plist").write_bytes(binary({"k": binary(["x" * 10_000] * 6000)}))
     outcome = run("extract", "none", "both", "--out", "recipe")
     assert outcome == (1, f"prefcopy: the recipe can't be written: {TOO_LARGE}\n"), outcome
 
