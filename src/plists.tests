@@ -43,6 +43,10 @@ test "binary keeps what XML can't hold" {
   expect Plists.write(Document { format: :xml, root }) fails Refusal { .. }
 }
 
+test "the distant past is read from XML too" {
+  expect Plists.parse(xml("<date>0000-12-30T00:00:00Z</date>")).root == date(-63_114_076_800.0)
+}
+
 test "XML that plistlib would read only in part is refused" {
   body = each(
     "",
