@@ -1,4 +1,5 @@
 // These tests call the real plistlib.
+import time
 import ./samples { date, dictionary, real, xml }
 
 test "each XML element is read as its own type" {
@@ -45,6 +46,17 @@ test "binary keeps what XML can't hold" {
 
 test "the distant past is read from XML too" {
   expect Plists.parse(xml("<date>0000-12-30T00:00:00Z</date>")).root == date(-63_114_076_800.0)
+}
+
+type Day = Int where 0 <= it < 366
+
+test "every date that XML can spell is read as that moment" (day: Day, second: u16) {
+  year = each("0000", "0001", "1900", "2000", "2001", "4001", "9998")
+  new_year = time.parse("{year}-01-01T00:00:00Z") else panic("a valid date")
+  moment = new_year + 24h * day + 1s * Int(second)
+  seconds_from_2001 = F64(moment.seconds() - 978_307_200)
+  expect Plists.parse(xml("<date>{moment}</date>".replace(".000", ""))).root
+    == date(seconds_from_2001)
 }
 
 test "XML that plistlib would read only in part is refused" {
