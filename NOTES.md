@@ -50,7 +50,7 @@
 - A changed file is written afresh, so it loses its XML comments and layout, and 32-bit reals are
   stored in 64 bits. As XML requires, a literal CR or CR LF in it is read as LF.
 - A file, embedded list or recipe that should be XML is written in binary if plistlib's XML can't
-  hold one of its values, such as a UID, a carriage return or a fraction of a second.
+  hold one of its values, such as a UID, a carriage return, a fraction of a second or the year 0.
 - A property list is refused if it nests over 256 levels, which is all that can cross from Python, or
   if its shared references expand to a million more values than it has bytes. Every 100 bytes of
   strings, keys or data count as one more value. A recipe uses two levels for each key of a path.

@@ -39,7 +39,8 @@ test "a changed file keeps the bytes of its unchanged lists, and the order of it
 }
 
 test "a value that XML would change or can't hold is written in binary" {
-  root: Value = each(:string("a\rb"), :string("\0"), date(0.5), :uid(1), :null)
+  root: Value =
+    each(:string("a\rb"), :string("\0"), date(0.5), date(-63_114_076_800.0), :uid(1), :null)
   expect decode(encode(:xml, root, none)) == :embedded(:binary, root)
 }
 

@@ -35,7 +35,7 @@ class RawFloat:
     """A real or a date, as a binary file stores it.
 
     Left to itself, plistlib rounds dates to microseconds, can't read Apple's "distant past", and
-    writes -0.0 as 0.0 if a file has both. The two classes below prevent that.
+    writes -0.0 as 0.0 if a file has both. The parsers and the writer below prevent that.
     """
 
     marker: bytes
@@ -73,6 +73,16 @@ class BinaryParser(plistlib._BinaryPlistParser):
         if b"\x15" <= marker <= b"\x1f":
             raise ValueError("an integer has over 16 bytes")
         return super()._read_object(ref)
+
+
+class XmlParser(plistlib._PlistParser):
+    def end_date(self):
+        text = self.get_data()
+        if text.startswith("0000"):  # Python has no year 0, but the calendar repeats after 400 years.
+            since_epoch = plistlib._date_from_string("0400" + text[4:]) - EPOCH.replace(year=EPOCH.year + 400)
+        else:
+            since_epoch = plistlib._date_from_string(text) - EPOCH
+        self.add_object(RawFloat(DATE_MARKER, bits_of(since_epoch.total_seconds())))
 
 
 class BinaryWriter(plistlib._BinaryPlistWriter):
@@ -190,8 +200,6 @@ def to_value(item):
             return Value.real(bits) if marker == REAL_MARKER else Value.date(bits)
         case float():
             return Value.real(bits_of(item))
-        case datetime():
-            return Value.date(bits_of((item - EPOCH).total_seconds()))
         case bytes():
             return Value.bytes(item)
         case plistlib.UID():
@@ -226,9 +234,11 @@ def parse(contents):
     try:
         if contents.startswith(b"bplist00"):
             format, root = Format.binary, BinaryParser(len(contents)).parse(io.BytesIO(contents))
-        else:
-            format, root = Format.xml, plistlib.loads(contents, dict_type=UniqueKeys)
+        elif plistlib._is_fmt_xml(contents):
+            format, root = Format.xml, XmlParser(dict_type=UniqueKeys).parse(io.BytesIO(contents))
             check_xml(contents)
+        else:
+            raise plistlib.InvalidFileException
         check_values(root, VALUE_SIZE * (len(contents) + MAX_REPEATED_VALUES))
         return Document(format, to_value(root))
     except RecursionError:
