@@ -376,6 +376,16 @@ test "a folder's copy has the files that the recipe names, and twice equals once
   })
 }
 
+test "a file that was extracted from can be copied, though its name has a line break"
+    with scenarios {
+  with_folders(() => {
+    write_file("after/a\nb.plist", plist(pinned))
+    expect run_command("{extract_command} --out recipe").exit_code == 0
+    expect run_command("apply recipe target --out copy").exit_code == 0
+    expect documents.decode(contents_of("copy/a\nb.plist")) == documents.decode(plist(pinned))
+  })
+}
+
 test "one conflict stops the whole folder" with scenarios {
   with_folder_recipe(() => {
     write_file("target/ByHost/saver.plist", "<plist><array/></plist>")
