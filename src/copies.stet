@@ -51,7 +51,11 @@ fn copy_folder(change: Change?, target: Path, out: Path) -> List<FileCopy> {
     }
   }
 
-  options = system.TreeOptions { max_total_bytes: copies.sum(copied => copied.contents.size) }
+  options = system.TreeOptions {
+    max_total_bytes: copies.sum(copied => copied.contents.size),
+    allow_control_chars: true,  // A snapshot's files can have any name.
+  }
+
   file_trees.save_tree_with(out, options, tree => {
     for copied in copies {
       tree.add_file(copied.name, fill: add => add(copied.contents))
