@@ -47,7 +47,8 @@ or is in both snapshots, is judged key by key.
   that's the same in both.
 - The printed list has a line for each step of the recipe, a `left out:` line for each other change
   that was found, and no others but `no changes to copy`. The recipe that's handed on to be saved is
-  the one that's listed.
+  the one that's listed, and with `--out`, a run that succeeds has saved it.
+- A request is refused exactly when no change is at or inside it.
 - Applying a recipe makes all of its changes, and is refused exactly when it has changes inside
   something that isn't a dictionary. Writing the copy can still be refused after that.
 - Applying a recipe twice equals applying it once.
@@ -71,7 +72,7 @@ src/guarantees.stet has the claims that join extracting to applying.
 - That the recipe's file reads back with the same steps, and that no step is listed twice.
 - How a line is worded. It gives only the size of an array, a dictionary or data, so read the recipe
   to see what's in one.
-- Typed paths, refusing a request that matches no change, which files of a folder are read and
-  copied, and that the snapshots and requests on the command line are the ones that are used.
+- Typed paths, which files of a folder are read and copied, and that the snapshots, requests, recipe
+  and target on the command line are the ones that are used.
 - That those library calls overwrite nothing, and that a recipe or a copy is whole or missing after
   a crash or a disk fault.

@@ -61,7 +61,12 @@ pub fn extract(before: Value, after: Value, filter: Filter) -> Extraction {
     }
   }
 
-  claim if filter.requested.is_empty() { succeeds }
+  // It's refused exactly when a request has no change at or inside it.
+  claim succeeds == every request in filter.requested {
+    any path: [Text] {
+      request.is_prefix_of(path) and step_at(differences.between(before, after), path) is not none
+    }
+  }
 
   found = differences.between(before, after)
   prove every path: [Text] {

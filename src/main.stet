@@ -59,6 +59,8 @@ fn extract(before: Path, after: Path, idle: [Path], include: [Text], out: Path?)
     last Recipe.encode returned encoded and saved == encoded
   }
 
+  claim if succeeds and out is not none { io.save_new_private returned _ }
+
   claim if succeeds {
     last extraction.extract returned extracted and io.printed() == joined_lines(extracted.listing())
   }
