@@ -13,6 +13,19 @@
   idle?** Yes, since copying the key would create a value that changed while idle. So if an app
   first writes its file between two idle snapshots, all its edits are listed as left out, and
   `--include` with the file's name brings them back.
+- **Should XML be read as plistlib reads it, or as Apple's own parser does?** As plistlib does, since
+  the spec names it. So a literal carriage return in an untouched string becomes a line feed in a
+  changed copy, and a file with a literal escape character is refused. macOS is thought to write and
+  keep both, which hasn't been tried on a Mac. Binary files have neither problem.
+- **Is a keyed archive that's only encoded another way a change?** Yes, so it replaces the target's
+  though nobody edited it, or is left out if that happened while idle. The alternative is to compare
+  the objects that it stands for, which plistlib doesn't rebuild.
+- **Should removing a dictionary also remove the keys that only the target has in it?** It does. The
+  alternative is to remove just BEFORE's keys, and leave the dictionary if any others remain.
+- **Is a 32-bit real a type of its own?** No. An untouched one keeps its exact number, but is stored
+  in 64 bits in a changed file. XML has only one kind of real.
+- **Should the list show what's in an array, a dictionary or data that's set whole?** It gives just
+  the size, so a path to a private file can get into a recipe without being listed.
 
 ## Rules that must always hold
 1. A value that changed during the idle snapshots is left out, unless I asked for it.

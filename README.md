@@ -28,7 +28,8 @@ more while you change nothing on purpose, one before your edits and one after. e
 - The recipe is a property list that you can edit. Each change in it has `set`, `remove`, or more
   changes `inside`.
 - An array or a keyed archive is one value, which is copied whole or left out whole.
-- The exit code is 0 for success, 1 for a failure and 2 for a wrong command line.
+- The exit code is 0 for success, 1 for a failure and 2 for a wrong command line. It's 101 if the
+  list can't be printed, though the recipe or the copy has been saved by then.
 
 NOTES.md has the finer rules.
 
@@ -60,12 +61,13 @@ src/guarantees.stet has the claims that join extracting to applying.
 
 ## What's checked at run time
 - Each property list that plistlib writes is read back, and is used only if every value and type is
-  the same.
+  the same. A whole recipe or copy is also read back, so it's within the limits on size and depth.
 - The program can write only at `--out`, and the Python has no access to your files or the network.
 
 ## What's only tested
 - Reading property lists and opening the embedded ones, and looking up a key in a dictionary or an
   embedded list, which the claims share with the code.
+- That a file is refused if it would be read only in part, or is past the limits in NOTES.md.
 - Twice equals once for the bytes of a file. An untouched file or embedded list keeps its exact
   bytes, and a changed one its format unless XML can't hold it. The drawn files have lists embedded
   in arrays and in each other, and values that turn XML into binary.
