@@ -61,7 +61,7 @@ src/guarantees.stet has the claims that join extracting to applying.
 
 ## What's checked at run time
 - Each property list that plistlib writes is read back, and is used only if every value and type is
-  the same. A whole recipe or copy is also read back, so it's within the limits on size and depth.
+  the same. A whole recipe or copy also has to be within the limits on size and depth.
 - The program can write only at `--out`, and the Python has no access to your files or the network.
 
 ## What's only tested

@@ -7,9 +7,11 @@ const max_total_levels = 1024
 
 // Returns an `:embedded` value, or `:bytes` for a keyed archive. An archive's objects refer to each
 // other by position, so it only makes sense as a whole.
-pub fn decode(contents: [u8]) -> Value {
+pub fn decode(contents: [u8]) -> Value { open_file(contents, Plists.parse(contents)) }
+
+fn open_file(contents: [u8], take document: Document) -> Value {
   var room = plists.value_size * (contents.size + plists.max_repeated_values)
-  open_list(contents, Plists.parse(contents), edit room) catch TooDeep(_) {
+  open_list(contents, document, edit room) catch TooDeep(_) {
     fail Refusal { reason: "it's nested too deeply" }
   }
 }
@@ -56,12 +58,13 @@ fn open_embedded(edit value: Value, edit room: Int) {
 // Returns the bytes of a property list. `original` is what they replace: each list in it that
 // hasn't changed keeps its exact bytes, the outermost one included, and keys keep their order.
 pub fn encode(format: Format, root: Value, original: [u8]?) -> List<u8> {
-  contents = encode_list(format, root, original)
-  _ = decode(contents)  // Its lists may be within the limits one by one, and not together.
+  (contents, document) = encode_list(format, root, original)
+  _ = open_file(contents, document)  // Its lists may be within the limits singly, and not together.
   contents
 }
 
-fn encode_list(format: Format, root: Value, original: [u8]?) -> List<u8> {
+// Returns the bytes, and what they read back as.
+fn encode_list(format: Format, root: Value, original: [u8]?) -> (List<u8>, Document) {
   // It would be read back as data, so the same recipe couldn't be applied to it again.
   if is_archive(root) {
     fail Refusal { reason: "the key $archiver would make it a keyed archive" }
@@ -69,7 +72,7 @@ fn encode_list(format: Format, root: Value, original: [u8]?) -> List<u8> {
 
   previous: Document? = if original is some(contents) { try_parse(contents) } else { none }
   document = Document { format, root: close_embedded(root, previous?.root, 1) }
-  if original is some(contents) and previous == document { return contents }
+  if original is some(contents) and previous == document { return (contents, document) }
 
   write_exactly(document) catch Refusal(refusal) {
     if format is :binary { fail refusal }
@@ -90,7 +93,7 @@ fn close_embedded(value: Value, previous: read Value?, level: Int) -> Value {
   match value {
     :embedded(format, root) => {
       original: [u8]? = if previous is some(:bytes(contents)) { contents } else { none }
-      :bytes(encode_list(format, root, original))
+      :bytes(encode_list(format, root, original).0)
     }
     :array(items) => :array(List.filled_by(items.size, at => {
       previous_item: read Value? = if previous is some(:array(had)) { had.get(at) } else { none }
@@ -117,11 +120,11 @@ fn close_embedded(value: Value, previous: read Value?, level: Int) -> Value {
 
 // plistlib's XML silently drops a carriage return or a fraction of a second, so nothing that it
 // writes is used until it has read back the same.
-fn write_exactly(document: Document) -> List<u8> {
+fn write_exactly(take document: Document) -> (List<u8>, Document) {
   contents = Plists.write(document)
   if Plists.parse(contents) != document {
     fail Refusal { reason: "writing it would change one of its values" }
   }
 
-  contents
+  (contents, document)
 }
