@@ -49,7 +49,7 @@ or is in both snapshots, is judged key by key.
 - The printed list has a line for each step of the recipe, a `left out:` line for each other change
   that was found, and no others but `no changes to copy`. The recipe that's handed on to be saved is
   the one that's listed, and with `--out`, a run that succeeds has saved it.
-- A request is refused exactly when no change is at or inside it.
+- A request is refused exactly when none of the changes that were found is at or inside its path.
 - Applying a recipe makes all of its changes, and is refused exactly when it has changes inside
   something that isn't a dictionary. Writing the copy can still be refused after that.
 - Applying a recipe twice equals applying it once.
