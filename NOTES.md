@@ -1,49 +1,36 @@
 # Notes
 
 ## Open questions about the spec
-- **Should an edit inside an array be copied by itself?** Item 3 here needn't be item 3 on another
-  machine, so an array is one value: it's copied whole, or left out whole if any of it changed while
-  idle. "Embedded lists" is read as embedded property lists.
-- **Does requesting a value copy it even if BEFORE and AFTER agree on it?** No. A request only lifts
-  the idle filter, and one that matches no change is refused, since it's probably mistyped.
-- **Is a brand-new key churn, if other keys of its dictionary came and went while idle?** No, since
-  most preferences have no key until they're first set. So a list of recent files that's keyed by
-  file name can get into a recipe. `extract` lists it, and it can be deleted from the recipe.
-- **Is a brand-new key churn, if its dictionary or file itself came, went or changed type while
-  idle?** Yes, since copying the key would create a value that changed while idle. So if an app
-  first writes its file between two idle snapshots, all its edits are listed as left out, and
-  `--include` with the file's name brings them back.
-- **Should XML be read as plistlib reads it, or as Apple's own parser does?** As plistlib does, since
-  the spec names it. So a literal carriage return in an untouched string becomes a line feed in a
-  changed copy, and a file with a literal escape character is refused. macOS is thought to write and
-  keep both, which hasn't been tried on a Mac. Binary files have neither problem.
-- **Is a keyed archive that's only encoded another way a change?** Yes, so it replaces the target's
-  though nobody edited it, or is left out if that happened while idle. The alternative is to compare
-  the objects that it stands for, which plistlib doesn't rebuild.
-- **Should removing a dictionary also remove the keys that only the target has in it?** It does. The
-  alternative is to remove just BEFORE's keys, and leave the dictionary if any others remain.
-- **Is a 32-bit real a type of its own?** No. An untouched one keeps its exact number, but is stored
-  in 64 bits in a changed file. XML has only one kind of real.
-- **Should the list show what's in an array, a dictionary or data that's set whole?** It gives just
-  the size, so a path to a private file can get into a recipe without being listed.
+- **Does requesting a value inside a new item also add the item, if it came or went while idle?** No.
+  Only a request at or around the item does. The value goes to a target that has the item already,
+  and is skipped for others.
+- **What if BEFORE has a string or the like on the way to an `--items` PATH?** It's refused. The
+  dictionary that replaced it would go whole, and take the place of the target's items.
+- **Does an array that an idle snapshot lacks count as empty there, as it does in BEFORE?** No. As
+  with a dictionary, if it came, went or changed type while idle, all its items are left out.
 
 ## Rules that must always hold
-1. A value that changed during the idle snapshots is left out, unless I asked for it.
+1. A value that changed during the idle snapshots is left out, unless I asked for it. That holds
+   inside an array's items too.
 2. The recipe has the other edits that I made between BEFORE and AFTER, and nothing that I didn't.
-3. Applying a recipe twice equals applying it once.
+3. Applying a recipe twice equals applying it once, so I never get an item twice.
 4. A value that the recipe doesn't touch keeps its contents and its type. True never becomes 1.
 5. None of my files is overwritten, and a run that fails leaves no half-made copy.
+6. The target's items that the recipe doesn't name, unnamed ones too, keep their contents, their
+   types and their order.
 
 ## Other rules
 - Idle snapshots are compared only with each other. To count BEFORE as one, pass it as `--idle` too.
+- A request only lifts the idle filter. One that matches no change is refused.
 - One idle snapshot is refused, and none gets a warning. So does a changed file that BEFORE has and
   no idle snapshot does.
 - A value or a file that appears, disappears or changes type while idle has changed, and so has
   every path inside it. Requesting one of those paths creates the dictionaries that lead to it.
+- Any other brand-new key isn't churn, even if keys beside it came and went while idle.
 - The order of keys is never a change, and nor is how a dictionary is stored: inline, XML or binary.
   That holds inside arrays too. Nor is the format of any other embedded list or file a change.
 - A new dictionary is added key by key. One that's removed, or replaced by another type, goes whole,
-  or is left out whole if anything in it changed while idle.
+  with any keys that only the target has, or is left out whole if anything in it changed while idle.
 - A dictionary or a file that the target lacks is created the way that AFTER stores it, unless the
   recipe only removes from it. One that the target has stays stored the target's way, even if it's
   set whole. What's inside a value that's set whole is stored as in AFTER.
@@ -57,11 +44,13 @@
   or is behind one, has no changes, and in an idle snapshot it counts as missing. In a target, it's
   refused if the recipe names it.
 - A damaged file stops the run, except in a folder where BEFORE and AFTER have the same bytes for
-  it, or where the recipe doesn't name it. Data that can't be read as a property list is just data.
+  it and no `--items` names it, or where the recipe doesn't name it. Data that can't be read as a
+  property list is just data.
 - A file or a recipe counts as damaged if plistlib would pass over part of it: a key that's in one
   dictionary twice, stray text, an unknown entity such as `&nbsp;`, or data that isn't base64.
 - A changed file is written afresh, so it loses its XML comments and layout, and 32-bit reals are
-  stored in 64 bits. As XML requires, a literal CR or CR LF in it is read as LF.
+  stored in 64 bits. XML is read as plistlib reads it, so a literal CR or CR LF becomes LF, and a
+  file with a literal escape character is refused.
 - A file, embedded list or recipe that should be XML is written in binary if plistlib's XML can't
   hold one of its values, such as a UID, a carriage return, a fraction of a second or the year 0.
 - A property list is refused if it nests over 256 levels, which is all that can cross from Python, or
@@ -70,3 +59,29 @@
 - An embedded list that's past those limits by itself is just data. The others count toward their
   file's values, and with them it may nest 1,024 levels. A recipe or a copy has the same limits.
 - Recipes and copies can be read only by their owner.
+
+## Rules for the arrays that `--items` names
+- The first `=` divides PATH from KEY, and `\u{3d}` spells one in a key. The same PATH twice, however
+  it's spelled, is a wrong command line. A bad escape is a failure, as it is for `--include`.
+- A PATH is refused if AFTER has no array there, if BEFORE has something else, or if it leads through
+  an array. So is a name that's in the array twice in any snapshot. That holds in a file that hasn't
+  changed, too.
+- An array that BEFORE lacks counts as empty there. How the array is stored is never a change.
+- An item that's in both snapshots is compared key by key, and one that's gone is removed.
+- A new item goes at the front if AFTER has named items that BEFORE had, and it precedes them all.
+  Otherwise it goes at the end. Its keys are listed after it, its name included.
+- BEFORE's items are listed in BEFORE's order, then new ones in AFTER's.
+- Churn is judged by name, and moving isn't churn. An item that came or went while idle is left out,
+  and so is the removal of one in which anything churned. A new item goes without its churned values.
+- A new order among the items that both snapshots have isn't copied, and gets a warning. Unnamed items
+  are never copied, and get a warning if BEFORE's and AFTER's differ, taken in order.
+- New items reach the target in the recipe's order. One that the target already has stays in its
+  place, and gets the recipe's values key by key.
+- Only `add` creates an item. Other changes inside a missing one are skipped, and it's listed once as
+  `skipped:` after the files' lines, even if its whole file is missing. Removing it is silent.
+- A file with skipped changes that stays the same is reported as `unchanged`.
+- A missing array is created only to add an item, stored as in AFTER. An existing one stays stored
+  the target's way, even if it's left empty.
+- A target is refused if it has something else at PATH, or has a name twice that the recipe uses.
+- An edited recipe is refused if it would change or remove an item's name, or add an item without its
+  name, whether or not the target has that item.
