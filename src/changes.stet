@@ -1,4 +1,5 @@
 // What a recipe does to a value. Changes nest as dictionaries do, so no two of them can overlap.
+import ./items
 import ./value { Format, KeyPath, Value, child_of, entries_of, format_of, value_at }
 
 pub type Change =
@@ -8,9 +9,26 @@ pub type Change =
   // unless all the changes are removals. With no changes, this only makes sure that the dictionary
   // exists.
   | inside(format: Format?, changes: Map<Text, Change>)
+  // Changes some items of an array, each by the name that it has at `key`. A missing array is
+  // created, as bytes if there's a format, only if an item is added.
+  | items(format: Format?, key: KeyPath, changes: Map<Text, Change>)
+  // Changes an item as `inside` does, and creates it if the array lacks it. An item that's its own
+  // name has no changes.
+  | add(place: Place, format: Format?, changes: Map<Text, Change>)
 
-// The recipe has changes inside something that isn't a dictionary here.
-pub data Conflict { path: KeyPath }
+pub type Place = front | end
+
+// Why a change can't be made at `path`.
+pub data Conflict { path: KeyPath, problem: Problem }
+
+pub table Problem | text: Str {
+  not_dictionary  | "isn't a dictionary, but the recipe has changes inside it"
+  not_array       | "isn't an array, but the recipe has changes to its items"
+  repeated_name   | "is in its array twice"
+  renamed         | "wouldn't have that name after the recipe's changes to it"
+}
+
+pub fn Conflict.under(self, key: Str) -> Conflict { Conflict { ..self, path: [key] + @path } }
 
 // A step is a change that holds no others.
 pub fn Change.is_step(self) -> Bool {
@@ -41,8 +59,10 @@ pub spec fn is_applied(change: Change, value: Value?) -> Bool {
   match change {
     :set(wanted) => value is some(found) and identical_but_for_storage(found, wanted)
     :remove => value is none
-    :inside(_, changes) => (entries_of(value) is not none or (value is none and changes.size > 0))
+    :inside(_, changes) | :add(_, _, changes) => (entries_of(value) is not none
+        or (value is none and changes.size > 0))
       and every key, inner in changes { is_applied(inner, child_of(value, key)) }
+    :items(_, _, _) => false
   }
 }
 
@@ -75,10 +95,11 @@ pub fn apply(change: Change, current: read Value?) -> Value? {
   match change {
     :set(wanted) => in_place_of(current, wanted)
     :remove => none
-    :inside(format, changes) => {
+    :items(format, key, changes) => items.apply(format, key, changes, current)
+    :inside(format, changes) | :add(_, format, changes) => {
       var entries = Map<Text, Value>()
       if current is not none {
-        entries = entries_of(current) else fail Conflict { path: [] }
+        entries = entries_of(current) else fail Conflict { path: [], problem: :not_dictionary }
       }
 
       spec original = entries
@@ -105,7 +126,7 @@ pub fn apply(change: Change, current: read Value?) -> Value? {
 
         invariant if is_applied(change, current) { identical(entries, original) }
 
-        changed = apply(inner, entries.get(key)) catch e { fail Conflict { path: [key] + e.path } }
+        changed = apply(inner, entries.get(key)) catch e { fail e.under(key) }
         if changed is some(child) { entries[key] = child } else { entries.swap_remove(key) }
       }
 

@@ -33,5 +33,5 @@ test "a missing dictionary isn't created just to remove from it" {
 test "a value that's in the way is reported and not replaced" {
   change = inside([("a", inside([("b", inside([("c", :set(:null))]))]))])
   current = dictionary([("a", dictionary([("b", :string("mine"))]))])
-  expect apply(change, current) fails Conflict { path: ["a", "b"] }
+  expect apply(change, current) fails Conflict { path: ["a", "b"], problem: :not_dictionary }
 }

@@ -94,7 +94,7 @@ fn changed_copy(change: read Change?, original: [u8]?, name: Str) -> FileCopy? {
 
 fn conflict_text(conflict: Conflict) -> Text {
   place = if conflict.path.is_empty() { "its top level" } else { key_paths.show(conflict.path) }
-  "{place} isn't a dictionary, but the recipe has changes inside it"
+  "{place} {conflict.problem.text}"
 }
 
 fn to_contents(value: Value?, original: [u8]?) -> List<u8> {

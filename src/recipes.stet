@@ -1,7 +1,7 @@
 // The recipe's file, which is a property list itself, so that each value in it carries its type.
-import ./changes { Change }
+import ./changes { Change, Place }
 import ./documents
-import ./value { Format, Value }
+import ./value { Format, KeyPath, Value }
 
 const version_key = "prefcopy recipe"
 const version = 1
@@ -30,18 +30,47 @@ fn to_value(recipe: Recipe) -> Value {
 
 fn change_to_value(change: Change) -> Value {
   var fields = Map<Text, Value>()
+  put_change(edit fields, change)
+  :dictionary(fields)
+}
+
+fn put_change(edit fields: Map<Text, Value>, change: Change) {
   match change {
     :set(value) => fields["set"] = value
     :remove => fields["remove"] = :boolean(true)
     :inside(format, changes) => {
-      if format is some(chosen) { fields["stored as"] = :string(chosen.name) }
+      put_format(edit fields, format)
+      fields["inside"] = changes_to_value(changes)
+    }
+    :items(format, key, changes) => {
+      put_format(edit fields, format)
+      fields["named by"] = :array(key.map(part => Value.string(part)))
 
-      var inside = Map<Text, Value>()
-      for key, inner in changes { inside[key] = change_to_value(inner) }
-      fields["inside"] = :dictionary(inside)
+      // Their order matters, so they aren't in a dictionary, whose keys an editor may sort.
+      fields["items"] = :array(changes.map((name, inner) => item_to_value(name, inner)))
+    }
+    :add(place, format, changes) => {
+      fields["add"] = :string(place.name)
+      put_format(edit fields, format)
+      if not changes.is_empty() { fields["inside"] = changes_to_value(changes) }
     }
   }
+}
 
+fn put_format(edit fields: Map<Text, Value>, format: Format?) {
+  if format is some(chosen) { fields["stored as"] = :string(chosen.name) }
+}
+
+fn changes_to_value(changes: Map<Text, Change>) -> Value {
+  var inside = Map<Text, Value>()
+  for key, inner in changes { inside[key] = change_to_value(inner) }
+  :dictionary(inside)
+}
+
+fn item_to_value(name: Str, change: Change) -> Value {
+  var fields = Map<Text, Value>()
+  fields["name"] = :string(name)
+  put_change(edit fields, change)
   :dictionary(fields)
 }
 
@@ -71,19 +100,67 @@ fn change_from_value(value: Value) -> Change {
     return :remove
   }
 
+  if fields.get("items") is some(:array(items)) {
+    allow_only(fields, ["items", "named by", "stored as"])
+    return :items(format_in(fields), name_key_in(fields), items_from_values(items))
+  }
+
+  changes = changes_in(fields)
+  allow_only(fields, ["inside", "stored as"])
+  :inside(format_in(fields), changes)
+}
+
+fn changes_in(fields: Map<Text, Value>) -> Map<Text, Change> {
   some(:dictionary(inside)) = fields.get("inside") else fail BadRecipe {
     reason: "a change needs \"set\", a true \"remove\" or a dictionary \"inside\"",
   }
 
-  allow_only(fields, ["inside", "stored as"])
   var changes = Map<Text, Change>()
   for key, inner in inside { changes[key] = change_from_value(inner) }
-  if not fields.has("stored as") { return :inside(none, changes) }
+  changes
+}
 
-  format = Format.from_name(text_in(fields, "stored as"))
+fn items_from_values(items: [Value]) -> Map<Text, Change> {
+  var changes = Map<Text, Change>()
+  for item in items {
+    :dictionary(fields) = item else fail BadRecipe { reason: "an item isn't a dictionary" }
+    name = text_in(fields, "name")
+    if changes.has(name) {
+      fail BadRecipe { reason: "the item \"{name}\" is listed twice" }
+    }
+
+    changes[name] = item_change_in(fields.filter((key, _) => key != "name"))
+  }
+
+  changes
+}
+
+fn item_change_in(take fields: Map<Text, Value>) -> Change {
+  if not fields.has("add") { return change_from_value(:dictionary(fields)) }
+
+  allow_only(fields, ["add", "inside", "stored as"])
+  place = Place.from_name(text_in(fields, "add"))
+    else fail BadRecipe { reason: "\"add\" has to be front or end" }
+
+  :add(place, format_in(fields), if fields.has("inside") { changes_in(fields) } else { Map() })
+}
+
+fn name_key_in(fields: Map<Text, Value>) -> KeyPath {
+  problem = BadRecipe { reason: "\"named by\" needs an array of strings" }
+  some(:array(parts)) = fields.get("named by") else fail problem
+  var key = List<Text>()
+  for part in parts {
+    :string(text) = part else fail problem
+    key.push(text)
+  }
+
+  key
+}
+
+fn format_in(fields: Map<Text, Value>) -> Format? {
+  if not fields.has("stored as") { return none }
+  Format.from_name(text_in(fields, "stored as"))
     else fail BadRecipe { reason: "\"stored as\" has to be xml or binary" }
-
-  :inside(format, changes)
 }
 
 // People edit recipes, and a key that was mistyped mustn't be skipped.

@@ -1,5 +1,5 @@
 import ./differences
-import ./samples { Sketch, date, inside, xml }
+import ./samples { Sketch, add_string, add_tile, by_name, date, inside, xml }
 
 fn with_change(change: Str) -> List<u8> {
   xml(
@@ -57,4 +57,48 @@ test "other files and other versions are refused" {
   expect decode(each(concat(["text"]), xml("<dict/>"), xml("<array/>"), newer)) fails BadRecipe {
     ..,
   }
+}
+
+test "changes to items read back, in their order" {
+  tiles = by_name(
+    ["id"],
+    [
+      ("z", add_tile("z", :front)),
+      ("b", :remove),
+      ("y", inside([("badge", :set(:null))], :xml)),
+      ("a", :add(:end, :binary, Map.of_pairs([("id", :set(:string("a")))]))),
+    ],
+    :binary,
+  )
+  recipe = Recipe { scope: :file, change: each(tiles, by_name([], [("de", add_string(:end))])) }
+  expect decode(recipe.encode()) == recipe
+  expect decode(recipe.encode()).encode() == recipe.encode()
+}
+
+fn with_items(items: Str, named_by: Str = "<array/>") -> List<u8> {
+  with_change("<dict><key>named by</key>{named_by}<key>items</key><array>{items}</array></dict>")
+}
+
+const named_de = "<key>name</key><string>de</string>"
+const at_the_end = "<key>add</key><string>end</string>"
+
+test "changes to items that were written by hand are read" {
+  expect decode(with_items("<dict>{named_de}{at_the_end}</dict>")).change
+    == by_name([], [("de", add_string(:end))])
+}
+
+test "changes to items that are unclear are refused" {
+  contents = each(
+    with_items("<true/>"),
+    with_items("<dict>{at_the_end}</dict>"),
+    with_items("<dict>{named_de}</dict>"),
+    with_items("<dict>{named_de}<key>add</key><string>middle</string></dict>"),
+    with_items("<dict>{named_de}{at_the_end}<key>remove</key><true/></dict>"),
+    with_items("<dict>{named_de}{at_the_end}<key>inside</key><array/></dict>"),
+    with_items("<dict>{named_de}{at_the_end}</dict>".repeat(2)),
+    with_items("", "<string>id</string>"),
+    with_items("", "<array><true/></array>"),
+    with_change("<dict>{at_the_end}<key>inside</key><dict/></dict>"),
+  )
+  expect decode(contents) fails BadRecipe { .. }
 }

@@ -1,6 +1,6 @@
 // Short ways to write values in tests.
-import ./changes { Change }
-import ./value { Format, Value }
+import ./changes { Change, Place }
+import ./value { Format, KeyPath, Value }
 
 pub fn dictionary(take entries: List<(Text, Value)>) -> Value { :dictionary(Map.of_pairs(entries)) }
 pub fn real(number: F64) -> Value { :real(number.bits()) }
@@ -9,6 +9,27 @@ pub fn xml(body: Str) -> List<u8> { concat(["<plist>{body}</plist>"]) }
 
 pub fn inside(take changes: List<(Text, Change)>, format: Format? = none) -> Change {
   :inside(format, Map.of_pairs(changes))
+}
+
+pub fn strings(texts: [Str]) -> Value { :array(texts.map(text => Value.string(text))) }
+
+// An item whose name is at the key "id".
+pub fn tile(name: Str, take others: List<(Text, Value)> = []) -> Value {
+  dictionary([("id", :string(name))] + others)
+}
+
+pub fn by_name(
+  take key: KeyPath,
+  take changes: List<(Text, Change)>,
+  format: Format? = none,
+) -> Change {
+  :items(format, key, Map.of_pairs(changes))
+}
+
+pub fn add_string(place: Place) -> Change { :add(place, none, Map()) }
+
+pub fn add_tile(name: Str, place: Place, take others: List<(Text, Change)> = []) -> Change {
+  :add(place, none, Map.of_pairs([("id", :set(:string(name)))] + others))
 }
 
 // A generated value with few keys and leaves, so that two of them often overlap.

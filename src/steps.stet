@@ -50,6 +50,8 @@ pub fn Step.describe(self) -> Text {
     :set(value) => "set {path} to {summary(value)}"
     :remove => "remove {path}"
     :inside(_, _) => "add the dictionary {path}"
+    :items(_, _, _) => "change the items of {path}"
+    :add(place, _, _) => "add {path} at the {place.name}"
   })
 }
 

@@ -20,11 +20,18 @@ pub type Value =
 // The keys that lead to a value, through dictionaries and embedded lists alike.
 pub type KeyPath = List<Text>
 
-// Returns the entries of a dictionary, even if it's stored as bytes. Any other value, an array
-// included, is only ever compared or copied whole.
+// Returns the entries of a dictionary, even if it's stored as bytes.
 pub fn entries_of(value: read Value?) -> read Map<Text, Value>? {
   match try value {
     :dictionary(entries) | :embedded(_, :dictionary(entries)) => entries
+    else => none
+  }
+}
+
+// Returns the items of an array, even if it's stored as bytes.
+pub fn items_of(value: read Value?) -> read List<Value>? {
+  match try value {
+    :array(items) | :embedded(_, :array(items)) => items
     else => none
   }
 }
@@ -40,6 +47,17 @@ pub spec fn value_at(value: Value?, path: [Text]) -> Value? {
   claim if entries_of(value) is none and not path.is_empty() { result is none }
 
   if path.is_empty() { value } else { value_at(child_of(value, path[0]), path[1..]) }
+}
+
+pub fn find(value: read Value?, path: [Text]) -> read Value? {
+  claim identical(result, value_at(value, path))
+
+  if path.is_empty() { value } else { find(try child_of(value, path[0]), path[1..]) }
+}
+
+// An item's name is the string at the path `key` inside it. With an empty path, that's the item.
+pub fn name_of(item: read Value?, key: [Text]) -> Str? {
+  if find(item, key) is some(:string(name)) { name } else { none }
 }
 
 // Do two values have the same contents and types? How a dictionary is stored doesn't count, at any
