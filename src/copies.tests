@@ -86,7 +86,7 @@ fn drawn_case(edit draw: Draw) -> Case? {
 }
 
 fn applied(change: Change, target: [u8]) -> FileCopy {
-  changed_copy(change, target, "target") else panic("a file that exists has a copy")
+  changed_copy(change, target, "target").0 else panic("a file that exists has a copy")
 }
 
 test "applying twice gives the same bytes as applying once" (seed: u64) {

@@ -1,6 +1,6 @@
 // Applies changes to the items of an array, which are found by name and never by position.
 import ./changes { Change, Conflict, Place }
-import ./value { Format, Value, format_of, items_of, name_of }
+import ./value { Format, KeyPath, Value, child_of, format_of, items_of, name_of }
 
 // Returns what the array `current` becomes. A missing one is none.
 pub fn apply(
@@ -114,4 +114,29 @@ fn updated(
 
 fn stored_as(format: Format?, take items: List<Value>) -> Value {
   if format is some(chosen) { :embedded(chosen, :array(items)) } else { :array(items) }
+}
+
+// Returns the paths of the items that `change` has changes inside, but that `current` lacks.
+pub fn skipped(change: Change, current: read Value?) -> List<KeyPath> {
+  var paths = List<KeyPath>()
+  match change {
+    :inside(_, edits) | :add(_, _, edits) => for key, inner in edits {
+      for path in skipped(inner, child_of(current, key)) { paths.push([key] + path) }
+    }
+    :items(_, key, edits) => {
+      items: [Value] = items_of(current) else []
+      had = positions(items, key, edits)
+      for name, inner in edits {
+        item: read Value? = if had.get(name) is some(at) { items[at] } else { none }
+        if item is none and inner is not :add(_, _, _) | :remove {
+          paths.push([name])
+        } else {
+          for path in skipped(inner, item) { paths.push([name] + path) }
+        }
+      }
+    }
+    :set(_) | :remove => {}
+  }
+
+  paths
 }

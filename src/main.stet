@@ -106,9 +106,12 @@ fn apply(recipe_file: Path, target: Path, out: Path) {
     fail Failure { message: "{recipe_file} isn't a recipe: {bad.reason}" }
   }
 
-  for copied in copies.write(recipe, target, out) {
-    Console.print(printf.replace_control_chars("{copied.name}: {copied.outcome.text}"))
+  copied = copies.write(recipe, target, out)
+  for file in copied.files {
+    Console.print(printf.replace_control_chars("{file.name}: {file.outcome.text}"))
   }
+
+  for path in copied.skipped { Console.print("skipped: {key_paths.show(path)}") }
 }
 
 fn warn(message: Str) { _ = report(0, "warning: {message}") }

@@ -8,7 +8,7 @@ import ./changes { Change }
 import ./documents
 import ./drawn { Draw }
 import ./model
-import ./samples { inside }
+import ./samples { add_tile, by_name, dictionary, inside, tile }
 import ./steps { Step }
 import ./value { KeyPath, Value }
 
@@ -434,5 +434,60 @@ test "whatever fails, a folder's copy is whole or missing" with scenarios {
 test "of two runs that write the same copy at once, one wins" with scenarios {
   with_folder_recipe(() => {
     check_concurrent("apply recipe target --out copy", "apply recipe before --out copy")
+  })
+}
+
+fn write_list(path: Str, root: Value) { write_file(path, documents.encode(:xml, root, none)) }
+
+fn apps(take tiles: List<Value>) -> Value { dictionary([("apps", :array(tiles))]) }
+
+fn change_apps(take changes: List<(Text, Change)>) -> Change {
+  inside([("apps", by_name(["id"], changes))], :xml)
+}
+
+test "each skipped item is listed once, after the files, even if its file is missing"
+    with scenarios {
+  with_folders(() => {
+    badge = inside([("badge", :set(:boolean(true))), ("old", :remove)])
+    change = inside([
+      ("a.plist", change_apps([("z", badge), ("here", badge), ("gone", :remove), ("b:\n", badge)])),
+      ("missing.plist", change_apps([("c", badge)])),
+      ("dock.plist", change_apps([("d", inside([("old", :remove)]))])),
+      ("done.plist", change_apps([("here", add_tile("here", :end)), ("gone", :remove)])),
+    ])
+    write_file("recipe", Recipe { scope: :folder, change }.encode())
+    for name in ["a", "done"] { write_list("target/{name}.plist", apps([tile("here")])) }
+    ran = run_command("apply recipe target --out copy")
+    expect ran.exit_code == 0 and ran.stderr == ""
+    expect ran.stdout.lines() == [
+      "a.plist: changed",
+      "dock.plist: unchanged",
+      "done.plist: already as the recipe says",
+      "skipped: a.plist:apps:z",
+      `skipped: a.plist:apps:b\:\u{a}`,
+      "skipped: missing.plist:apps:c",
+      "skipped: dock.plist:apps:d",
+    ]
+    expect read_file("copy/dock.plist") == dock(false, 70)
+    expect read_file("copy/missing.plist") is none
+  })
+}
+
+test "nothing is written if the changes to items don't fit" with scenarios {
+  with_files(() => {
+    write_file("recipe", Recipe { scope: :file, change: change_apps([("a", :remove)]) }.encode())
+    write_list("target", dictionary([("apps", dictionary([]))]))
+    expect run_command("apply recipe target --out copy")
+      == refusal("target: apps isn't an array, but the recipe has changes to its items")
+
+    write_list("target", apps([tile("a"), tile("a")]))
+    expect run_command("apply recipe target --out copy")
+      == refusal("target: apps:a is in its array twice")
+
+    renaming = change_apps([("b", add_tile("c", :end))])
+    write_file("recipe", Recipe { scope: :file, change: renaming }.encode())
+    expect run_command("apply recipe target --out copy")
+      == refusal("target: apps:b wouldn't have that name after the recipe's changes to it")
+    expect read_file("copy") is none
   })
 }
