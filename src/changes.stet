@@ -30,6 +30,18 @@ pub table Problem | text: Str {
 
 pub fn Conflict.under(self, key: Str) -> Conflict { Conflict { ..self, path: [key] + @path } }
 
+// Returns the changes to a dictionary's keys or an array's items.
+pub fn changes_in(change: read Change?) -> read Map<Text, Change>? {
+  match try change {
+    :inside(_, changes) | :items(_, _, changes) | :add(_, _, changes) => changes
+    :set(_) | :remove => none
+  }
+}
+
+pub fn change_of(change: read Change?, key: Str) -> read Change? {
+  (try changes_in(change)).get(key)
+}
+
 // A step is a change that holds no others.
 pub fn Change.is_step(self) -> Bool {
   if self is :inside(_, changes) { changes.is_empty() } else { true }

@@ -90,7 +90,7 @@ fn changed_copy(change: read Change?, original: [u8]?, name: Str) -> (FileCopy?,
   }
 
   if current is none and changed is none { return (none, skipped) }
-  contents = to_contents(changed, original) catch refusal {
+  contents = to_contents(changed, original, wanted) catch refusal {
     fail Failure { message: "{name}: its copy can't be written: {refusal.reason}" }
   }
 
@@ -108,9 +108,9 @@ fn conflict_text(conflict: Conflict) -> Text {
   "{place} {conflict.problem.text}"
 }
 
-fn to_contents(value: Value?, original: [u8]?) -> List<u8> {
+fn to_contents(value: Value?, original: [u8]?, change: Change) -> List<u8> {
   match value {
-    some(:embedded(format, root)) => documents.encode(format, root, original)
+    some(:embedded(format, root)) => documents.encode(format, root, original, change)
     some(:bytes(archive)) if documents.is_property_list(archive) => archive
     else => fail Refusal { reason: "the recipe doesn't leave it a property list" }
   }

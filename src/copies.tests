@@ -4,7 +4,7 @@ import ./drawn { Draw }
 import ./model { plain, starts_with }
 import ./plists { Document, Plists }
 import ./recipes
-import ./samples { dictionary, inside }
+import ./samples { add_tile, by_name, dictionary, inside, tile }
 import ./value { Format, KeyPath }
 
 // Is it a value that XML can hold, as far as those that are drawn go?
@@ -170,4 +170,32 @@ test "a list isn't turned into a keyed archive, which a second run couldn't look
   expect applied(change, target) fails Failure {
     message: "target: its copy can't be written: the key $archiver would make it a keyed archive",
   }
+}
+
+test "items that are pushed along keep their stored bytes and the order of their keys" {
+  blob: Value = :embedded(:xml, dictionary([("k", :boolean(true))]))
+  unnamed = dictionary([("z", blob), ("id", :integer(1))])
+  archive = Value.embedded(:xml, tile("changed", [("$archiver", :string("x"))]))
+  others: List<Value> = [
+    archive,
+    unnamed,
+    :embedded(:xml, tile("twin")),
+    tile("twin", [("z", blob)]),
+    blob,
+  ]
+  (is_added, in_bytes) = (each(false, true), each(false, true))
+  first: Change = if is_added { add_tile("first", :front) } else { :remove }
+  front: List<Value> = if is_added { [tile("first")] } else { [] }
+  gone: List<Value> = if is_added { [] } else { [tile("first")] }
+
+  had: Value = :array(gone + others + [dictionary([("z", blob), ("id", :string("changed"))])])
+  stored: Value = if in_bytes { :embedded(:binary, had) } else { had }
+  target = file_of(:embedded(:binary, dictionary([("list", stored)])))
+  edits = by_name(["id"], [("first", first), ("changed", inside([("n", :set(:integer(1)))]))])
+  copied = applied(inside([("list", edits)]), target).contents
+
+  changed = dictionary([("z", blob), ("id", :string("changed")), ("n", :integer(1))])
+  has: Value = :array(front + others + [changed])
+  expected: Value = if in_bytes { :embedded(:binary, has) } else { has }
+  expect copied == file_of(:embedded(:binary, dictionary([("list", expected)])))
 }

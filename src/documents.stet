@@ -1,6 +1,7 @@
 // Turns a file's bytes into one tree of values, with its embedded property lists opened, and back.
+import ./changes { Change, change_of }
 import ./plists { Document, Plists, Refusal }
-import ./value { Format, Value }
+import ./value { Format, Value, name_of }
 
 // How deeply a file's values can nest, through all of its embedded lists.
 const max_total_levels = 1024
@@ -57,21 +58,32 @@ fn open_embedded(edit value: Value, edit room: Int) {
 
 // Returns the bytes of a property list. `original` is what they replace: each list in it that
 // hasn't changed keeps its exact bytes, the outermost one included, and keys keep their order.
-pub fn encode(format: Format, root: Value, original: [u8]?) -> List<u8> {
-  (contents, document) = encode_list(format, root, original)
+// `change` is what was applied to it, which says how to recognize an array's items that have moved.
+pub fn encode(
+  format: Format,
+  root: Value,
+  original: [u8]?,
+  change: read Change? = none,
+) -> List<u8> {
+  (contents, document) = encode_list(format, root, original, change)
   _ = open_file(contents, document)  // Its lists may be within the limits singly, and not together.
   contents
 }
 
 // Returns the bytes, and what they read back as.
-fn encode_list(format: Format, root: Value, original: [u8]?) -> (List<u8>, Document) {
+fn encode_list(
+  format: Format,
+  root: Value,
+  original: [u8]?,
+  change: read Change?,
+) -> (List<u8>, Document) {
   // It would be read back as data, so the same recipe couldn't be applied to it again.
   if is_archive(root) {
     fail Refusal { reason: "the key $archiver would make it a keyed archive" }
   }
 
   previous: Document? = if original is some(contents) { try_parse(contents) } else { none }
-  document = Document { format, root: close_embedded(root, previous?.root, 1) }
+  document = Document { format, root: close_embedded(root, previous?.root, change, 1) }
   if original is some(contents) and previous == document { return (contents, document) }
 
   write_exactly(document) catch Refusal(refusal) {
@@ -87,34 +99,79 @@ fn try_parse(contents: [u8]) -> Document? {
 }
 
 // Turns each embedded list back into bytes. `previous` is what was stored in the same place.
-fn close_embedded(value: Value, previous: read Value?, level: Int) -> Value {
+fn close_embedded(value: Value, previous: read Value?, change: read Change?, level: Int) -> Value {
   if level > plists.max_levels { fail Refusal { reason: "it's nested too deeply" } }
 
   match value {
     :embedded(format, root) => {
       original: [u8]? = if previous is some(:bytes(contents)) { contents } else { none }
-      :bytes(encode_list(format, root, original).0)
+      :bytes(encode_list(format, root, original, change).0)
     }
-    :array(items) => :array(List.filled_by(items.size, at => {
-      previous_item: read Value? = if previous is some(:array(had)) { had.get(at) } else { none }
-      close_embedded(items[at], previous_item, level + 1)
-    }))
+    :array(items) => {
+      had: [Value] = if previous is some(:array(stored)) { stored } else { [] }
+      if change is some(:items(_, key, _)) {
+        return :array(close_items(items, had, key, change, level + 1))
+      }
+
+      :array(
+        List.filled_by(items.size, at => close_embedded(items[at], had.get(at), none, level + 1))
+      )
+    }
     :dictionary(entries) => {
       var closed = Map<Text, Value>()
       if previous is some(:dictionary(had)) {
         for key, previous_child in had {
           child = entries.get(key) else continue
-          closed[key] = close_embedded(child, previous_child, level + 1)
+          closed[key] = close_embedded(child, previous_child, change_of(change, key), level + 1)
         }
       }
 
       for key, child in entries {
-        if not closed.has(key) { closed[key] = close_embedded(child, none, level + 1) }
+        if not closed.has(key) { closed[key] = close_embedded(child, none, none, level + 1) }
       }
 
       :dictionary(closed)
     }
     else => value
+  }
+}
+
+// Pairs each item with the one in `had` that has its name. Those that share a name, or have none,
+// are still in their old order.
+fn close_items(
+  items: [Value],
+  had: [Value],
+  key: [Text],
+  change: read Change?,
+  level: Int,
+) -> List<Value> {
+  var unpaired = Map<Text?, List<Int>>()
+  for at, stored in reverse had {
+    unpaired.get_or_insert(stored_name(stored, key), []).push(at)
+  }
+
+  items.map(item => {
+    name: Text? = name_of(item, key)
+    at = unpaired.get_or_insert(name, []).pop() else return close_embedded(item, none, none, level)
+    close_embedded(
+      item,
+      had[at],
+      if name is some(known) { change_of(change, known) } else { none },
+      level,
+    )
+  })
+}
+
+// Returns the name that an item has once its embedded lists are opened.
+fn stored_name(stored: Value, key: [Text]) -> Text? {
+  if key.is_empty() { return name_of(stored, key) }
+  match stored {
+    :dictionary(entries) => stored_name(try entries.get(key[0]), key[1..])
+    :bytes(contents) => {
+      root = (try try_parse(contents)).root
+      if root is :dictionary(_) and not is_archive(root) { stored_name(root, key) } else { none }
+    }
+    else => none
   }
 }
 
