@@ -42,19 +42,26 @@ pub fn change_of(change: read Change?, key: Str) -> read Change? {
   (try changes_in(change)).get(key)
 }
 
-// A step is a change that holds no others.
+// A step is a change that holds no others, or the adding of an item, whose keys are further steps.
 pub fn Change.is_step(self) -> Bool {
-  if self is :inside(_, changes) { changes.is_empty() } else { true }
+  match self {
+    :inside(_, changes) => changes.is_empty()
+    :items(_, _, _) => false
+    :set(_) | :remove | :add(_, _, _) => true
+  }
+}
+
+pub fn Change.as_step(self) -> Change {
+  if self is :add(place, format, _) { :add(place, format, Map()) } else { self }
 }
 
 pub spec fn step_at(change: Change?, path: [Text]) -> Change? {
   found = try change
   if path.is_empty() {
-    return if found.is_step() { found } else { none }
+    return if found.is_step() { found.as_step() } else { none }
   }
 
-  :inside(_, changes) = found else return none
-  step_at(changes.get(path[0]), path[1..])
+  step_at(change_of(found, path[0]), path[1..])
 }
 
 // Only the outermost level may be stored another way.
@@ -78,9 +85,10 @@ pub spec fn is_applied(change: Change, value: Value?) -> Bool {
   }
 }
 
-// Is the value at `path` set or removed, or inside one that is, or a dictionary on the way to one?
+// Is the value at `path` set, removed or added, or inside one that's set or removed, or on the way
+// to one? A path goes through an array by an item's name.
 pub spec fn touches(change: Change, path: [Text]) -> Bool {
-  :inside(_, changes) = change else return true
+  changes = changes_in(change) else return true
   path.is_empty() or (changes.get(path[0]) is some(inner) and touches(inner, path[1..]))
 }
 

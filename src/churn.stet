@@ -1,6 +1,6 @@
 // Leaves out the values that change by themselves.
-import ./changes { Change, step_at, touches }
-import ./differences { changed_at, differs }
+import ./changes { Change, changes_in, step_at, touches }
+import ./differences { changed_at, differs, replaced_at }
 import ./value { KeyPath, Value, child_of, entries_of, is_same, same, same_everywhere, value_at }
 
 pub data Filter {
@@ -21,6 +21,21 @@ pub spec fn is_wanted(filter: Filter, path: [Text]) -> Bool {
   is_requested(filter.requested, path) or not changed_while_idle(filter.idle, path)
 }
 
+// An item is added unless it came or went while idle, whatever its values did.
+pub spec fn is_item_wanted(filter: Filter, path: [Text]) -> Bool {
+  opaque
+  is_requested(filter.requested, path)
+    or not any i in 1..filter.idle.size { replaced_at(filter.idle[i - 1], filter.idle[i], path) }
+}
+
+pub spec fn is_step_wanted(filter: Filter, step: Change, path: [Text]) -> Bool {
+  if step is :add(_, _, _) { is_item_wanted(filter, path) } else { is_wanted(filter, path) }
+}
+
+pub spec fn wanted_step(filter: Filter, step: Change?, path: [Text]) -> Change? {
+  if step is some(found) and is_step_wanted(filter, found, path) { step } else { none }
+}
+
 // Is one path at or inside the other?
 pub spec fn overlap(a: [Text], b: [Text]) -> Bool { a.is_prefix_of(b) or b.is_prefix_of(a) }
 
@@ -33,12 +48,14 @@ pub spec fn is_unrequested_churn(filter: Filter, path: [Text]) -> Bool {
   }) and every request in filter.requested { not overlap(request, path) }
 }
 
-pub fn Filter.allows(self, path: [Text]) -> Bool {
-  claim result == is_wanted(self, path)
+pub fn Filter.allows(self, step: Change, path: [Text]) -> Bool {
+  claim result == is_step_wanted(self, step, path)
 
   if @requested.any(request => covers(request, path)) { return true }
   for i in 1..@idle.size {
-    if has_changed(@idle[i - 1], @idle[i], path) { return false }
+    if has_changed(@idle[i - 1], @idle[i], path, counts_keys: step is not :add(_, _, _)) {
+      return false
+    }
   }
 
   true
@@ -50,24 +67,22 @@ pub fn covers(request: [Text], path: [Text]) -> Bool {
   request.size <= path.size and path[..request.size] == request
 }
 
-fn has_changed(first: read Value?, second: read Value?, path: [Text]) -> Bool {
-  claim result == changed_at(first, second, path)
+// `counts_keys` says whether a dictionary at `path` changes when one of its keys does.
+fn has_changed(first: read Value?, second: read Value?, path: [Text], counts_keys: Bool) -> Bool {
+  claim result
+    == if counts_keys { changed_at(first, second, path) } else { replaced_at(first, second, path) }
 
-  if path.is_empty() or entries_of(first) is none or entries_of(second) is none {
-    return not is_same(first, second)
-  }
+  if entries_of(first) is none or entries_of(second) is none { return not is_same(first, second) }
+  if path.is_empty() { return counts_keys and not is_same(first, second) }
 
-  has_changed(child_of(first, path[0]), child_of(second, path[0]), path[1..])
+  has_changed(child_of(first, path[0]), child_of(second, path[0]), path[1..], counts_keys)
 }
 
 // Returns the steps of `change` that the filter allows, or none if there aren't any. `at` is the
 // path that `change` applies to.
 pub fn Filter.keep(self, change: Change, at: [Text]) -> Change? {
   claim every path: [Text] {
-    identical(
-      step_at(result, path),
-      if is_wanted(self, at + path) { step_at(change, path) } else { none },
-    )
+    identical(step_at(result, path), wanted_step(self, step_at(change, path), at + path))
   }
 
   claim every path: [Text] {
@@ -82,31 +97,29 @@ pub fn Filter.keep(self, change: Change, at: [Text]) -> Change? {
     }
   }
 
-  if change is :inside(format, changes) and not changes.is_empty() {
-    var kept = Map<Text, Change>()
+  var kept = Map<Text, Change>()
+  if changes_in(change) is some(changes) {
     for key, inner in changes {
       invariant every done, _ in kept { changes.has(done) and not _rest.has(done) }
       invariant every done, below in changes {
         _rest.has(done) or every path: [Text] {
           identical(
             step_at(kept.get(done), path),
-            if is_wanted(self, at + [done] + path) { step_at(below, path) } else { none },
+            wanted_step(self, step_at(below, path), at + [done] + path),
           )
         }
       }
 
       if @keep(inner, at + [key]) is some(allowed) { kept[key] = allowed }
     }
+  }
 
-    prove every path: [Text] {
-      path.is_empty()
-        or identical(
-          step_at(kept.get(path[0]), path[1..]),
-          if is_wanted(self, at + path) { step_at(change, path) } else { none },
-        )
-    }
-
-    return if kept.is_empty() { none } else { :inside(format, kept) }
+  prove every path: [Text] {
+    path.is_empty()
+      or identical(
+        step_at(kept.get(path[0]), path[1..]),
+        wanted_step(self, step_at(change, path), at + path),
+      )
   }
 
   prove every path: [Text] {
@@ -115,7 +128,16 @@ pub fn Filter.keep(self, change: Change, at: [Text]) -> Change? {
     no_step_overlaps_churn(self, path, at)
   }
 
-  if @allows(at) { change } else { none }
+  if change.is_step() and @allows(change, at) {
+    return if change is :add(place, format, _) { :add(place, format, kept) } else { change }
+  }
+
+  if kept.is_empty() { return none }
+  match change {
+    :items(format, key, _) => :items(format, key, kept)
+    :inside(format, _) | :add(_, format, _) => :inside(format, kept)
+    :set(_) | :remove => none
+  }
 }
 
 proof fn no_step_overlaps_churn(filter: Filter, path: [Text], step: [Text]) {

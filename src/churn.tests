@@ -2,7 +2,7 @@ import ./changes { apply }
 import ./differences
 import ./drawn { Draw }
 import ./model { contents_by_path }
-import ./samples { dictionary, inside }
+import ./samples { add_tile, by_name, dictionary, inside, tile }
 
 fn window(x: Int) -> Value {
   dictionary([("window", :embedded(:binary, dictionary([("x", :integer(x)), ("zoom", :null)])))])
@@ -26,14 +26,14 @@ test "a request brings back a value, or all that's in a dictionary" {
 
 test "a request is matched by whole keys" {
   filter = Filter { idle: [window(1), window(2)], requested: [["win"], ["x"]] }
-  expect not filter.allows(["window", "x"])
+  expect not filter.allows(:remove, ["window", "x"])
 }
 
 test "appearing, disappearing and changing type all count" {
   other = each(dictionary([]), dictionary([("a", :integer(1))]))
   flag = dictionary([("a", :boolean(true))])
   filter = Filter { idle: each([flag, other], [other, flag]), requested: [] }
-  expect not filter.allows(["a"]) and filter.allows(["b"])
+  expect not filter.allows(:remove, ["a"]) and filter.allows(:remove, ["b"])
 }
 
 test "removing a dictionary is left out if something in it changed while idle" {
@@ -61,7 +61,7 @@ test "a value that changed while idle isn't created by a key inside it" {
 
 test "a brand-new key isn't churn, though others came and went beside it" {
   idle: List<Value> = [dictionary([("old", :null)]), dictionary([("newer", :null)])]
-  expect Filter { idle, requested: [] }.allows(["newest"])
+  expect Filter { idle, requested: [] }.allows(:remove, ["newest"])
 }
 
 test "storage is never churn" (seed: u64) {
@@ -88,4 +88,27 @@ test "another machine keeps its own value for whatever changed while idle" (seed
   for path in first.keys() + second.keys() {
     if first.get(path) != second.get(path) { expect has.get(path) == had.get(path) }
   }
+}
+
+// An idle snapshot of an array, as a dictionary of its items by name.
+fn dated(name: Str, date: Int) -> Value {
+  dictionary([(name, tile(name, [("date", :integer(date))]))])
+}
+
+fn new_tile() -> Change {
+  by_name(["id"], [("a", add_tile("a", :end, [("date", :set(:integer(9)))]))])
+}
+
+test "a new item goes without the values that churned in it" {
+  filter = Filter { idle: [dated("a", 1), dated("a", 2)], requested: [] }
+  expect filter.keep(new_tile(), []) == by_name(["id"], [("a", add_tile("a", :end))])
+  expect filter.keep(by_name(["id"], [("a", :remove)]), []) is none
+}
+
+test "an item that came or went while idle is added only if it's requested itself" {
+  idle: List<Value> = each([dated("a", 1), dated("b", 1)], [dated("b", 1), dated("a", 1)])
+  expect Filter { idle, requested: [] }.keep(new_tile(), []) is none
+  expect Filter { idle, requested: [["a"]] }.keep(new_tile(), []) == new_tile()
+  expect Filter { idle, requested: [["a", "date"]] }.keep(new_tile(), [])
+    == by_name(["id"], [("a", inside([("date", :set(:integer(9)))]))])
 }

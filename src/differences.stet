@@ -17,6 +17,15 @@ pub spec fn changed_at(first: Value?, second: Value?, path: [Text]) -> Bool {
   }
 }
 
+// As `changed_at`, but a change inside a dictionary at `path` doesn't count.
+pub spec fn replaced_at(first: Value?, second: Value?, path: [Text]) -> Bool {
+  if path.is_empty() or entries_of(first) is none or entries_of(second) is none {
+    differs(first, second)
+  } else {
+    replaced_at(child_of(first, path[0]), child_of(second, path[0]), path[1..])
+  }
+}
+
 // Was the value at `path` added, removed or replaced by itself, and not as part of something
 // around it? A new dictionary isn't an edit, but each of its other values is.
 pub spec fn is_edit(before: Value?, after: Value?, path: [Text]) -> Bool {

@@ -86,7 +86,7 @@ pub fn extract(before: Value, after: Value, filter: Filter) -> Extraction {
 
   Extraction {
     kept: if found is some(change) { filter.keep(change, []) } else { none },
-    left_out: all_steps.filter(step => not filter.allows(step.path)),
+    left_out: all_steps.filter(step => not filter.allows(step.change, step.path)),
   }
 }
 

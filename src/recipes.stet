@@ -105,12 +105,12 @@ fn change_from_value(value: Value) -> Change {
     return :items(format_in(fields), name_key_in(fields), items_from_values(items))
   }
 
-  changes = changes_in(fields)
+  changes = inner_changes_in(fields)
   allow_only(fields, ["inside", "stored as"])
   :inside(format_in(fields), changes)
 }
 
-fn changes_in(fields: Map<Text, Value>) -> Map<Text, Change> {
+fn inner_changes_in(fields: Map<Text, Value>) -> Map<Text, Change> {
   some(:dictionary(inside)) = fields.get("inside") else fail BadRecipe {
     reason: "a change needs \"set\", a true \"remove\" or a dictionary \"inside\"",
   }
@@ -142,7 +142,11 @@ fn item_change_in(take fields: Map<Text, Value>) -> Change {
   place = Place.from_name(text_in(fields, "add"))
     else fail BadRecipe { reason: "\"add\" has to be front or end" }
 
-  :add(place, format_in(fields), if fields.has("inside") { changes_in(fields) } else { Map() })
+  :add(
+    place,
+    format_in(fields),
+    if fields.has("inside") { inner_changes_in(fields) } else { Map() },
+  )
 }
 
 fn name_key_in(fields: Map<Text, Value>) -> KeyPath {

@@ -1,7 +1,7 @@
 // Lists a change's steps, and words them for a person to review.
 import json
 import printf
-import ./changes { Change, step_at }
+import ./changes { Change, changes_in, step_at }
 import ./key_paths
 import ./value { KeyPath, Value }
 
@@ -32,10 +32,9 @@ fn add_steps(edit steps: List<Step>, change: Change, at: [Text]) {
     step_at(change, path) is none or any step in steps { step.path == at + path }
   }
 
-  if change is :inside(_, changes) and not changes.is_empty() {
+  if change.is_step() { steps.push(Step { path: at, change: change.as_step() }) }
+  if changes_in(change) is some(changes) {
     for key, inner in changes { add_steps(edit steps, inner, at + [key]) }
-  } else {
-    steps.push(Step { path: at, change })
   }
 }
 

@@ -1,4 +1,4 @@
-import ./samples { date, dictionary, inside, real }
+import ./samples { add_string, add_tile, by_name, date, dictionary, inside, real }
 
 test "each step is described with its whole path" {
   change = inside([
@@ -7,6 +7,20 @@ test "each step is described with its whole path" {
   ])
   expect steps_of(change).map(step => step.describe())
     == [`set a\:b:size to integer 1`, `remove a\:b:old`, "add the dictionary new"]
+}
+
+test "a new item is described before its keys" {
+  change = inside([
+    ("apps", by_name(["id"], [("old", :remove), ("new", add_tile("new", :front))])),
+    ("languages", by_name([], [("de", add_string(:end))])),
+    ("same", by_name([], [])),
+  ])
+  expect steps_of(change).map(step => step.describe()) == [
+    "remove apps:old",
+    "add apps:new at the front",
+    `set apps:new:id to "new"`,
+    "add languages:de at the end",
+  ]
 }
 
 test "a key or a string can't break its line or drive the terminal" {
