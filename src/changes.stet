@@ -171,7 +171,7 @@ fn in_place_of(current: read Value?, wanted: Value) -> Value {
   wanted
 }
 
-fn stored_as(format: Format?, take entries: Map<Text, Value>) -> Value {
+pub fn stored_as(format: Format?, take entries: Map<Text, Value>) -> Value {
   if format is some(chosen) {
     :embedded(chosen, :dictionary(entries))
   } else {

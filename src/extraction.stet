@@ -2,6 +2,7 @@
 import ./changes { Change, is_applied, step_at, step_is_applied, touches }
 import ./churn { Filter, covers, is_unrequested_churn, is_wanted }
 import ./differences { changed_at, is_edit }
+import ./named_arrays { NamedArrays }
 import ./steps { Step, steps_of }
 import ./value { KeyPath, Value, value_at }
 
@@ -10,14 +11,15 @@ pub data Extraction { kept: Change?, left_out: List<Step> }
 // A request that no change is at or inside.
 pub data UnmatchedRequest { path: KeyPath }
 
-pub fn extract(before: Value, after: Value, filter: Filter) -> Extraction {
+// The snapshots, the idle ones included, have a dictionary in place of each of the `arrays`.
+pub fn extract(before: Value, after: Value, arrays: NamedArrays, filter: Filter) -> Extraction {
   // **A value that changed while idle is left out unless it's requested,** and no other is.
   claim if succeeds {
     every path: [Text] {
       identical(
         step_at(result.kept, path),
         if is_wanted(filter, path) {
-          step_at(differences.between(before, after), path)
+          step_at(named_arrays.between(before, after, arrays), path)
         } else {
           none
         },
@@ -48,14 +50,14 @@ pub fn extract(before: Value, after: Value, filter: Filter) -> Extraction {
   // Every other step is listed as left out, and no step that's kept is.
   claim if succeeds {
     every step in result.left_out {
-      identical(step_at(differences.between(before, after), step.path), step.change)
+      identical(step_at(named_arrays.between(before, after, arrays), step.path), step.change)
         and step_at(result.kept, step.path) is none
     }
   }
 
   claim if succeeds {
     every path: [Text] {
-      step_at(differences.between(before, after), path) is none
+      step_at(named_arrays.between(before, after, arrays), path) is none
         or step_at(result.kept, path) is not none
         or any step in result.left_out { step.path == path }
     }
@@ -64,11 +66,12 @@ pub fn extract(before: Value, after: Value, filter: Filter) -> Extraction {
   // It's refused exactly when a request has no change at or inside it.
   claim succeeds == every request in filter.requested {
     any path: [Text] {
-      request.is_prefix_of(path) and step_at(differences.between(before, after), path) is not none
+      request.is_prefix_of(path)
+        and step_at(named_arrays.between(before, after, arrays), path) is not none
     }
   }
 
-  found = differences.between(before, after)
+  found = named_arrays.between(before, after, arrays)
   prove every path: [Text] {
     if found is some(change) and step_at(change, path) is some(step) {
       is_applied(step, value_at(after, path))

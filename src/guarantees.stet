@@ -4,16 +4,18 @@ import ./changes { Change, apply, is_applied, step_at, step_is_applied }
 import ./churn { Filter, is_unrequested_churn, is_wanted }
 import ./differences { changed_at, is_edit }
 import ./extraction { extract }
+import ./named_arrays { NamedArrays }
 import ./value { Value, same, same_as_itself, value_at }
 
 // **The target keeps its own value for whatever changed while idle,** or still has none.
 pub proof fn churn_never_reaches_the_target(
   before: Value,
   after: Value,
+  arrays: NamedArrays,
   filter: Filter,
   target: Value?,
 ) {
-  claim if extract(before, after, filter) returns found
+  claim if extract(before, after, arrays, filter) returns found
       and found.kept is some(change)
       and apply(change, target) returns copied {
     every path: [Text] {
@@ -28,10 +30,11 @@ pub proof fn churn_never_reaches_the_target(
 pub proof fn only_edits_reach_the_target(
   before: Value,
   after: Value,
+  arrays: NamedArrays,
   filter: Filter,
   target: Value?,
 ) {
-  claim if extract(before, after, filter) returns found
+  claim if extract(before, after, arrays, filter) returns found
       and found.kept is some(change)
       and apply(change, target) returns copied {
     every path: [Text] {
@@ -44,20 +47,21 @@ pub proof fn only_edits_reach_the_target(
 pub proof fn every_wanted_edit_reaches_the_target(
   before: Value,
   after: Value,
+  arrays: NamedArrays,
   filter: Filter,
   target: Value?,
   path: [Text],
 ) {
   require is_edit(before, after, path), is_wanted(filter, path)
 
-  claim if extract(before, after, filter) returns found {
+  claim if extract(before, after, arrays, filter) returns found {
     found.kept is some(change)
       and if apply(change, target) returns copied {
         same(value_at(copied, path), value_at(after, path))
       }
   }
 
-  if extract(before, after, filter) returns found
+  if extract(before, after, arrays, filter) returns found
       and found.kept is some(change)
       and step_at(change, path) is some(step)
       and apply(change, target) returns copied {

@@ -1,4 +1,5 @@
-// prefcopy extract BEFORE AFTER [--idle SNAPSHOT]... [--include PATH]... [--out RECIPE]
+// prefcopy extract BEFORE AFTER [--idle SNAPSHOT]... [--items PATH[=KEY]]... [--include PATH]...
+//   [--out RECIPE]
 // prefcopy apply RECIPE TARGET --out COPY
 import cli
 import file_trees
@@ -10,6 +11,7 @@ import ./copies
 import ./extraction
 import ./failure { Failure }
 import ./key_paths
+import ./named_arrays { Naming }
 import ./recipes { Recipe }
 import ./snapshots
 import ./value { KeyPath }
@@ -31,11 +33,20 @@ type Command =
 
 data ExtractOptions {
   idle: IdleSnapshots,  // a snapshot from a time when nothing was changed on purpose
+  // copy the array at PATH item by item, each named by the string at KEY in it
+  items: ItemsOptions,
   include: List<Text>,  // copy the changes at or inside PATH even if they changed while idle
   out: cli.File?,       // the new file to write. Without it, the changes are only listed
 }
 
 type IdleSnapshots = List<cli.File> where it.size != 1, "needs at least two snapshots to compare"
+
+type ItemsOptions = List<Text> where not repeats_a_path(it), "has the same PATH twice"
+
+fn repeats_a_path(items: [Text]) -> Bool {
+  paths = items.filter_map(text => key_paths.parse(text.cut('=').0))
+  Set.of(paths).size < paths.size
+}
 
 data ApplyOptions {
   out: cli.File,  // where to write the copy, which mustn't exist yet
@@ -45,10 +56,13 @@ Command is cli.Cli
 ApplyOptions is cli.Cli { out as "--out COPY" }
 
 ExtractOptions is cli.Cli {
-  idle as "--idle SNAPSHOT", include as "--include PATH", out as "--out RECIPE"
+  idle as "--idle SNAPSHOT",
+  items as "--items PATH[=KEY]",
+  include as "--include PATH",
+  out as "--out RECIPE"
 }
 
-fn extract(before: Path, after: Path, idle: [Path], include: [Text], out: Path?) {
+fn extract(before: Path, after: Path, idle: [Path], items: [Text], include: [Text], out: Path?) {
   // **The recipe that's saved and the list that's printed come from one extraction.**
   claim extraction.extract.calls.size <= 1
   claim before Recipe.encode(recipe) {
@@ -65,11 +79,13 @@ fn extract(before: Path, after: Path, idle: [Path], include: [Text], out: Path?)
     last extraction.extract returned extracted and io.printed() == joined_lines(extracted.listing())
   }
 
-  requested = include.map(text => parse_request(text))
-  read = snapshots.read(before, after, idle)
+  namings = items.map(text => parse_naming(text))
+  requested = include.map(text => parse_path("--include", text))
+  var read = snapshots.read(before, after, idle)
+  arrays = named_arrays.open(edit read, namings)
   for warning in read.warnings { warn(warning) }
   filter = Filter { idle: read.idle, requested }
-  found = extraction.extract(read.before, read.after, filter) catch unmatched {
+  found = extraction.extract(read.before, read.after, arrays, filter) catch unmatched {
     fail Failure { message: "--include {key_paths.show(unmatched.path)} matches no change" }
   }
 
@@ -88,9 +104,17 @@ fn extract(before: Path, after: Path, idle: [Path], include: [Text], out: Path?)
   print_lines(found.listing())
 }
 
-fn parse_request(text: Str) -> KeyPath {
+fn parse_naming(text: Str) -> Naming {
+  (path, key) = text.cut('=')
+  Naming {
+    path: parse_path("--items", path),
+    key: if key is some(given) { parse_path("--items", given) } else { [] },
+  }
+}
+
+fn parse_path(option: Str, text: Str) -> KeyPath {
   problem = if text.contains(`\u{`) { "has a bad escape" } else { "ends with a lone backslash" }
-  key_paths.parse(text) else fail Failure { message: "--include {text} {problem}" }
+  key_paths.parse(text) else fail Failure { message: "{option} {text} {problem}" }
 }
 
 spec fn joined_lines(lines: [Text]) -> [u8] { lines.flat_map(line => "{line}\n".bytes) }
@@ -125,7 +149,14 @@ fn run(command: Command) {
   match command {
     :extract(before, after, options) => {
       idle = options.idle.map(file => file.path())
-      extract(before.path(), after.path(), idle, options.include, options.out?.path())
+      extract(
+        before.path(),
+        after.path(),
+        idle,
+        options.items,
+        options.include,
+        options.out?.path(),
+      )
     }
     :apply(recipe, target, options) => apply(recipe.path(), target.path(), options.out.path())
   }

@@ -8,7 +8,7 @@ import ./changes { Change }
 import ./documents
 import ./drawn { Draw }
 import ./model
-import ./samples { add_tile, by_name, dictionary, inside, tile }
+import ./samples { add_tile, by_name, dictionary, inside, strings, tile }
 import ./steps { Step }
 import ./value { KeyPath, Value }
 
@@ -489,5 +489,211 @@ test "nothing is written if the changes to items don't fit" with scenarios {
     expect run_command("apply recipe target --out copy")
       == refusal("target: apps:b wouldn't have that name after the recipe's changes to it")
     expect read_file("copy") is none
+  })
+}
+
+// A Dock tile, whose name is at tile:id.
+fn app(name: Str, date: Int, badge: Value? = none) -> Value {
+  var entries: List<(Text, Value)> = [("tile", tile(name, [("date", :integer(date))]))]
+  if badge is some(shown) { entries.push(("badge", shown)) }
+  dictionary(entries)
+}
+
+const by_id = "--items apps=tile:id"
+const idle_and_before = "--idle idle1 --idle before"
+
+test "the edits to the Dock are copied tile by tile" with scenarios {
+  with_files(() => {
+    (off, on, one) = (Value.boolean(false), Value.boolean(true), Value.integer(1))
+    spacer = dictionary([("spacer", on)])
+    for (name, date) in [("idle1", 1), ("before", 2)] {
+      write_list(name, apps([
+        app("Safari", date, off),
+        app("Mail", 5),
+        app("Notes", 5, off),
+        app("Maps", date),
+      ]))
+    }
+
+    write_list("after", apps([
+      app("Music", 7),
+      app("Safari", 3, on),
+      app("Notes", 5, on),
+      app("Terminal", 8),
+      app("News", 9),
+    ]))
+    write_list("target", apps([
+      app("News", 40, one),
+      app("Mail", 41),
+      spacer,
+      app("Maps", 42),
+      app("Safari", 43, off),
+      app("Xcode", 44, one),
+    ]))
+    expect run_command("extract before after {idle_and_before} {by_id} --out recipe")
+      == CommandResult {
+        stdout: """
+          set apps:Safari:badge to true
+          remove apps:Mail
+          set apps:Notes:badge to true
+          add apps:Music at the front
+          set apps:Music:tile:id to "Music"
+          set apps:Music:tile:date to integer 7
+          add apps:Terminal at the end
+          set apps:Terminal:tile:id to "Terminal"
+          set apps:Terminal:tile:date to integer 8
+          add apps:News at the end
+          set apps:News:tile:id to "News"
+          set apps:News:tile:date to integer 9
+          left out: set apps:Safari:tile:date to integer 3
+          left out: remove apps:Maps
+
+          """,
+      }
+
+    expect run_command("apply recipe target --out copy")
+      == CommandResult { stdout: "target: changed\nskipped: apps:Notes\n" }
+    wanted = apps([
+      app("Music", 7),
+      app("News", 9, one),
+      spacer,
+      app("Maps", 42),
+      app("Safari", 43, on),
+      app("Xcode", 44, one),
+      app("Terminal", 8),
+    ])
+    expect documents.decode(contents_of("copy")) == :embedded(:xml, wanted)
+    expect run_command("apply recipe copy --out again")
+      == CommandResult { stdout: "copy: unchanged\nskipped: apps:Notes\n" }
+    expect contents_of("again") == contents_of("copy")
+  })
+}
+
+test "strings are their own names, and other arrays still go whole" with scenarios {
+  with_folders(() => {
+    for (folder, languages, height) in [
+      ("idle1", strings(["en", "it", "es", "ja"]), 2),
+      ("before", strings(["es", "en"]), 2),
+      ("after", strings(["de", "nl", "es", "it", "ja", "a:b"]), 3),
+    ] {
+      size: Value = :array([:integer(1), :integer(height)])
+      write_list("g/{folder}/g.plist", dictionary([("languages", languages), ("size", size)]))
+    }
+
+    command = "extract g/before g/after --idle g/idle1 --idle g/before --items g.plist:languages"
+    expect run_command("{command} --include g.plist:languages:ja").stdout.lines() == [
+      "remove g.plist:languages:en",
+      "add g.plist:languages:de at the front",
+      "add g.plist:languages:nl at the front",
+      "add g.plist:languages:ja at the end",
+      `add g.plist:languages:a\:b at the end`,
+      "set g.plist:size to array of 2 items",
+      "left out: add g.plist:languages:it at the end",
+    ]
+  })
+}
+
+// Extracts with no churn.
+fn extract_items(before: Value, after: Value, options: Str) -> CommandResult {
+  write_list("before", before)
+  write_list("after", after)
+  run_command("extract before after --idle before --idle before {options}")
+}
+
+fn only_warning(message: Str) -> CommandResult {
+  CommandResult { stdout: "no changes to copy\n", stderr: "prefcopy: warning: {message}\n" }
+}
+
+test "a new order and a change to unnamed items only get warnings" with scenarios {
+  with_files(() => {
+    (mail, maps, spacer) = (app("Mail", 1), app("Maps", 1), tile("not at tile:id"))
+    expect extract_items(apps([mail, maps]), apps([maps, mail]), by_id)
+      == only_warning("the items of apps are in a new order, which isn't copied")
+    expect extract_items(apps([mail, spacer]), apps([mail, :string("Maps")]), by_id)
+      == only_warning("the unnamed items of apps have changed, but are never copied")
+    expect extract_items(apps([mail, spacer]), apps([:embedded(:binary, spacer), mail]), by_id)
+      == CommandResult { stdout: "no changes to copy\n" }
+  })
+}
+
+test "an array that BEFORE lacks is empty there, and is created as AFTER stores it" with scenarios {
+  with_files(() => {
+    option = `--items 'd:a\u{3d}b'`
+    expect extract_items(
+      dictionary([]),
+      dictionary([("d", dictionary([("a=b", strings([]))]))]),
+      option,
+    ) == CommandResult { stdout: "no changes to copy\n" }
+
+    after = dictionary([("d", dictionary([("a=b", :embedded(:binary, strings(["y", "x"])))]))])
+    expect extract_items(dictionary([]), after, "{option} --out recipe")
+      == CommandResult { stdout: "add d:a=b:y at the end\nadd d:a=b:x at the end\n" }
+    expect run_command("apply recipe before --out copy").exit_code == 0
+    expect documents.decode(contents_of("copy")) == :embedded(:xml, after)
+  })
+}
+
+test "a whole file can be the array, and only the first = divides" with scenarios {
+  with_files(() => {
+    after: Value = :array([dictionary([("a=b", :string("x"))])])
+    expect extract_items(:array([]), after, "--items :=a=b --out recipe").stdout.lines()
+      == ["add x at the end", `set x:a=b to "x"`]
+    expect run_command("apply recipe before --out copy").exit_code == 0
+    expect documents.decode(contents_of("copy")) == :embedded(:xml, after)
+  })
+}
+
+test "an array that came or changed type while idle takes its items along" with scenarios {
+  with_files(() => {
+    write_list("idle1", each(dictionary([]), dictionary([("apps", each(:null, dictionary([])))])))
+    write_list("before", apps([]))
+    write_list("after", apps([:string("a")]))
+    expect run_command("extract before after {idle_and_before} --items apps").stdout
+      == "left out: add apps:a at the end\nno changes to copy\n"
+  })
+}
+
+test "a PATH that isn't an array's is refused" with scenarios {
+  with_files(() => {
+    (list, other) =
+      (apps([tile("a", [("tags", strings([]))])]), dictionary([("apps", :boolean(true))]))
+    expect extract_items(list, list, "--items langauges --out recipe")
+      == refusal("--items langauges: AFTER has no array there")
+    expect extract_items(list, other, "--items apps")
+      == refusal("--items apps: AFTER has no array there")
+    expect extract_items(other, list, "--items apps")
+      == refusal("--items apps: BEFORE has something other than an array there")
+    expect extract_items(list, list, "--items apps=id --items apps:a:tags")
+      == refusal("--items apps:a:tags: it leads through the array apps")
+
+    nested = dictionary([("apps", list)])
+    expect extract_items(list, nested, "--items apps:apps")
+      == refusal("--items apps:apps: it leads through the array apps")
+    expect extract_items(other, nested, "--items apps:apps")
+      == refusal("--items apps:apps: apps isn't a dictionary in BEFORE")
+    expect extract_items(list, list, `--items 'apps=\u{z}'`)
+      == refusal(`--items \u{z} has a bad escape`)
+    expect read_file("recipe") is none
+  })
+}
+
+test "a name that's there twice in any snapshot is refused" with scenarios {
+  (twice, label) = each(("before", "BEFORE"), ("after", "AFTER"), ("idle2", "idle snapshot 2"))
+  with_files(() => {
+    for name in ["idle1", "idle2", "before", "after"] { write_list(name, apps([app("Mail", 1)])) }
+    write_list(twice, apps([app("Maps", 1), app("Mail", 1), app("Maps", 2)]))
+    expect run_command("{extract_command} {by_id}")
+      == refusal("--items apps: {label} has the name Maps twice")
+  })
+}
+
+test "the same PATH twice is a wrong command line" with scenarios {
+  with_files(() => {
+    ran = extract_items(
+      apps([]),
+      apps([]),
+      "--items apps --items {each("apps", "apps=id", `'\u{61}pps'`)}",
+    )
+    expect ran.exit_code == 2 and ran.stderr.contains("has the same PATH twice")
   })
 }

@@ -1,0 +1,173 @@
+// Compares the arrays that --items names. Each one is turned into a dictionary of its items by
+// name, so that its edits and its churn are found just as a dictionary's are.
+import ./changes { Change, Place, stored_as }
+import ./differences
+import ./failure { Failure }
+import ./key_paths
+import ./snapshots { Snapshots }
+import ./value { KeyPath, Value, entries_of, find, format_of, is_same, items_of, name_of }
+
+// The array at `path` holds items whose names are at `key`.
+pub data Naming { path: KeyPath, key: KeyPath }
+
+// What has to be known of an array, beyond the changes to the dictionary that stands for it.
+pub data NamedArray { key: KeyPath, new_items: Map<Text, Place> }
+pub type NamedArrays = Map<KeyPath, NamedArray>
+
+// Replaces the arrays in every snapshot, and adds warnings for the edits that can't be copied.
+pub fn open(edit snapshots: Snapshots, namings: [Naming]) -> NamedArrays {
+  // This comes first, since a path could lead through an array once it has been replaced.
+  for naming in namings {
+    require_array(snapshots.before, snapshots.after, naming.path)
+  }
+
+  var arrays = Map<KeyPath, NamedArray>()
+  for naming in namings {
+    before = open_array(edit snapshots.before, naming, "BEFORE")
+    after = open_array(edit snapshots.after, naming, "AFTER")
+    for at, edit idle in snapshots.idle {
+      _ = open_array(edit idle, naming, "idle snapshot {at + 1}")
+    }
+
+    shown = key_paths.show(naming.path)
+    if shared_names(before.names, after.names) != shared_names(after.names, before.names) {
+      snapshots.warnings.push("the items of {shown} are in a new order, which isn't copied")
+    }
+
+    if not is_same(Value.array(before.unnamed), Value.array(after.unnamed)) {
+      snapshots.warnings.push("the unnamed items of {shown} have changed, but are never copied")
+    }
+
+    arrays[naming.path] = NamedArray {
+      key: naming.key,
+      new_items: places(Set.of(before.names), after.names),
+    }
+  }
+
+  arrays
+}
+
+fn require_array(before: Value, after: Value, path: [Text]) {
+  for size in 0..path.size {
+    way = path[..size]
+    if items_of(find(before, way)) is not none or items_of(find(after, way)) is not none {
+      fail refusal(path, "it leads through the array {key_paths.show(way)}")
+    }
+
+    // AFTER's dictionary would be set whole, and its array would replace the target's.
+    if find(before, way) is some(found) and entries_of(found) is none {
+      fail refusal(path, "{key_paths.show(way)} isn't a dictionary in BEFORE")
+    }
+  }
+
+  if items_of(find(after, path)) is none { fail refusal(path, "AFTER has no array there") }
+  if find(before, path) is some(found) and items_of(found) is none {
+    fail refusal(path, "BEFORE has something other than an array there")
+  }
+}
+
+fn refusal(path: [Text], reason: Str) -> Failure {
+  Failure { message: "--items {key_paths.show(path)}: {reason}" }
+}
+
+// An array's names in their order, and its items that have none.
+data Layout { names: List<Text> = [], unnamed: List<Value> = [] }
+
+// A missing array stays missing, and has no items. `label` names the snapshot in a refusal.
+fn open_array(edit snapshot: Value, naming: Naming, label: Str) -> Layout {
+  found = find(snapshot, naming.path) else return Layout {}
+  items = items_of(found) else {
+    // Only an idle snapshot gets here. Its value is wrapped, so that it can't pass for the items.
+    put(edit snapshot, naming.path, :array([found]))
+    return Layout {}
+  }
+
+  named = by_name(items, naming.key) catch repeated {
+    fail refusal(naming.path, "{label} has the name {key_paths.show([repeated.name])} twice")
+  }
+
+  layout = Layout {
+    names: named.keys(),
+    unnamed: items.filter(item => name_of(item, naming.key) is none),
+  }
+
+  put(edit snapshot, naming.path, stored_as(format_of(found), named))
+  layout
+}
+
+data RepeatedName { name: Text }
+
+fn by_name(items: [Value], key: [Text]) -> Map<Text, Value> {
+  var named = Map<Text, Value>()
+  for item in items {
+    name = name_of(item, key) else continue
+    if named.has(name) { fail RepeatedName { name } }
+    named[name] = item
+  }
+
+  named
+}
+
+// Replaces the value at a path that exists.
+fn put(edit value: Value, path: [Text], take replacement: Value) {
+  if path.is_empty() {
+    value = replacement
+    return
+  }
+
+  match edit value {
+    :dictionary(entries) => put(edit entries[path[0]], path[1..], replacement)
+    :embedded(_, root) => put(edit root, path, replacement)
+    else => panic("the path exists")
+  }
+}
+
+fn shared_names(names: [Text], others: [Text]) -> List<Text> {
+  known = Set.of(others)
+  names.filter(name => known.has(name))
+}
+
+// Says where each of AFTER's new items goes.
+fn places(before: Set<Text>, after: [Text]) -> Map<Text, Place> {
+  front_size = after.find_where(name => before.has(name)) else 0
+  var new_items = Map<Text, Place>()
+  for at, name in after {
+    if not before.has(name) {
+      new_items[name] = if at < front_size { :front } else { :end }
+    }
+  }
+
+  new_items
+}
+
+// Finds the change between two snapshots whose arrays have been opened.
+pub fn between(before: Value, after: Value, arrays: NamedArrays) -> Change? {
+  itemized(try differences.between(before, after), [], arrays)
+}
+
+// Turns the changes to each dictionary that stands for an array into changes to its items. `at` is
+// the path that `change` applies to.
+fn itemized(change: Change, at: [Text], arrays: NamedArrays) -> Change {
+  :inside(format, changes) = change else return change
+  var converted = Map<Text, Change>()
+  if arrays.get(at) is some(array) {
+    for name, inner in changes {
+      converted[name] = item_change(inner, array.new_items.get(name))
+    }
+
+    return :items(format, array.key, converted)
+  }
+
+  for key, inner in changes { converted[key] = itemized(inner, at + [key], arrays) }
+  :inside(format, converted)
+}
+
+// `place` is none unless the item is new. A new item that's set whole is its own name.
+fn item_change(change: Change, place: read Place?) -> Change {
+  chosen = place else return change
+  if change is :inside(format, changes) {
+    :add(chosen, format, changes)
+  } else {
+    :add(chosen, none, Map())
+  }
+}
