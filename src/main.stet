@@ -81,7 +81,8 @@ fn extract(before: Path, after: Path, idle: [Path], items: [Text], include: [Tex
 
   namings = items.map(text => parse_naming(text))
   requested = include.map(text => parse_path("--include", text))
-  var read = snapshots.read(before, after, idle)
+  var read =
+    snapshots.read(before, after, idle, namings.flat_map(naming => copy naming.path.first_items(1)))
   arrays = named_arrays.open(edit read, namings)
   for warning in read.warnings { warn(warning) }
   filter = Filter { idle: read.idle, requested }

@@ -697,3 +697,27 @@ test "the same PATH twice is a wrong command line" with scenarios {
     expect ran.exit_code == 2 and ran.stderr.contains("has the same PATH twice")
   })
 }
+
+test "--items is checked in a file that has no changes, or that a link hides in BEFORE"
+    with scenarios {
+  is_hidden = each(false, true)
+  with_folders(() => {
+    write_list("after/apps.plist", apps([app("Mail", 1)]))
+    if is_hidden {
+      file_details.make_symlink("dock.plist", "before/apps.plist")
+    } else {
+      write_list("before/apps.plist", apps([app("Mail", 1)]))
+    }
+
+    command = "{extract_command} --items apps.plist:apps=tile:id"
+    expect run_command(command) == run_command(extract_command)
+    expect run_command(command).exit_code == 0
+    expect run_command("{command} --items apps.plist:other").stderr
+      .ends_with("--items apps.plist:other: AFTER has no array there\n")
+    expect run_command("{command} --items other.plist:apps").stderr
+      .ends_with("--items other.plist:apps: AFTER has no array there\n")
+
+    write_list("idle1/apps.plist", apps([app("Mail", 1), app("Mail", 2)]))
+    expect run_command(command).stderr.ends_with("idle snapshot 1 has the name Mail twice\n")
+  })
+}

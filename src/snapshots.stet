@@ -13,7 +13,8 @@ pub data Snapshots {
   warnings: List<Text>,
 }
 
-pub fn read(before: Path, after: Path, idle: [Path]) -> Snapshots {
+// In folders, the files in `needed` are read even if they have no changes.
+pub fn read(before: Path, after: Path, idle: [Path], needed: [Text]) -> Snapshots {
   scope = scope_of(before)
   require_scope(after, scope)
   for path in idle { require_scope(path, scope) }
@@ -26,7 +27,7 @@ pub fn read(before: Path, after: Path, idle: [Path]) -> Snapshots {
       idle: idle.map(path => read_file(path)),
       warnings: [],
     }
-    :folder => read_folders(before, after, idle)
+    :folder => read_folders(before, after, idle, needed)
   }
 }
 
@@ -51,9 +52,14 @@ pub fn decode(contents: [u8], name: Str) -> Value {
   }
 }
 
-// Only the files that differ between BEFORE and AFTER are parsed, so the damaged ones that collect
-// in a preferences folder don't get in the way.
-fn read_folders(before_path: Path, after_path: Path, idle_paths: [Path]) -> Snapshots {
+// Only the files that differ between BEFORE and AFTER or are needed get parsed, so the damaged ones
+// that collect in a preferences folder don't get in the way.
+fn read_folders(
+  before_path: Path,
+  after_path: Path,
+  idle_paths: [Path],
+  needed: [Text],
+) -> Snapshots {
   var warnings = List<Text>()
   before = Listing.open(before_path, edit warnings)
   after = Listing.open(after_path, edit warnings)
@@ -77,11 +83,18 @@ fn read_folders(before_path: Path, after_path: Path, idle_paths: [Path]) -> Snap
     }
   }
 
+  // BEFORE has the same bytes for each of these, or a link hides it, so AFTER's stands for both.
+  unchanged = Set.of(needed).keys().filter(name => after.names.has(name) and not changed.has(name))
+  wanted = changed + unchanged
+  var before_files = before.load(changed)
+  after_files = after.load(wanted)
+  for name in unchanged { before_files[name] = after_files[name] }
+
   Snapshots {
     scope: :folder,
-    before: before.load(changed),
-    after: after.load(changed),
-    idle: idle.map(listing => listing.load(changed)),
+    before: :dictionary(before_files),
+    after: :dictionary(after_files),
+    idle: idle.map(listing => Value.dictionary(listing.load(wanted))),
     warnings,
   }
 }
@@ -113,8 +126,8 @@ fn Listing.lacks(self, name: Str) -> Bool {
   not @names.has(name) and not @skipped.any(entry => name == entry or name.starts_with("{entry}/"))
 }
 
-// Returns a dictionary of those wanted files that the folder has.
-fn Listing.load(self, wanted: [Text]) -> Value {
+// Returns those wanted files that the folder has.
+fn Listing.load(self, wanted: [Text]) -> Map<Text, Value> {
   var files = Map<Text, Value>()
   for name in wanted {
     if @names.has(name) {
@@ -122,5 +135,5 @@ fn Listing.load(self, wanted: [Text]) -> Value {
     }
   }
 
-  :dictionary(files)
+  files
 }
