@@ -1,6 +1,9 @@
 // What a recipe does to a value. Changes nest as dictionaries do, so no two of them can overlap.
-import ./items
-import ./value { Format, KeyPath, Value, child_of, entries_of, format_of, value_at }
+import ./items { is_present_after, others, preserves_name, reaches }
+import ./value {
+  Format, KeyPath, Value, child_of, entries_of, format_of, item_named, items_in, items_of, value_at,
+  with_name,
+}
 
 pub type Change =
   | set(Value)
@@ -61,7 +64,8 @@ pub spec fn step_at(change: Change?, path: [Text]) -> Change? {
     return if found.is_step() { found.as_step() } else { none }
   }
 
-  step_at(change_of(found, path[0]), path[1..])
+  changes = changes_in(found) else return none
+  step_at(changes.get(path[0]), path[1..])
 }
 
 // Only the outermost level may be stored another way.
@@ -81,7 +85,14 @@ pub spec fn is_applied(change: Change, value: Value?) -> Bool {
     :inside(_, changes) | :add(_, _, changes) => (entries_of(value) is not none
         or (value is none and changes.size > 0))
       and every key, inner in changes { is_applied(inner, child_of(value, key)) }
-    :items(_, _, _) => false
+    :items(_, key, changes) => (value is none or items_of(value) is not none)
+      and every name, inner in changes {
+        item = item_named(value, key, name)
+        preserves_name(inner, key, name)
+          and with_name(items_in(value), key, name).size <= 1
+          and (item is not none or inner is not :add(_, _, _))
+          and (not reaches(inner, key, item) or is_applied(inner, item))
+      }
   }
 }
 
@@ -93,9 +104,48 @@ pub spec fn touches(change: Change, path: [Text]) -> Bool {
 }
 
 pub spec fn has_conflict(change: Change, value: Value?) -> Bool {
-  :inside(_, changes) = change else return false
-  (value is not none and entries_of(value) is none)
-    or any key, inner in changes { has_conflict(inner, child_of(value, key)) }
+  match change {
+    :set(_) | :remove => false
+    :inside(_, changes) | :add(_, _, changes) => (value is not none and entries_of(value) is none)
+      or any key, inner in changes { has_conflict(inner, child_of(value, key)) }
+    :items(_, key, changes) => (value is not none and items_of(value) is none)
+      or any name, inner in changes {
+        item = item_named(value, key, name)
+        not preserves_name(inner, key, name)
+          or with_name(items_in(value), key, name).size > 1
+          or (reaches(inner, key, item) and has_conflict(inner, item))
+      }
+  }
+}
+
+// As `value_at`, but the path also goes by name through the arrays whose items `change` is for.
+pub spec fn value_by_names(change: Change?, value: Value?, path: [Text]) -> Value? {
+  if path.is_empty() { return value }
+  match change {
+    some(:items(_, key, changes)) =>
+      value_by_names(changes.get(path[0]), item_named(value, key, path[0]), path[1..])
+    some(:inside(_, changes) | :add(_, _, changes)) =>
+      value_by_names(changes.get(path[0]), child_of(value, path[0]), path[1..])
+    else => value_at(value, path)
+  }
+}
+
+// Does each array have just the items that it should, with those that aren't named as they were?
+pub spec fn has_right_items(change: Change, before: Value?, after: Value?) -> Bool {
+  match change {
+    :set(_) | :remove => true
+    :inside(_, changes) | :add(_, _, changes) => every key, inner in changes {
+      has_right_items(inner, child_of(before, key), child_of(after, key))
+    }
+    :items(_, key, changes) => identical(
+      others(items_in(after), key, changes),
+      others(items_in(before), key, changes),
+    )
+      and every name, inner in changes {
+        (item_named(after, key, name) is not none)
+          == is_present_after(inner, item_named(before, key, name))
+      }
+  }
 }
 
 // Returns what `current` becomes. A missing value is none.
@@ -110,6 +160,16 @@ pub fn apply(change: Change, current: read Value?) -> Value? {
       touches(change, path) or identical(value_at(result, path), value_at(current, path))
     }
   }
+
+  claim if succeeds {
+    every path: [Text] {
+      touches(change, path)
+        or identical(value_by_names(change, result, path), value_by_names(change, current, path))
+    }
+  }
+
+  // **The items that the recipe doesn't name keep their contents, their types and their order.**
+  claim if succeeds { has_right_items(change, current, result) }
 
   proof maps_go_by_entries()
   match change {
@@ -139,6 +199,19 @@ pub fn apply(change: Change, current: read Value?) -> Value? {
                   or identical(
                     value_at(entries.get(done), path),
                     value_at(original.get(done), path),
+                  )
+              }
+          }
+        }
+
+        invariant every done, change_there in changes {
+          if not _rest.has(done) {
+            has_right_items(change_there, original.get(done), entries.get(done))
+              and every path: [Text] {
+                touches(change_there, path)
+                  or identical(
+                    value_by_names(change_there, entries.get(done), path),
+                    value_by_names(change_there, original.get(done), path),
                   )
               }
           }
@@ -184,12 +257,57 @@ pub proof fn twice_equals_once(change: Change, current: Value?) {
   claim if apply(change, current) returns once { identical(apply(change, once), once) }
 }
 
+// Does the path lead through an array whose items the change is for?
+pub spec fn is_through_items(change: Change?, path: [Text]) -> Bool {
+  if path.is_empty() { return false }
+  match change {
+    some(:items(_, _, _)) => true
+    some(:inside(_, changes) | :add(_, _, changes)) =>
+      is_through_items(changes.get(path[0]), path[1..])
+    else => false
+  }
+}
+
+// Is the path at or inside an item that's missing, and that the change doesn't add or remove?
+pub spec fn is_skipped(change: Change?, value: Value?, path: [Text]) -> Bool {
+  if path.is_empty() { return false }
+  match change {
+    some(:items(_, key, changes)) => {
+      item = item_named(value, key, path[0])
+      (item is none and changes.get(path[0]) is some(:set(_) | :inside(_, _) | :items(_, _, _)))
+        or is_skipped(changes.get(path[0]), item, path[1..])
+    }
+    some(:inside(_, changes) | :add(_, _, changes)) =>
+      is_skipped(changes.get(path[0]), child_of(value, path[0]), path[1..])
+    else => false
+  }
+}
+
+pub proof fn without_items(change: Change?, value: Value?, path: [Text]) {
+  claim if not is_through_items(change, path) {
+    identical(value_by_names(change, value, path), value_at(value, path))
+      and not is_skipped(change, value, path)
+  }
+
+  if not path.is_empty() {
+    without_items(change_of(change, path[0]), child_of(value, path[0]), path[1..])
+  }
+}
+
 pub proof fn step_is_applied(change: Change, value: Value?, path: [Text]) {
   require is_applied(change, value)
 
-  claim if step_at(change, path) is some(step) { is_applied(step, value_at(value, path)) }
+  claim if step_at(change, path) is some(step) and step is not :add(_, _, _) {
+    is_skipped(change, value, path) or is_applied(step, value_by_names(change, value, path))
+  }
 
-  if not path.is_empty() and change is :inside(_, changes) and changes.get(path[0]) is some(inner) {
-    step_is_applied(inner, child_of(value, path[0]), path[1..])
+  if not path.is_empty() and change_of(change, path[0]) is some(inner) {
+    if change is :items(_, key, _) {
+      item = item_named(value, key, path[0])
+      prove preserves_name(inner, key, path[0])
+      if reaches(inner, key, item) or inner is :remove { step_is_applied(inner, item, path[1..]) }
+    } else {
+      step_is_applied(inner, child_of(value, path[0]), path[1..])
+    }
   }
 }

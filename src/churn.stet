@@ -1,5 +1,5 @@
 // Leaves out the values that change by themselves.
-import ./changes { Change, changes_in, step_at, touches }
+import ./changes { Change, changes_in, is_through_items, step_at, touches }
 import ./differences { changed_at, differs, replaced_at }
 import ./value { KeyPath, Value, child_of, entries_of, is_same, same, same_everywhere, value_at }
 
@@ -89,6 +89,10 @@ pub fn Filter.keep(self, change: Change, at: [Text]) -> Change? {
     if result is some(allowed) and touches(allowed, path) { touches(change, path) }
   }
 
+  claim every path: [Text] {
+    if is_through_items(result, path) { is_through_items(change, path) }
+  }
+
   // Nothing that's kept is inside unrequested churn, or on the way to it.
   claim every path: [Text] {
     if is_unrequested_churn(self, path) and result is some(allowed) {
@@ -97,6 +101,7 @@ pub fn Filter.keep(self, change: Change, at: [Text]) -> Change? {
     }
   }
 
+  proof maps_go_by_entries()
   var kept = Map<Text, Change>()
   if changes_in(change) is some(changes) {
     for key, inner in changes {
@@ -107,6 +112,21 @@ pub fn Filter.keep(self, change: Change, at: [Text]) -> Change? {
             step_at(kept.get(done), path),
             wanted_step(self, step_at(below, path), at + [done] + path),
           )
+        }
+      }
+
+      invariant every done, allowed in kept {
+        every path: [Text] {
+          if is_through_items(allowed, path) { is_through_items(changes.get(done), path) }
+        }
+      }
+
+      invariant every done, allowed in kept {
+        every path: [Text] {
+          if is_unrequested_churn(self, path) {
+            not path.is_prefix_of(at + [done])
+              and not ((at + [done]).is_prefix_of(path) and touches(allowed, path[at.size + 1..]))
+          }
         }
       }
 
@@ -123,7 +143,9 @@ pub fn Filter.keep(self, change: Change, at: [Text]) -> Change? {
   }
 
   prove every path: [Text] {
-    if is_unrequested_churn(self, path) and overlap(at, path) { not is_wanted(self, at) }
+    if is_unrequested_churn(self, path) and overlap(at, path) {
+      not is_wanted(self, at) and (not path.is_prefix_of(at) or not is_item_wanted(self, at))
+    }
   } by {
     no_step_overlaps_churn(self, path, at)
   }
@@ -144,10 +166,12 @@ proof fn no_step_overlaps_churn(filter: Filter, path: [Text], step: [Text]) {
   require is_unrequested_churn(filter, path), overlap(step, path)
 
   claim not is_wanted(filter, step)
+  claim if path.is_prefix_of(step) { not is_item_wanted(filter, step) }
 
   prove every i in 1..filter.idle.size {
     if differs(value_at(filter.idle[i - 1], path), value_at(filter.idle[i], path)) {
       changed_at(filter.idle[i - 1], filter.idle[i], step)
+        and (not path.is_prefix_of(step) or replaced_at(filter.idle[i - 1], filter.idle[i], step))
     }
   } by {
     changed_along_path(filter.idle[i - 1], filter.idle[i], path, step)
@@ -159,6 +183,7 @@ proof fn changed_along_path(first: Value?, second: Value?, path: [Text], other: 
   require differs(value_at(first, path), value_at(second, path)), overlap(other, path)
 
   claim changed_at(first, second, other)
+  claim if path.is_prefix_of(other) { replaced_at(first, second, other) }
 
   same_everywhere(first, second, path)
   if not path.is_empty() and not other.is_empty() {

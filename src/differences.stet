@@ -1,5 +1,5 @@
 // Finds the change that leads from one snapshot to another.
-import ./changes { Change, is_applied, step_at, touches }
+import ./changes { Change, is_applied, is_through_items, step_at, touches }
 import ./value { Value, child_of, entries_of, format_of, is_same, same, same_by_keys, value_at }
 
 // Two dictionaries never differ as a whole. Only their keys' values do.
@@ -60,6 +60,8 @@ pub fn between(before: read Value?, after: read Value?) -> Change? {
     if result is some(change) and touches(change, path) { changed_at(before, after, path) }
   }
 
+  claim every path: [Text] { not is_through_items(result, path) }
+
   some(value) = after else return if before is none { none } else { :remove }
 
   // A new dictionary is added key by key too, since another machine may have one there already.
@@ -105,6 +107,10 @@ pub fn between(before: read Value?, after: read Value?) -> Change? {
           changed_at(child_of(before, done), child_of(after, done), path)
         }
       }
+    }
+
+    invariant every _, change in changes {
+      every path: [Text] { not is_through_items(change, path) }
     }
 
     if between(child_of(before, key), child_of(after, key)) is some(change) {

@@ -1,8 +1,10 @@
 // Decides what goes in a recipe.
-import ./changes { Change, is_applied, step_at, step_is_applied, touches }
-import ./churn { Filter, covers, is_unrequested_churn, is_wanted }
+import ./changes {
+  Change, is_applied, is_through_items, step_at, step_is_applied, touches, without_items,
+}
+import ./churn { Filter, covers, is_unrequested_churn, is_wanted, wanted_step }
 import ./differences { changed_at, is_edit }
-import ./named_arrays { NamedArrays }
+import ./named_arrays { NamedArrays, is_in_array, is_new_item }
 import ./steps { Step, steps_of }
 import ./value { KeyPath, Value, value_at }
 
@@ -18,11 +20,7 @@ pub fn extract(before: Value, after: Value, arrays: NamedArrays, filter: Filter)
     every path: [Text] {
       identical(
         step_at(result.kept, path),
-        if is_wanted(filter, path) {
-          step_at(named_arrays.between(before, after, arrays), path)
-        } else {
-          none
-        },
+        wanted_step(filter, step_at(named_arrays.between(before, after, arrays), path), path),
       )
     }
   }
@@ -39,11 +37,19 @@ pub fn extract(before: Value, after: Value, arrays: NamedArrays, filter: Filter)
 
   claim if succeeds {
     every path: [Text] {
-      if is_edit(before, after, path) and is_wanted(filter, path) {
+      if is_edit(before, after, path)
+          and is_wanted(filter, path)
+          and not is_new_item(arrays, path) {
         step_at(result.kept, path) is some(step)
           and step is :set(_) | :remove
           and is_applied(step, value_at(after, path))
       }
+    }
+  }
+
+  claim if succeeds {
+    every path: [Text] {
+      is_in_array(arrays, path) or not is_through_items(result.kept, path)
     }
   }
 
@@ -72,12 +78,14 @@ pub fn extract(before: Value, after: Value, arrays: NamedArrays, filter: Filter)
   }
 
   found = named_arrays.between(before, after, arrays)
+  spec plain = differences.between(before, after)
   prove every path: [Text] {
-    if found is some(change) and step_at(change, path) is some(step) {
+    if step_at(plain, path) is some(step) and step is :set(_) | :remove {
       is_applied(step, value_at(after, path))
     }
   } by {
-    if found is some(whole) { step_is_applied(whole, after, path) }
+    without_items(plain, after, path)
+    if plain is some(whole) { step_is_applied(whole, after, path) }
   }
 
   all_steps = steps_of(found)

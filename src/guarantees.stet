@@ -1,11 +1,20 @@
 // What becomes of a target's values when a recipe is extracted and then applied. These claims are
-// about the snapshots and the copy, and not about the recipe's steps.
-import ./changes { Change, apply, is_applied, step_at, step_is_applied }
+// about the snapshots and the copy, and not about the recipe's steps. The snapshots have a
+// dictionary in place of each of the `arrays`, while the target and the copy have real ones.
+import ./changes {
+  Change, apply, is_applied, is_skipped, step_at, step_is_applied, value_by_names, without_items,
+}
 import ./churn { Filter, is_unrequested_churn, is_wanted }
 import ./differences { changed_at, is_edit }
 import ./extraction { extract }
-import ./named_arrays { NamedArrays }
+import ./named_arrays { NamedArrays, is_in_array, is_new_item }
 import ./value { Value, same, same_as_itself, value_at }
+
+// Does the copy have the target's own value at `path`, be it through dictionaries or through items?
+spec fn is_kept(change: Change, target: Value?, copied: Value?, path: [Text]) -> Bool {
+  identical(value_at(copied, path), value_at(target, path))
+    and identical(value_by_names(change, copied, path), value_by_names(change, target, path))
+}
 
 // **The target keeps its own value for whatever changed while idle,** or still has none.
 pub proof fn churn_never_reaches_the_target(
@@ -19,9 +28,7 @@ pub proof fn churn_never_reaches_the_target(
       and found.kept is some(change)
       and apply(change, target) returns copied {
     every path: [Text] {
-      if is_unrequested_churn(filter, path) {
-        identical(value_at(copied, path), value_at(target, path))
-      }
+      if is_unrequested_churn(filter, path) { is_kept(change, target, copied, path) }
     }
   }
 }
@@ -38,12 +45,13 @@ pub proof fn only_edits_reach_the_target(
       and found.kept is some(change)
       and apply(change, target) returns copied {
     every path: [Text] {
-      changed_at(before, after, path) or identical(value_at(copied, path), value_at(target, path))
+      changed_at(before, after, path) or is_kept(change, target, copied, path)
     }
   }
 }
 
-// **Each edit that isn't churn, or is requested, gives the copy AFTER's value.**
+// **Each edit that isn't churn, or is requested, gives the copy AFTER's value,** unless it's in an
+// item that the target lacks.
 pub proof fn every_wanted_edit_reaches_the_target(
   before: Value,
   after: Value,
@@ -52,12 +60,17 @@ pub proof fn every_wanted_edit_reaches_the_target(
   target: Value?,
   path: [Text],
 ) {
-  require is_edit(before, after, path), is_wanted(filter, path)
+  require is_edit(before, after, path), is_wanted(filter, path), not is_new_item(arrays, path)
 
   claim if extract(before, after, arrays, filter) returns found {
     found.kept is some(change)
       and if apply(change, target) returns copied {
-        same(value_at(copied, path), value_at(after, path))
+        if is_in_array(arrays, path) {
+          is_skipped(change, copied, path)
+            or same(value_by_names(change, copied, path), value_at(after, path))
+        } else {
+          same(value_at(copied, path), value_at(after, path))
+        }
       }
   }
 
@@ -66,7 +79,10 @@ pub proof fn every_wanted_edit_reaches_the_target(
       and step_at(change, path) is some(step)
       and apply(change, target) returns copied {
     step_is_applied(change, copied, path)
-    one_outcome(step, value_at(copied, path), value_at(after, path))
+    without_items(change, copied, path)
+    if not is_skipped(change, copied, path) {
+      one_outcome(step, value_by_names(change, copied, path), value_at(after, path))
+    }
   }
 }
 

@@ -1,55 +1,214 @@
 // Applies changes to the items of an array, which are found by name and never by position.
-import ./changes { Change, Conflict, Place }
-import ./value { Format, KeyPath, Value, child_of, format_of, items_of, name_of }
+import ./changes {
+  Change, Conflict, Place, has_conflict, is_applied, has_right_items, touches, value_by_names,
+}
+import ./value {
+  Format, KeyPath, Value, child_of, format_of, item_named, items_in, items_of, name_at, name_of,
+  value_at, with_name,
+}
+
+// The items that the changes don't name, unnamed ones included.
+pub spec fn others(items: [Value], key: [Text], edits: Map<Text, Change>) -> [Value] {
+  items.filter(item => not (name_at(item, key) is some(name) and edits.has(name)))
+}
+
+// Is the change applied to its item as to any value? One that isn't is skipped, or adds a string.
+pub spec fn reaches(change: Change, key: [Text], item: Value?) -> Bool {
+  if change is :add(_, _, _) { not key.is_empty() } else { item is not none }
+}
+
+pub spec fn is_present_after(change: Change, item: Value?) -> Bool {
+  change is :add(_, _, _) or (item is not none and change is not :remove)
+}
+
+// An item that lost its name wouldn't be found by a second run, which would then add it again.
+pub spec fn preserves_name(change: Change, key: [Text], name: Text) -> Bool {
+  match change {
+    :remove => true
+    :add(_, _, edits) => if key.is_empty() {
+      edits.is_empty()
+    } else {
+      ends_with_name(change, key, name, false)
+    }
+    else => ends_with_name(change, key, name, true)
+  }
+}
+
+// Is `name` at `key` after the change? `was_there` says whether it's known to be there before.
+spec fn ends_with_name(change: Change, key: [Text], name: Text, was_there: Bool) -> Bool {
+  match change {
+    :set(value) => name_at(value, key) == name
+    :inside(_, edits) | :add(_, _, edits) => not key.is_empty()
+      and if edits.get(key[0]) is some(inner) {
+        ends_with_name(inner, key[1..], name, was_there)
+      } else {
+        was_there
+      }
+    :remove | :items(_, _, _) => false
+  }
+}
 
 // Returns what the array `current` becomes. A missing one is none.
 pub fn apply(
   format: Format?,
-  key: [Text],
+  key: KeyPath,
   edits: Map<Text, Change>,
   current: read Value?,
 ) -> Value? {
+  spec whole = Change.items(format, key, edits)
+  claim fails == has_conflict(whole, current)
+  claim if succeeds {
+    is_applied(whole, result) and has_right_items(whole, current, result)
+  }
+
+  claim if is_applied(whole, current) { succeeds and identical(result, current) }
+  claim if succeeds {
+    every path: [Text] {
+      touches(whole, path)
+        or identical(value_by_names(whole, result, path), value_by_names(whole, current, path))
+    }
+  }
+
+  proof maps_go_by_entries()
   var items = List<Value>()
   if current is not none {
     items = items_of(current) else fail Conflict { path: [], problem: :not_array }
   }
 
-  had = positions(items, key, edits)
+  had = named_items(items, key, edits)
   var changed = Map<Text, Value>()
   for name, change in edits {
-    if not keeps_name(change, key, name) { fail Conflict { path: [name], problem: :renamed } }
+    invariant every done, item in changed {
+      edits.has(done) and not _rest.has(done) and name_at(item, key) == done
+    }
 
-    item: read Value? = if had.get(name) is some(at) { items[at] } else { none }
-    outcome = apply_to_item(change, key, name, item) catch e { fail e.under(name) }
-    if outcome is some(value) { changed[name] = value }
+    invariant every done, change_there in edits {
+      _rest.has(done) or is_outcome(change_there, key, done, had.get(done), changed.get(done))
+    }
+
+    outcome = apply_to_item(change, key, name, had.get(name)) catch e { fail e.under(name) }
+    if outcome is some(item) { changed[name] = item }
   }
 
-  arranged = new_items(:front, edits, had, changed)
-    + updated(items, key, edits, changed)
-    + new_items(:end, edits, had, changed)
-  if current is some(existing) { return stored_as(format_of(existing), arranged) }
-  if arranged.is_empty() { none } else { stored_as(format, arranged) }
+  arranged = arrange(items, key, edits, had, changed)
+  prove if is_applied(whole, current) {
+    every name: Text { identical(changed.get(name), had.get(name)) }
+  }
+
+  prove if is_applied(whole, current) { identical(arranged, items) }
+  spec new_order = arranged
+  array: Value? = match current {
+    some(existing) => stored_as(format_of(existing), arranged)
+    none => if arranged.is_empty() { none } else { stored_as(format, arranged) }
+  }
+
+  prove identical(items_in(array), new_order) and identical(items_in(current), items)
+  prove every name, _ in edits {
+    identical(item_named(current, key, name), had.get(name))
+      and identical(item_named(array, key, name), changed.get(name))
+  }
+
+  prove every name: Text {
+    edits.has(name) or identical(item_named(array, key, name), item_named(current, key, name))
+  }
+
+  prove every path: [Text] {
+    touches(whole, path)
+      or identical(
+        value_by_names(edits.get(path[0]), item_named(array, key, path[0]), path[1..]),
+        value_by_names(edits.get(path[0]), item_named(current, key, path[0]), path[1..]),
+      )
+  }
+
+  array
 }
 
 // Finds the items that the changes name. Any other name may be there twice.
-fn positions(items: [Value], key: [Text], edits: Map<Text, Change>) -> Map<Text, Int> {
-  var found = Map<Text, Int>()
+fn named_items(items: [Value], key: [Text], edits: Map<Text, Change>) -> Map<Text, Value> {
+  claim fails == any name, _ in edits { with_name(items, key, name).size > 1 }
+  claim if succeeds { holds_exactly(items, key, edits, result) }
+
+  var found = Map<Text, Value>()
   for at, item in items {
+    invariant holds_exactly(items[..at], key, edits, found)
+
     if name_of(item, key) is some(name) and edits.has(name) {
       if found.has(name) { fail Conflict { path: [name], problem: :repeated_name } }
-      found[name] = at
+      found[name] = item
     }
   }
 
   found
 }
 
-// An item that lost its name wouldn't be found by a second run, which would then add it again.
-fn keeps_name(change: Change, key: [Text], name: Str) -> Bool {
+// Of the items that the changes name, does the array have those in `named` once, and no others?
+spec fn holds_exactly(
+  items: [Value],
+  key: [Text],
+  edits: Map<Text, Change>,
+  named: Map<Text, Value>,
+) -> Bool {
+  (every name, item in named { edits.has(name) and name_at(item, key) == name })
+    and every name, _ in edits {
+      identical(with_name(items, key, name), as_list(named.get(name)))
+    }
+}
+
+spec fn is_by_name(named: Map<Text, Value>, key: [Text]) -> Bool {
+  every name, item in named { name_at(item, key) == name }
+}
+
+pub spec fn as_list(item: Value?) -> [Value] {
+  if item is some(found) { [found] } else { [] }
+}
+
+// What holds once a change has turned the item `before` into `after`.
+spec fn is_outcome(change: Change, key: [Text], name: Text, before: Value?, after: Value?) -> Bool {
+  preserves_name(change, key, name)
+    and not (reaches(change, key, before) and has_conflict(change, before))
+    and (after is not none) == is_present_after(change, before)
+    and (not reaches(change, key, after) or is_applied(change, after))
+    and (if (before is not none or change is not :add(_, _, _))
+        and (not reaches(change, key, before) or is_applied(change, before)) {
+          identical(after, before)
+        })
+    and every path: [Text] {
+      touches(change, path)
+        or identical(value_by_names(change, after, path), value_by_names(change, before, path))
+    }
+}
+
+// Only `add` creates an item.
+fn apply_to_item(change: Change, key: [Text], name: Text, item: read Value?) -> Value? {
+  spec is_named = item is none or name_at(item, key) == name
+  claim fails
+    == (not preserves_name(change, key, name)
+      or (reaches(change, key, item) and has_conflict(change, item)))
+  claim if is_named and succeeds {
+    is_outcome(change, key, name, item, result) and (result is none or name_at(result, key) == name)
+  }
+
+  claim if preserves_name(change, key, name)
+      and (not reaches(change, key, item) or is_applied(change, item)) {
+    succeeds
+  }
+
+  if not keeps_name(change, key, name) { fail Conflict { path: [], problem: :renamed } }
+  if change is not :add(_, _, _) and item is none { return none }
+  if change is :add(_, _, _) and key.is_empty() { return :string(name) }
+
+  changed = changes.apply(change, item)
+  proof name_survives(change, key, name, change is not :add(_, _, _), item, changed)
+  changed
+}
+
+fn keeps_name(change: Change, key: [Text], name: Text) -> Bool {
+  claim result == preserves_name(change, key, name)
+
   match change {
     :remove => true
-    :add(_, _, inner) => if key.is_empty() {
-      inner.is_empty()
+    :add(_, _, edits) => if key.is_empty() {
+      edits.is_empty()
     } else {
       leaves_name(change, key, name, false)
     }
@@ -57,8 +216,9 @@ fn keeps_name(change: Change, key: [Text], name: Str) -> Bool {
   }
 }
 
-// Is `name` at `key` after the change? `was_there` says whether it's known to be there before.
-fn leaves_name(change: Change, key: [Text], name: Str, was_there: Bool) -> Bool {
+fn leaves_name(change: Change, key: [Text], name: Text, was_there: Bool) -> Bool {
+  claim result == ends_with_name(change, key, name, was_there)
+
   match change {
     :set(value) => name_of(value, key) == name
     :inside(_, edits) | :add(_, _, edits) => {
@@ -70,24 +230,105 @@ fn leaves_name(change: Change, key: [Text], name: Str, was_there: Bool) -> Bool 
   }
 }
 
-// Only `add` creates an item.
-fn apply_to_item(change: Change, key: [Text], name: Str, item: read Value?) -> Value? {
-  if change is not :add(_, _, _) and item is none { return none }
-  if change is :add(_, _, _) and key.is_empty() { return :string(name) }
-  changes.apply(change, item)
+proof fn name_survives(
+  change: Change,
+  key: [Text],
+  name: Text,
+  was_there: Bool,
+  before: Value?,
+  after: Value?,
+) {
+  claim if ends_with_name(change, key, name, was_there)
+      and (not was_there or name_at(before, key) == name)
+      and is_applied(change, after)
+      and (touches(change, key) or identical(value_at(after, key), value_at(before, key))) {
+    name_at(after, key) == name
+  }
+
+  if change is :inside(_, edits) | :add(_, _, edits)
+      and not key.is_empty()
+      and edits.get(key[0]) is some(inner) {
+    name_survives(
+      inner,
+      key[1..],
+      name,
+      was_there,
+      child_of(before, key[0]),
+      child_of(after, key[0]),
+    )
+  }
+}
+
+// Returns the array with the items in `changed` in place of those in `had`.
+fn arrange(
+  items: [Value],
+  key: [Text],
+  edits: Map<Text, Change>,
+  had: Map<Text, Value>,
+  changed: Map<Text, Value>,
+) -> List<Value> {
+  claim if holds_exactly(items, key, edits, had)
+      and is_by_name(changed, key)
+      and every name, _ in changed {
+        edits.has(name) and (had.has(name) or edits.get(name) is some(:add(_, _, _)))
+      } {
+    holds_exactly(result, key, edits, changed)
+      and identical(others(result, key, edits), others(items, key, edits))
+      and (every name: Text {
+        edits.has(name) or identical(with_name(result, key, name), with_name(items, key, name))
+      })
+      and if every name: Text { identical(changed.get(name), had.get(name)) } {
+        identical(result, items)
+      }
+  }
+
+  new_items(:front, key, edits, had, changed)
+    + updated(items, key, edits, changed)
+    + new_items(:end, key, edits, had, changed)
+}
+
+fn goes_to(place: Place, change: read Change?) -> Bool {
+  change is some(:add(wanted, _, _)) and wanted == place
 }
 
 fn new_items(
   place: Place,
+  key: [Text],
   edits: Map<Text, Change>,
-  had: Map<Text, Int>,
+  had: Map<Text, Value>,
   changed: Map<Text, Value>,
 ) -> List<Value> {
+  claim if every name, _ in changed { had.has(name) } { result.is_empty() }
+  claim if is_by_name(changed, key) {
+    others(result, key, edits).is_empty() and every name: Text {
+      identical(
+        with_name(result, key, name),
+        if not had.has(name) and goes_to(place, edits.get(name)) {
+          as_list(changed.get(name))
+        } else {
+          []
+        },
+      )
+    }
+  }
+
   var added = List<Value>()
   for name, item in changed {
-    if not had.has(name) and edits.get(name) is some(:add(wanted, _, _)) and wanted == place {
-      added.push(item)
+    invariant if every other, _ in changed { had.has(other) } { added.is_empty() }
+    invariant if is_by_name(changed, key) {
+      others(added, key, edits).is_empty() and every other: Text {
+        identical(
+          with_name(added, key, other),
+          if not _rest.has(other) and not had.has(other) and goes_to(place, edits.get(other)) {
+            as_list(changed.get(other))
+          } else {
+            []
+          },
+        )
+      }
     }
+
+    if not had.has(name) and goes_to(place, edits.get(name)) { added.push(item) }
   }
 
   added
@@ -100,8 +341,14 @@ fn updated(
   edits: Map<Text, Change>,
   changed: Map<Text, Value>,
 ) -> List<Value> {
+  spec has_unique_names = is_by_name(changed, key)
+    and every name, _ in edits { with_name(items, key, name).size <= 1 }
+  claim if has_unique_names { is_updated(result, items, key, edits, changed) }
+
   var kept = List<Value>()
-  for item in items {
+  for at, item in items {
+    invariant if has_unique_names { is_updated(kept, items[..at], key, edits, changed) }
+
     if name_of(item, key) is some(name) and edits.has(name) {
       if changed.get(name) is some(replacement) { kept.push(replacement) }
     } else {
@@ -110,6 +357,28 @@ fn updated(
   }
 
   kept
+}
+
+spec fn is_updated(
+  kept: [Value],
+  items: [Value],
+  key: [Text],
+  edits: Map<Text, Change>,
+  changed: Map<Text, Value>,
+) -> Bool {
+  identical(others(kept, key, edits), others(items, key, edits))
+    and (every name: Text {
+      had = with_name(items, key, name)
+      identical(
+        with_name(kept, key, name),
+        if edits.has(name) and not had.is_empty() { as_list(changed.get(name)) } else { had },
+      )
+    })
+    and if every item in items {
+      if name_at(item, key) is some(name) and edits.has(name) { identical(changed.get(name), item) }
+    } {
+      identical(kept, items)
+    }
 }
 
 fn stored_as(format: Format?, take items: List<Value>) -> Value {
@@ -125,9 +394,9 @@ pub fn skipped(change: Change, current: read Value?) -> List<KeyPath> {
     }
     :items(_, key, edits) => {
       items: [Value] = items_of(current) else []
-      had = positions(items, key, edits)
+      had = named_items(items, key, edits)
       for name, inner in edits {
-        item: read Value? = if had.get(name) is some(at) { items[at] } else { none }
+        item: read Value? = had.get(name)
         if item is none and inner is not :add(_, _, _) | :remove {
           paths.push([name])
         } else {

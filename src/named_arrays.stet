@@ -1,11 +1,14 @@
 // Compares the arrays that --items names. Each one is turned into a dictionary of its items by
 // name, so that its edits and its churn are found just as a dictionary's are.
-import ./changes { Change, Place, stored_as }
+import ./changes { Change, Place, is_through_items, step_at, stored_as, touches }
 import ./differences
 import ./failure { Failure }
+import ./items { as_list }
 import ./key_paths
 import ./snapshots { Snapshots }
-import ./value { KeyPath, Value, entries_of, find, format_of, is_same, items_of, name_of }
+import ./value {
+  KeyPath, Value, entries_of, find, format_of, is_same, items_of, name_of, with_name,
+}
 
 // The array at `path` holds items whose names are at `key`.
 pub data Naming { path: KeyPath, key: KeyPath }
@@ -98,8 +101,19 @@ fn open_array(edit snapshot: Value, naming: Naming, label: Str) -> Layout {
 data RepeatedName { name: Text }
 
 fn by_name(items: [Value], key: [Text]) -> Map<Text, Value> {
+  claim fails == any name: Text { with_name(items, key, name).size > 1 }
+  claim if succeeds {
+    every name: Text {
+      identical(with_name(items, key, name), as_list(result.get(name)))
+    }
+  }
+
   var named = Map<Text, Value>()
-  for item in items {
+  for at, item in items {
+    invariant every name: Text {
+      identical(with_name(items[..at], key, name), as_list(named.get(name)))
+    }
+
     name = name_of(item, key) else continue
     if named.has(name) { fail RepeatedName { name } }
     named[name] = item
@@ -129,6 +143,10 @@ fn shared_names(names: [Text], others: [Text]) -> List<Text> {
 
 // Says where each of AFTER's new items goes.
 fn places(before: Set<Text>, after: [Text]) -> Map<Text, Place> {
+  claim every name: Text {
+    result.has(name) == (after.has(name) and not before.has(name))
+  }
+
   front_size = after.find_where(name => before.has(name)) else 0
   var new_items = Map<Text, Place>()
   for at, name in after {
@@ -140,34 +158,117 @@ fn places(before: Set<Text>, after: [Text]) -> Map<Text, Place> {
   new_items
 }
 
+pub spec fn is_new_item(arrays: NamedArrays, path: [Text]) -> Bool {
+  opaque
+  any at, array in arrays {
+    any name, _ in array.new_items { path == at + [name] }
+  }
+}
+
+pub spec fn is_in_array(arrays: NamedArrays, path: [Text]) -> Bool {
+  opaque
+  any at, _ in arrays { at.is_prefix_of(path) }
+}
+
+// Does `converted` have the steps of `change` at `path`, except that a new item's is an add?
+pub spec fn corresponds(
+  converted: Change?,
+  change: Change?,
+  at: [Text],
+  path: [Text],
+  arrays: NamedArrays,
+) -> Bool {
+  (if converted is some(found) and touches(found, path) {
+    change is some(had) and touches(had, path)
+  })
+    and (is_new_item(arrays, at + path)
+      or identical(step_at(converted, path), step_at(change, path))
+      or (is_in_array(arrays, at + path)
+        and step_at(converted, path) is none
+        and step_at(change, path) is some(:inside(_, _))))
+    and (if is_through_items(converted, path) {
+      is_through_items(change, path) or is_in_array(arrays, at + path)
+    })
+}
+
 // Finds the change between two snapshots whose arrays have been opened.
 pub fn between(before: Value, after: Value, arrays: NamedArrays) -> Change? {
+  claim every path: [Text] {
+    corresponds(result, differences.between(before, after), [], path, arrays)
+  }
+
   itemized(try differences.between(before, after), [], arrays)
 }
 
 // Turns the changes to each dictionary that stands for an array into changes to its items. `at` is
 // the path that `change` applies to.
 fn itemized(change: Change, at: [Text], arrays: NamedArrays) -> Change {
+  claim every path: [Text] { corresponds(result, change, at, path, arrays) }
+
+  proof maps_go_by_entries()
   :inside(format, changes) = change else return change
   var converted = Map<Text, Change>()
   if arrays.get(at) is some(array) {
     for name, inner in changes {
+      invariant every done: Text {
+        converted.has(done) == (changes.has(done) and not _rest.has(done))
+      }
+
+      invariant every done, found in converted {
+        every path: [Text] {
+          (not touches(found, path) or touches(changes[done], path))
+            and ((path.is_empty() and array.new_items.has(done))
+              or identical(step_at(found, path), step_at(changes[done], path)))
+        }
+      }
+
       converted[name] = item_change(inner, array.new_items.get(name))
     }
 
+    prove every path: [Text] { is_in_array(arrays, at + path) }
+    prove every name, _ in array.new_items { is_new_item(arrays, at + [name]) }
     return :items(format, array.key, converted)
   }
 
-  for key, inner in changes { converted[key] = itemized(inner, at + [key], arrays) }
+  for key, inner in changes {
+    invariant every done: Text {
+      converted.has(done) == (changes.has(done) and not _rest.has(done))
+    }
+
+    invariant every done, found in converted {
+      every path: [Text] {
+        corresponds(found, changes.get(done), at + [done], path, arrays)
+      }
+    }
+
+    converted[key] = itemized(inner, at + [key], arrays)
+  }
+
+  prove every path: [Text] {
+    path.is_empty() or identical(at + [path[0]] + path[1..], at + path)
+  }
+
+  prove every path: [Text] {
+    path.is_empty()
+      or corresponds(
+        converted.get(path[0]),
+        changes.get(path[0]),
+        at + [path[0]],
+        path[1..],
+        arrays,
+      )
+  }
+
+  prove converted.is_empty() == changes.is_empty()
   :inside(format, converted)
 }
 
 // `place` is none unless the item is new. A new item that's set whole is its own name.
 fn item_change(change: Change, place: read Place?) -> Change {
   chosen = place else return change
-  if change is :inside(format, changes) {
-    :add(chosen, format, changes)
-  } else {
-    :add(chosen, none, Map())
+  match change {
+    :inside(format, changes) => :add(chosen, format, changes)
+    :set(_) => :add(chosen, none, Map())
+    else => change
   }
 }

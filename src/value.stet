@@ -56,8 +56,26 @@ pub fn find(value: read Value?, path: [Text]) -> read Value? {
 }
 
 // An item's name is the string at the path `key` inside it. With an empty path, that's the item.
+pub spec fn name_at(item: Value?, key: [Text]) -> Text? {
+  if value_at(item, key) is some(:string(name)) { name } else { none }
+}
+
 pub fn name_of(item: read Value?, key: [Text]) -> Str? {
+  claim result == name_at(item, key)
+
   if find(item, key) is some(:string(name)) { name } else { none }
+}
+
+// A value that isn't an array has no items.
+pub spec fn items_in(array: Value?) -> [Value] { items_of(array) else [] }
+
+pub spec fn with_name(items: [Value], key: [Text], name: Text) -> [Value] {
+  items.filter(item => name_at(item, key) == name)
+}
+
+pub spec fn item_named(array: Value?, key: [Text], name: Text) -> Value? {
+  found = with_name(items_in(array), key, name)
+  if found.is_empty() { none } else { found[0] }
 }
 
 // Do two values have the same contents and types? How a dictionary is stored doesn't count, at any
