@@ -304,7 +304,6 @@ pub proof fn step_is_applied(change: Change, value: Value?, path: [Text]) {
   if not path.is_empty() and change_of(change, path[0]) is some(inner) {
     if change is :items(_, key, _) {
       item = item_named(value, key, path[0])
-      prove preserves_name(inner, key, path[0])
       if reaches(inner, key, item) or inner is :remove { step_is_applied(inner, item, path[1..]) }
     } else {
       step_is_applied(inner, child_of(value, path[0]), path[1..])

@@ -101,7 +101,6 @@ pub fn Filter.keep(self, change: Change, at: [Text]) -> Change? {
     }
   }
 
-  proof maps_go_by_entries()
   var kept = Map<Text, Change>()
   if changes_in(change) is some(changes) {
     for key, inner in changes {
@@ -112,12 +111,6 @@ pub fn Filter.keep(self, change: Change, at: [Text]) -> Change? {
             step_at(kept.get(done), path),
             wanted_step(self, step_at(below, path), at + [done] + path),
           )
-        }
-      }
-
-      invariant every done, allowed in kept {
-        every path: [Text] {
-          if is_through_items(allowed, path) { is_through_items(changes.get(done), path) }
         }
       }
 

@@ -32,7 +32,6 @@ fn add_steps(edit steps: List<Step>, change: Change, at: [Text]) {
     step_at(change, path) is none or any step in steps { step.path == at + path }
   }
 
-  proof maps_go_by_entries()
   if change.is_step() { steps.push(Step { path: at, change: change.as_step() }) }
   if changes_in(change) is some(changes) {
     for key, inner in changes { add_steps(edit steps, inner, at + [key]) }
