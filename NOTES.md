@@ -1,9 +1,9 @@
 # Notes
 
 ## Open questions about the spec
-- **Does requesting a value inside a new item also add the item, if it came or went while idle?** No.
-  Only a request at or around the item does. The value goes to a target that has the item already,
-  and is skipped for others.
+- **Does requesting a value inside a new item also add the item, if it came or went while idle?**
+  No. Only a request at or around the item does. The value goes to a target that has the item
+  already, and is skipped for others.
 - **What if BEFORE has a string or the like on the way to an `--items` PATH?** It's refused. The
   dictionary that replaced it would go whole, and take the place of the target's items.
 - **Does an array that an idle snapshot lacks count as empty there, as it does in BEFORE?** No. As
@@ -61,27 +61,31 @@
 - Recipes and copies can be read only by their owner.
 
 ## Rules for the arrays that `--items` names
-- The first `=` divides PATH from KEY, and `\u{3d}` spells one in a key. The same PATH twice, however
-  it's spelled, is a wrong command line. A bad escape is a failure, as it is for `--include`.
-- A PATH is refused if AFTER has no array there, if BEFORE has something else, or if it leads through
-  an array. So is a name that's in the array twice in any snapshot. That holds in a file that hasn't
-  changed, too.
-- An array that BEFORE lacks counts as empty there. How the array is stored is never a change.
+- The first `=` divides PATH from KEY, and `\u{3d}` spells one in a key. The same PATH twice,
+  however it's spelled, is a wrong command line. A bad escape is a failure, as it is for
+  `--include`.
+- A PATH is refused if AFTER has no array there, if BEFORE has something else, or if it leads
+  through an array. So is a name that's in the array twice in any snapshot. That holds in a file
+  that hasn't changed, too.
+- An array that BEFORE lacks counts as empty there. So if it has no named items in AFTER, it isn't
+  created, and nor is a new dictionary that holds nothing else. How the array is stored is never a
+  change.
 - An item that's in both snapshots is compared key by key, and one that's gone is removed.
 - A new item goes at the front if AFTER has named items that BEFORE had, and it precedes them all.
   Otherwise it goes at the end. Its keys are listed after it, its name included.
 - BEFORE's items are listed in BEFORE's order, then new ones in AFTER's.
 - Churn is judged by name, and moving isn't churn. An item that came or went while idle is left out,
-  and so is the removal of one in which anything churned. A new item goes without its churned values.
-- A new order among the items that both snapshots have isn't copied, and gets a warning. Unnamed items
-  are never copied, and get a warning if BEFORE's and AFTER's differ, taken in order.
+  and so is the removal of one in which anything churned. A new item goes without its churned
+  values.
+- A new order among the items that both snapshots have isn't copied, and gets a warning. Unnamed
+  items are never copied, and get a warning if BEFORE's and AFTER's differ, taken in order.
 - New items reach the target in the recipe's order. One that the target already has stays in its
   place, and gets the recipe's values key by key.
-- Only `add` creates an item. Other changes inside a missing one are skipped, and it's listed once as
-  `skipped:` after the files' lines, even if its whole file is missing. Removing it is silent.
+- Only `add` creates an item. Other changes inside a missing one are skipped, and it's listed once
+  as `skipped:` after the files' lines, even if its whole file is missing. Removing it is silent.
 - A file with skipped changes that stays the same is reported as `unchanged`.
 - A missing array is created only to add an item, stored as in AFTER. An existing one stays stored
   the target's way, even if it's left empty.
 - A target is refused if it has something else at PATH, or has a name twice that the recipe uses.
-- An edited recipe is refused if it would change or remove an item's name, or add an item without its
-  name, whether or not the target has that item.
+- An edited recipe is refused if it would change or remove an item's name, or add an item without
+  its name, whether or not the target has that item.

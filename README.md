@@ -26,34 +26,70 @@ more while you change nothing on purpose, one before your edits and one after. e
   snapshot.
 - For a folder, the copy has just the files that the recipe names. Installing them is up to you.
 - The recipe is a property list that you can edit. Each change in it has `set`, `remove`, or more
-  changes `inside`.
-- An array or a keyed archive is one value, which is copied whole or left out whole.
+  changes `inside`, or an array's `items`. Each of those has its `name`, and `add` if it's new.
+- A keyed archive is one value, which is copied whole or left out whole. So is an array, unless
+  `--items` names it.
 - The exit code is 0 for success, 1 for a failure and 2 for a wrong command line. It's 101 if the
   list can't be printed, though the recipe or the copy has been saved by then.
+
+### Copying an array item by item
+`--items PATH[=KEY]` treats the array at PATH as named items, and can be repeated. An item's name is
+the string at the path KEY inside it, or without KEY, the item itself. The first `=` divides the
+two, and `\u{3d}` spells one in a key.
+
+    $ tmp/prefcopy extract before after --idle idle --idle before --out recipe \
+        --items 'dock.plist:persistent-apps=tile-data:bundle-identifier' --items g.plist:languages
+    remove dock.plist:persistent-apps:com.apple.mail
+    set dock.plist:persistent-apps:com.apple.Notes:badge to true
+    add dock.plist:persistent-apps:com.apple.Music at the end
+    set dock.plist:persistent-apps:com.apple.Music:tile-data:bundle-identifier to "com.apple.Music"
+    add g.plist:languages:de at the front
+    left out: set dock.plist:persistent-apps:com.apple.Notes:tile-data:date to integer 3
+
+    $ tmp/prefcopy apply recipe target --out copy
+    dock.plist: changed
+    g.plist: changed
+    skipped: dock.plist:persistent-apps:com.apple.Notes
+
+- Items are matched by name, and an item's path is PATH:NAME, for `--include` too.
+- The target keeps its other items. Only `add` creates one, so other changes to an item that the
+  target lacks are skipped.
+- A new order and items with no name, such as Dock spacers, aren't copied, and get a warning.
 
 NOTES.md has the finer rules.
 
 ## What's proved
 These are about the values once they've been read, and not about the bytes of the files. Two values
 count as the same if only their storage or the order of their keys differs. A dictionary that's new,
-or is in both snapshots, is judged key by key.
+or is in both snapshots, is judged key by key. So is an array that `--items` names, which is first
+turned into a dictionary of its named items in each snapshot.
 - Where a value changed between idle snapshots, the copy has the target's own value, or still has
   none, unless a request is at, around or inside it. That holds even if a dictionary around it was
   removed, or a key was added inside it.
 - Each value that was added, removed or replaced between BEFORE and AFTER is in the copy as AFTER
   has it. The exception is one that isn't requested, where it or something in it changed while idle,
   or something around it appeared, disappeared or was replaced then. Exactly those are left out.
+  This doesn't cover a value in an item that the target lacks and the recipe doesn't add, or a new
+  item that's just a string.
+- An `add` that was found is left out exactly when it isn't requested, and the item or something
+  around it appeared, disappeared or was replaced while idle.
 - The copy has the target's own value at each path where nothing changed between BEFORE and AFTER,
-  and nothing around it appeared, disappeared or was replaced. The recipe has no step at a value
-  that's the same in both.
+  and nothing around it appeared, disappeared or was replaced. Apart from new items, the
+  recipe has no step at a value that's the same in both.
 - The printed list has a line for each step of the recipe, a `left out:` line for each other change
   that was found, and no others but `no changes to copy`. The recipe that's handed on to be saved is
   the one that's listed, and with `--out`, a run that succeeds has saved it.
 - A request is refused exactly when none of the changes that were found is at or inside its path.
-- Applying a recipe makes all of its changes, and is refused exactly when it has changes inside
-  something that isn't a dictionary. Writing the copy can still be refused after that.
-- Applying a recipe twice equals applying it once.
-- A value that the recipe doesn't touch keeps its contents and its type.
+- Applying a recipe makes all of its changes, but for those in items that the target lacks and it
+  doesn't add. It's refused exactly when it has changes inside something that isn't a dictionary or
+  to the items of something that isn't an array, uses a name that's there twice, or would leave an
+  item without its name. Writing the copy can still be refused after that.
+- Applying a recipe twice equals applying it once. The copy has an item that the recipe names
+  exactly once if it's added, or was there and isn't removed, and otherwise doesn't have it.
+- A value that the recipe doesn't touch keeps its contents and its type, inside an item too.
+- The items that the recipe doesn't name, unnamed ones too, keep their contents, their types and
+  their order. That, and which items the copy has, isn't claimed of an array that's inside an item,
+  which only an edited recipe can change by name.
 - Files are written only by the library's calls for a new file or a new folder, and never with
   their option to replace one.
 
@@ -71,6 +107,9 @@ src/guarantees.stet has the claims that join extracting to applying.
 - Twice equals once for the bytes of a file. An untouched file or embedded list keeps its exact
   bytes, and a changed one its format unless XML can't hold it. The drawn files have lists embedded
   in arrays and in each other, and values that turn XML into binary.
+- For `--items`: putting the dictionaries of items in the snapshots, the refusals and warnings of
+  `extract`, that each new item and no other becomes an `add`, where added and changed items stand
+  in the array, how it's stored, and the `skipped:` lines. test/items.py has a model of the rules.
 - That the recipe's file reads back with the same steps, and that no step is listed twice.
 - How a line is worded. It gives only the size of an array, a dictionary or data, so read the recipe
   to see what's in one.
