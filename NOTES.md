@@ -1,27 +1,29 @@
 # Notes
 
 ## Open questions about the spec
-- **Does requesting a value inside a new item also add the item, if it came or went while idle?**
-  No. Only a request at or around the item does. The value goes to a target that has the item
-  already, and is skipped for others.
-- **What if BEFORE has a string or the like on the way to an `--items` PATH?** It's refused. The
-  dictionary that replaced it would go whole, and take the place of the target's items.
-- **Does an array that an idle snapshot lacks count as empty there, as it does in BEFORE?** No. As
-  with a dictionary, if it came, went or changed type while idle, all its items are left out.
+- **What if `--exclude` matches a new item's name, but not the item?** The item can't arrive without
+  its name, since a second `apply` would add it again, against rule 3. So its `add` is left out too,
+  with a warning. Its other values go to a target that has the item already, and are skipped for
+  others.
+- **Does `*` match the slash in a file's name, as in `ByHost/a.plist`?** Yes. The name is all that's
+  listed before the first colon, so `*:NSWindow Frame *` covers the files in subfolders too.
 
 ## Rules that must always hold
 1. A value that changed during the idle snapshots is left out, unless I asked for it. That holds
    inside an array's items too.
-2. The recipe has the other edits that I made between BEFORE and AFTER, and nothing that I didn't.
+2. The recipe has the other edits that I made between BEFORE and AFTER and don't exclude, and
+   nothing that I didn't make.
 3. Applying a recipe twice equals applying it once, so I never get an item twice.
 4. A value that the recipe doesn't touch keeps its contents and its type. True never becomes 1.
 5. None of my files is overwritten, and a run that fails leaves no half-made copy.
 6. The target's items that the recipe doesn't name, unnamed ones too, keep their contents, their
    types and their order.
+7. The recipe has no change at or inside a path that I exclude, even if I also asked for it.
 
 ## Other rules
 - Idle snapshots are compared only with each other. To count BEFORE as one, pass it as `--idle` too.
-- A request only lifts the idle filter. One that matches no change is refused.
+- A request only lifts the idle filter. One that matches no change is refused, but not one whose
+  changes are all excluded.
 - One idle snapshot is refused, and none gets a warning. So does a changed file that BEFORE has and
   no idle snapshot does.
 - A value or a file that appears, disappears or changes type while idle has changed, and so has
@@ -65,8 +67,8 @@
   however it's spelled, is a wrong command line. A bad escape is a failure, as it is for
   `--include`.
 - A PATH is refused if AFTER has no array there, if BEFORE has something else, or if it leads
-  through an array. So is a name that's in the array twice in any snapshot. That holds in a file
-  that hasn't changed, too.
+  through an array, or through anything but a dictionary in BEFORE. So is a name that's in the array
+  twice in any snapshot. That holds in a file that hasn't changed, too.
 - An array that BEFORE lacks counts as empty there. So if it has no named items in AFTER, it isn't
   created, and nor is a new dictionary that holds nothing else. How the array is stored is never a
   change.
@@ -76,7 +78,9 @@
 - BEFORE's items are listed in BEFORE's order, then new ones in AFTER's.
 - Churn is judged by name, and moving isn't churn. An item that came or went while idle is left out,
   and so is the removal of one in which anything churned. A new item goes without its churned
-  values.
+  values. If the array itself came, went or changed type while idle, all its items are left out.
+- Only a request at or around a new item that came or went while idle adds it. A requested value
+  inside it goes to a target that has the item already, and is skipped for others.
 - A new order among the items that both snapshots have isn't copied, and gets a warning. Unnamed
   items are never copied, and get a warning if BEFORE's and AFTER's differ, taken in order.
 - New items reach the target in the recipe's order. One that the target already has stays in its
@@ -89,3 +93,13 @@
 - A target is refused if it has something else at PATH, or has a name twice that the recipe uses.
 - An edited recipe is refused if it would change or remove an item's name, or add an item without
   its name, whether or not the target has that item.
+
+## Rules for `--exclude`
+- A pattern's only wildcard is a bare `*`, so `\*` is a real star too, and case counts. `:` alone
+  excludes every change. A bad escape is a failure, as it is for `--include`.
+- An excluded change is listed once as `left out:`, among the churn, even if it's churn as well.
+- A new dictionary or item arrives without its excluded values. A file, a dictionary or an array
+  whose changes are all excluded isn't created.
+- A pattern only picks among the listed changes, so it doesn't reach inside a value that's set or
+  removed whole. An excluded file or array is still read, and gets its usual warnings and refusals.
+- A pattern that matches no change, kept or left out, gets a warning that shows it as it was typed.
