@@ -10,29 +10,37 @@ const two_empty_keys = `\u{}:`
 
 // A backslash makes the next character part of the key, and `\u{a}` gives one by its number in hex.
 // Returns none if an escape is cut short or isn't a character.
-pub fn parse(text: Str) -> KeyPath? {
-  if text == whole { return [] }
-  if text == two_empty_keys { return ["", ""] }
+pub fn parse(text: Str) -> KeyPath? { (try parse_with_stars(text)).map(pieces => pieces.join("*")) }
 
-  var path = List<Text>(), key = "", rest = text
+// As `parse`, but gives each key in pieces, which are divided by the stars that aren't escaped.
+pub fn parse_with_stars(text: Str) -> List<List<Text>>? {
+  if text == whole { return [] }
+  if text == two_empty_keys { return [[""], [""]] }
+
+  var keys = List<List<Text>>(), pieces = List<Text>(), piece = "", rest = text
   while not rest.is_empty() {
     if rest.strip_prefix(":") is some(next_key) {
-      path.push(replace(edit key, ""))
+      pieces.push(replace(edit piece, ""))
+      keys.push(replace(edit pieces, []))
       rest = next_key
+    } else if rest.strip_prefix("*") is some(next_piece) {
+      pieces.push(replace(edit piece, ""))
+      rest = next_piece
     } else if rest.strip_prefix(`\u{`) is some(escape) {
       (digits, after_escape) = escape.cut('}')
-      key.push_char(try Char.of(try u32.of(try digits.parse_digits(16))))
+      piece.push_char(try Char.of(try u32.of(try digits.parse_digits(16))))
       rest = try after_escape
     } else {
       rest = rest.trim_prefix("\\")
       (char, size) = try rest.decode_char(0)
-      key.push_char(char)
+      piece.push_char(char)
       rest = rest[size..]
     }
   }
 
-  path.push(key)
-  path
+  pieces.push(piece)
+  keys.push(pieces)
+  keys
 }
 
 // No two paths are shown alike, since a recipe is approved by its list and requested from it.
@@ -58,6 +66,7 @@ fn show_key(key: Str) -> Text {
 
 expect parse("ByHost/a.plist:View:Size") == ["ByHost/a.plist", "View", "Size"]
 expect parse(`http\://a\\:é`) == [`http://a\`, "é"]
+expect parse(`*a**:\*\u{2a}`) == ["*a**", "**"]
 expect parse(each(`a\`, `\u{a`, `\u{}`, `\u{d800}`, `\u{100000000}`)) is none
 expect show(["a\nb", "a\tb"]) == `a\u{a}b:a\u{9}b`
 expect parse(show(["", ""])) == ["", ""]
@@ -66,6 +75,7 @@ table Fragment  | text: Str {
   letter        | "a"
   colon         | ":"
   backslash     | "\\"
+  star          | "*"
   like_escape   | `u{a}`
   line_break    | "\n"
   right_to_left | "\u{202e}"
