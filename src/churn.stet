@@ -1,11 +1,13 @@
-// Leaves out the values that change by themselves.
+// Leaves out the values that change by themselves, and those that are excluded.
 import ./changes { Change, changes_in, is_through_items, step_at, touches }
 import ./differences { changed_at, differs, replaced_at }
+import ./patterns { Pattern }
 import ./value { KeyPath, Value, child_of, entries_of, is_same, same, same_everywhere, value_at }
 
 pub data Filter {
-  idle: List<Value>,         // Snapshots between which nobody changed anything on purpose.
-  requested: List<KeyPath>,  // These values, and all that's inside them, are kept anyway.
+  idle: List<Value>,             // Snapshots between which nobody changed anything on purpose.
+  requested: List<KeyPath>,      // These values, and all that's inside them, are kept anyway.
+  excluded: List<Pattern> = [],  // What these cover is left out, even if it's requested.
 }
 
 pub spec fn changed_while_idle(idle: [Value], path: [Text]) -> Bool {
@@ -16,16 +18,22 @@ pub spec fn is_requested(requested: [KeyPath], path: [Text]) -> Bool {
   any request in requested { request.is_prefix_of(path) }
 }
 
+pub spec fn is_excluded(filter: Filter, path: [Text]) -> Bool {
+  any pattern in filter.excluded { patterns.is_covered(pattern, path) }
+}
+
 pub spec fn is_wanted(filter: Filter, path: [Text]) -> Bool {
   opaque
-  is_requested(filter.requested, path) or not changed_while_idle(filter.idle, path)
+  not is_excluded(filter, path)
+    and (is_requested(filter.requested, path) or not changed_while_idle(filter.idle, path))
 }
 
 // An item is added unless it came or went while idle, whatever its values did.
 pub spec fn is_item_wanted(filter: Filter, path: [Text]) -> Bool {
   opaque
-  is_requested(filter.requested, path)
-    or not any i in 1..filter.idle.size { replaced_at(filter.idle[i - 1], filter.idle[i], path) }
+  not is_excluded(filter, path)
+    and (is_requested(filter.requested, path)
+      or not any i in 1..filter.idle.size { replaced_at(filter.idle[i - 1], filter.idle[i], path) })
 }
 
 pub spec fn is_step_wanted(filter: Filter, step: Change, path: [Text]) -> Bool {
@@ -51,6 +59,7 @@ pub spec fn is_unrequested_churn(filter: Filter, path: [Text]) -> Bool {
 pub fn Filter.allows(self, step: Change, path: [Text]) -> Bool {
   claim result == is_step_wanted(self, step, path)
 
+  if @excludes(path) { return false }
   if @requested.any(request => covers(request, path)) { return true }
   for i in 1..@idle.size {
     if has_changed(@idle[i - 1], @idle[i], path, counts_keys: step is not :add(_, _, _)) {
@@ -59,6 +68,12 @@ pub fn Filter.allows(self, step: Change, path: [Text]) -> Bool {
   }
 
   true
+}
+
+pub fn Filter.excludes(self, path: [Text]) -> Bool {
+  claim result == is_excluded(self, path)
+
+  @excluded.any(pattern => pattern.covers(path))
 }
 
 pub fn covers(request: [Text], path: [Text]) -> Bool {

@@ -15,7 +15,8 @@ pub data UnmatchedRequest { path: KeyPath }
 
 // The snapshots, the idle ones included, have a dictionary in place of each of the `arrays`.
 pub fn extract(before: Value, after: Value, arrays: NamedArrays, filter: Filter) -> Extraction {
-  // **A value that changed while idle is left out unless it's requested,** and no other is.
+  // **A value that changed while idle is left out unless it's requested,** and so is one that's
+  // excluded. No other is.
   claim if succeeds {
     every path: [Text] {
       identical(

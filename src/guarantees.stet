@@ -50,8 +50,8 @@ pub proof fn only_edits_reach_the_target(
   }
 }
 
-// **Each edit that isn't churn, or is requested, gives the copy AFTER's value,** unless it's in an
-// item that the target lacks.
+// **Each edit that isn't churn, or is requested, gives the copy AFTER's value,** unless it's
+// excluded or is in an item that the target lacks.
 pub proof fn every_wanted_edit_reaches_the_target(
   before: Value,
   after: Value,

@@ -1,5 +1,5 @@
 // prefcopy extract BEFORE AFTER [--idle SNAPSHOT]... [--items PATH[=KEY]]... [--include PATH]...
-//   [--out RECIPE]
+//   [--exclude PATTERN]... [--out RECIPE]
 // prefcopy apply RECIPE TARGET --out COPY
 import cli
 import file_trees
@@ -12,6 +12,7 @@ import ./extraction
 import ./failure { Failure }
 import ./key_paths
 import ./named_arrays { Naming }
+import ./patterns { Pattern }
 import ./recipes { Recipe }
 import ./snapshots
 import ./value { KeyPath }
@@ -36,7 +37,9 @@ data ExtractOptions {
   // copy the array at PATH item by item, each named by the string at KEY in it
   items: ItemsOptions,
   include: List<Text>,  // copy the changes at or inside PATH even if they changed while idle
-  out: cli.File?,       // the new file to write. Without it, the changes are only listed
+  // leave out the changes at or inside a path like PATTERN, where * is any run within one key
+  exclude: List<Text>,
+  out: cli.File?,  // the new file to write. Without it, the changes are only listed
 }
 
 type IdleSnapshots = List<cli.File> where it.size != 1, "needs at least two snapshots to compare"
@@ -59,10 +62,19 @@ ExtractOptions is cli.Cli {
   idle as "--idle SNAPSHOT",
   items as "--items PATH[=KEY]",
   include as "--include PATH",
+  exclude as "--exclude PATTERN",
   out as "--out RECIPE"
 }
 
-fn extract(before: Path, after: Path, idle: [Path], items: [Text], include: [Text], out: Path?) {
+fn extract(
+  before: Path,
+  after: Path,
+  idle: [Path],
+  items: [Text],
+  include: [Text],
+  exclude: [Text],
+  out: Path?,
+) {
   // **The recipe that's saved and the list that's printed come from one extraction.**
   claim extraction.extract.calls.size <= 1
   claim before Recipe.encode(recipe) {
@@ -81,11 +93,12 @@ fn extract(before: Path, after: Path, idle: [Path], items: [Text], include: [Tex
 
   namings = items.map(text => parse_naming(text))
   requested = include.map(text => parse_path("--include", text))
+  excluded = exclude.map(text => parse_pattern(text))
   var read =
     snapshots.read(before, after, idle, namings.flat_map(naming => copy naming.path.first_items(1)))
   arrays = named_arrays.open(edit read, namings)
   for warning in read.warnings { warn(warning) }
-  filter = Filter { idle: read.idle, requested }
+  filter = Filter { idle: read.idle, requested, excluded }
   found = extraction.extract(read.before, read.after, arrays, filter) catch unmatched {
     fail Failure { message: "--include {key_paths.show(unmatched.path)} matches no change" }
   }
@@ -114,8 +127,16 @@ fn parse_naming(text: Str) -> Naming {
 }
 
 fn parse_path(option: Str, text: Str) -> KeyPath {
+  key_paths.parse(text) else fail bad_escape(option, text)
+}
+
+fn parse_pattern(text: Str) -> Pattern {
+  patterns.parse(text) else fail bad_escape("--exclude", text)
+}
+
+fn bad_escape(option: Str, text: Str) -> Failure {
   problem = if text.contains(`\u{`) { "has a bad escape" } else { "ends with a lone backslash" }
-  key_paths.parse(text) else fail Failure { message: "{option} {text} {problem}" }
+  Failure { message: "{option} {text} {problem}" }
 }
 
 spec fn joined_lines(lines: [Text]) -> [u8] { lines.flat_map(line => "{line}\n".bytes) }
@@ -156,6 +177,7 @@ fn run(command: Command) {
         idle,
         options.items,
         options.include,
+        options.exclude,
         options.out?.path(),
       )
     }

@@ -721,3 +721,168 @@ test "--items is checked in a file that has no changes, or that a link hides in 
     expect run_command(command).stderr.ends_with("idle snapshot 1 has the name Mail twice\n")
   })
 }
+
+fn numbers(entries: [(Text, Int)]) -> Value {
+  dictionary(entries.map(((key, number)) => (copy key, Value.integer(number))))
+}
+
+fn finder(frame: Int, has_path_bar: Bool, take others: List<(Text, Value)>) -> Value {
+  dictionary(
+    [
+      ("NSWindow Frame Main", :string("{frame} {frame}")),
+      ("count", :integer(frame)),
+      ("ShowPathbar", :boolean(has_path_bar)),
+    ] + others
+  )
+}
+
+test "excluded changes are listed among the churn, and create no file or dictionary"
+    with scenarios {
+  scenarios.run(main, autostart: false, files: [], () => {
+    view = dictionary([("size", :integer(64)), ("NSWindow Frame Info", :string("7 7"))])
+    own_disks = dictionary([("old", :boolean(true))])
+    write_list("idle1/finder.plist", finder(1, false, [("disks", numbers([("old", 1)]))]))
+    write_list("before/finder.plist", finder(2, false, [("disks", numbers([("old", 1)]))]))
+    write_list("after/finder.plist", finder(3, true, [
+      ("disks", dictionary([("usb", numbers([("x", 5)]))])),
+      ("view", view),
+    ]))
+    write_list("after/settings.plist", dictionary([("NSWindow Frame Main", :string("5 5"))]))
+    write_list("target/finder.plist", finder(9, false, [("disks", own_disks)]))
+
+    options = "--exclude '*:NSWindow Frame *' --exclude finder.plist:disks"
+    expect run_command("extract before after {idle_and_before} {options} --out recipe")
+      == CommandResult {
+        stdout: """
+          set finder.plist:ShowPathbar to true
+          set finder.plist:view:size to integer 64
+          set finder.plist:view:NSWindow Frame Info to "7 7"
+          left out: set finder.plist:NSWindow Frame Main to "3 3"
+          left out: set finder.plist:count to integer 3
+          left out: remove finder.plist:disks:old
+          left out: set finder.plist:disks:usb:x to integer 5
+          left out: set settings.plist:NSWindow Frame Main to "5 5"
+
+          """,
+      }
+
+    expect run_command("apply recipe target --out copy")
+      == CommandResult { stdout: "finder.plist: changed\n" }
+    expect documents.decode(contents_of("copy/finder.plist"))
+      == :embedded(:xml, finder(9, true, [("disks", own_disks), ("view", view)]))
+    expect read_file("copy/settings.plist") is none
+  })
+}
+
+fn app_with_guid(name: Str, guid: Int, badge: Bool? = none) -> Value {
+  var entries: List<(Text, Value)> = [("GUID", :integer(guid)), ("tile", tile(name))]
+  if badge is some(shown) { entries.push(("badge", :boolean(shown))) }
+  dictionary(entries)
+}
+
+fn apps_and_languages(take tiles: List<Value>, languages: [Str]) -> Value {
+  dictionary([("apps", :array(tiles)), ("languages", strings(languages))])
+}
+
+test "a new item arrives without its excluded values, and an excluded one doesn't" with scenarios {
+  with_files(() => {
+    before = [app_with_guid("Safari", 1, false), app_with_guid("Maps", 2)]
+    after = [
+      app_with_guid("Safari", 11, true),
+      app_with_guid("Terminal", 3),
+      app_with_guid("Messages", 4),
+      app_with_guid("Music", 5),
+    ]
+    options = "--exclude apps:*:GUID --exclude apps:M*s --exclude languages:de"
+    expect extract_items(
+      apps_and_languages(before, ["en"]),
+      apps_and_languages(after, ["en", "de"]),
+      "{by_id} --items languages {options} --out recipe",
+    )
+      == CommandResult {
+        stdout: """
+          set apps:Safari:badge to true
+          add apps:Terminal at the end
+          set apps:Terminal:tile:id to "Terminal"
+          add apps:Music at the end
+          set apps:Music:tile:id to "Music"
+          left out: set apps:Safari:GUID to integer 11
+          left out: remove apps:Maps
+          left out: set apps:Terminal:GUID to integer 3
+          left out: add apps:Messages at the end
+          left out: set apps:Messages:GUID to integer 4
+          left out: set apps:Messages:tile:id to "Messages"
+          left out: set apps:Music:GUID to integer 5
+          left out: add languages:de at the end
+
+          """,
+      }
+
+    (music, maps) = (app_with_guid("Music", 90), app_with_guid("Maps", 91))
+    write_list("target", apps([music, maps, app_with_guid("Safari", 92, false)]))
+    expect run_command("apply recipe target --out copy")
+      == CommandResult { stdout: "target: changed\n" }
+    terminal = dictionary([("tile", tile("Terminal"))])
+    expect documents.decode(contents_of("copy"))
+      == :embedded(:xml, apps([music, maps, app_with_guid("Safari", 92, true), terminal]))
+  })
+}
+
+test "a pattern wins over a request, which isn't refused for that" with scenarios {
+  with_files(() => {
+    for (name, number) in [("idle1", 1), ("before", 2), ("after", 3)] {
+      flag = Value.boolean(name == "after")
+      write_list(name, dictionary([
+        ("window", numbers([("x", number), ("y", number)])),
+        ("recent", :integer(number)),
+        ("a*", flag),
+        ("ab", flag),
+        ("zoom", flag),
+      ]))
+    }
+
+    command = "extract before after {idle_and_before} --include window --include recent"
+    options = `--exclude window:y --exclude rec*ent --exclude 'a\u{2a}'`
+    expect run_command("{command} {options}") == CommandResult {
+      stdout: """
+        set window:x to integer 3
+        set ab to true
+        set zoom to true
+        left out: set window:y to integer 3
+        left out: set recent to integer 3
+        left out: set a* to true
+
+        """,
+    }
+  })
+}
+
+test "a star is no wildcard in the other options" with scenarios {
+  with_files(() => {
+    expect run_command("{extract_command} --include *") == refusal("--include * matches no change")
+    expect extract_items(apps([]), apps([]), "--items app*")
+      == refusal("--items app*: AFTER has no array there")
+  })
+}
+
+test "a pattern that's badly escaped is refused as a request is" with scenarios {
+  with_files(() => {
+    expect run_command(`extract before after --exclude 'x\' --out recipe`)
+      == refusal(`--exclude x\ ends with a lone backslash`)
+    expect run_command(`extract before after --exclude '*\u{z}' --out recipe`)
+      == refusal(`--exclude *\u{z} has a bad escape`)
+    expect read_file("recipe") is none
+  })
+}
+
+test "a recipe whose changes are all excluded changes nothing" with scenarios {
+  with_files(() => {
+    expect run_command("{extract_command} --exclude {each(":", "*")} --exclude x --out recipe")
+      == CommandResult {
+        stdout: "left out: set autohide to true\nleft out: set x to integer 4\nno changes to copy\n",
+      }
+
+    expect run_command("apply recipe target --out copy").exit_code == 0
+    expect read_file("copy") == read_file("target")
+  })
+}

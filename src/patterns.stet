@@ -15,7 +15,14 @@ pub fn parse(text: Str) -> Pattern? {
 }
 
 // Is `path` at or inside a path that matches?
+pub spec fn is_covered(pattern: Pattern, path: [Text]) -> Bool {
+  pattern.keys.size <= path.size
+    and every at, key in pattern.keys { glob.matches_wildcard(key, path[at]) }
+}
+
 pub fn Pattern.covers(self, path: [Text]) -> Bool {
+  claim result == is_covered(self, path)
+
   if path.size < @keys.size { return false }
   for at, key in @keys {
     if not glob.matches_wildcard(key, path[at]) { return false }
