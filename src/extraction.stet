@@ -5,10 +5,15 @@ import ./changes {
 import ./churn { Filter, covers, is_unrequested_churn, is_wanted, wanted_step }
 import ./differences { changed_at, is_edit }
 import ./named_arrays { NamedArrays, is_in_array, is_new_item }
+import ./patterns { Pattern }
 import ./steps { Step, steps_of }
 import ./value { KeyPath, Value, value_at }
 
-pub data Extraction { kept: Change?, left_out: List<Step> }
+pub data Extraction {
+  kept: Change?,
+  left_out: List<Step>,
+  unmatched: List<Pattern>,  // These cover no change, kept or left out.
+}
 
 // A request that no change is at or inside.
 pub data UnmatchedRequest { path: KeyPath }
@@ -99,6 +104,9 @@ pub fn extract(before: Value, after: Value, arrays: NamedArrays, filter: Filter)
   Extraction {
     kept: if found is some(change) { filter.keep(change, []) } else { none },
     left_out: all_steps.filter(step => not filter.allows(step.change, step.path)),
+    unmatched: filter.excluded.filter(
+      pattern => not all_steps.any(step => pattern.covers(step.path))
+    ),
   }
 }
 

@@ -103,6 +103,8 @@ fn extract(
     fail Failure { message: "--include {key_paths.show(unmatched.path)} matches no change" }
   }
 
+  for pattern in found.unmatched { warn("--exclude {pattern.typed} matches no change") }
+
   if out is some(recipe_file) {
     contents = Recipe { scope: read.scope, change: found.kept }.encode() catch refusal {
       fail Failure { message: "the recipe can't be written: {refusal.reason}" }

@@ -886,3 +886,35 @@ test "a recipe whose changes are all excluded changes nothing" with scenarios {
     expect read_file("copy") == read_file("target")
   })
 }
+
+test "a pattern doesn't reach inside a value that goes whole, and then only gets a warning"
+    with scenarios {
+  with_files(() => {
+    old_value = numbers([("k", 1)])
+    before =
+      dictionary([("old", old_value), ("view", numbers([("size", 1)])), ("new", strings([]))])
+    after = dictionary([("view", numbers([("size", 2)])), ("new", old_value)])
+    options = "--exclude old:k --exclude view*size --exclude new:k"
+    expect extract_items(before, after, "{options} --out recipe") == CommandResult {
+      stdout: "remove old\nset view:size to integer 2\nset new to dictionary of 1 key\n",
+      stderr: """
+        prefcopy: warning: --exclude old:k matches no change
+        prefcopy: warning: --exclude view*size matches no change
+        prefcopy: warning: --exclude new:k matches no change
+
+        """,
+    }
+
+    expect run_command("apply recipe before --out copy").exit_code == 0
+    expect documents.decode(contents_of("copy")) == :embedded(:xml, after)
+  })
+}
+
+test "a pattern that matches only churn gets no warning, and a warning has it as it was typed"
+    with scenarios {
+  with_files(() => {
+    expect run_command(`extract before before --idle idle1 --idle idle2 --exclude '\u{78}*'`)
+      == only_warning(`--exclude \u{78}* matches no change`)
+    expect run_command("{extract_command} --exclude x") == run_command(extract_command)
+  })
+}
