@@ -1,6 +1,7 @@
 // Leaves out the values that change by themselves, and those that are excluded.
 import ./changes { Change, changes_in, is_through_items, step_at, touches }
 import ./differences { changed_at, differs, replaced_at }
+import ./named_arrays { NamedArrays, name_path }
 import ./patterns { Pattern }
 import ./value { KeyPath, Value, child_of, entries_of, is_same, same, same_everywhere, value_at }
 
@@ -28,20 +29,31 @@ pub spec fn is_wanted(filter: Filter, path: [Text]) -> Bool {
     and (is_requested(filter.requested, path) or not changed_while_idle(filter.idle, path))
 }
 
-// An item is added unless it came or went while idle, whatever its values did.
-pub spec fn is_item_wanted(filter: Filter, path: [Text]) -> Bool {
+// An item is added unless it came or went while idle, whatever its values did. It needs its name.
+pub spec fn is_item_wanted(filter: Filter, path: [Text], arrays: NamedArrays) -> Bool {
   opaque
   not is_excluded(filter, path)
+    and not is_excluded(filter, name_path(arrays, path))
     and (is_requested(filter.requested, path)
       or not any i in 1..filter.idle.size { replaced_at(filter.idle[i - 1], filter.idle[i], path) })
 }
 
-pub spec fn is_step_wanted(filter: Filter, step: Change, path: [Text]) -> Bool {
-  if step is :add(_, _, _) { is_item_wanted(filter, path) } else { is_wanted(filter, path) }
+pub spec fn is_step_wanted(
+  filter: Filter,
+  step: Change,
+  path: [Text],
+  arrays: NamedArrays,
+) -> Bool {
+  if step is :add(_, _, _) { is_item_wanted(filter, path, arrays) } else { is_wanted(filter, path) }
 }
 
-pub spec fn wanted_step(filter: Filter, step: Change?, path: [Text]) -> Change? {
-  if step is some(found) and is_step_wanted(filter, found, path) { step } else { none }
+pub spec fn wanted_step(
+  filter: Filter,
+  step: Change?,
+  path: [Text],
+  arrays: NamedArrays,
+) -> Change? {
+  if step is some(found) and is_step_wanted(filter, found, path, arrays) { step } else { none }
 }
 
 // Is one path at or inside the other?
@@ -56,10 +68,14 @@ pub spec fn is_unrequested_churn(filter: Filter, path: [Text]) -> Bool {
   }) and every request in filter.requested { not overlap(request, path) }
 }
 
-pub fn Filter.allows(self, step: Change, path: [Text]) -> Bool {
-  claim result == is_step_wanted(self, step, path)
+pub fn Filter.allows(self, step: Change, path: [Text], arrays: NamedArrays = Map()) -> Bool {
+  claim result == is_step_wanted(self, step, path, arrays)
 
   if @excludes(path) { return false }
+
+  // An item that was added without its name would be added again by a second run.
+  if step is :add(_, _, _) and @excludes(name_path(arrays, path)) { return false }
+
   if @requested.any(request => covers(request, path)) { return true }
   for i in 1..@idle.size {
     if has_changed(@idle[i - 1], @idle[i], path, counts_keys: step is not :add(_, _, _)) {
@@ -95,9 +111,9 @@ fn has_changed(first: read Value?, second: read Value?, path: [Text], counts_key
 
 // Returns the steps of `change` that the filter allows, or none if there aren't any. `at` is the
 // path that `change` applies to.
-pub fn Filter.keep(self, change: Change, at: [Text]) -> Change? {
+pub fn Filter.keep(self, change: Change, at: [Text], arrays: NamedArrays = Map()) -> Change? {
   claim every path: [Text] {
-    identical(step_at(result, path), wanted_step(self, step_at(change, path), at + path))
+    identical(step_at(result, path), wanted_step(self, step_at(change, path), at + path, arrays))
   }
 
   claim every path: [Text] {
@@ -124,7 +140,7 @@ pub fn Filter.keep(self, change: Change, at: [Text]) -> Change? {
         _rest.has(done) or every path: [Text] {
           identical(
             step_at(kept.get(done), path),
-            wanted_step(self, step_at(below, path), at + [done] + path),
+            wanted_step(self, step_at(below, path), at + [done] + path, arrays),
           )
         }
       }
@@ -138,7 +154,7 @@ pub fn Filter.keep(self, change: Change, at: [Text]) -> Change? {
         }
       }
 
-      if @keep(inner, at + [key]) is some(allowed) { kept[key] = allowed }
+      if @keep(inner, at + [key], arrays) is some(allowed) { kept[key] = allowed }
     }
   }
 
@@ -146,19 +162,20 @@ pub fn Filter.keep(self, change: Change, at: [Text]) -> Change? {
     path.is_empty()
       or identical(
         step_at(kept.get(path[0]), path[1..]),
-        wanted_step(self, step_at(change, path), at + path),
+        wanted_step(self, step_at(change, path), at + path, arrays),
       )
   }
 
   prove every path: [Text] {
     if is_unrequested_churn(self, path) and overlap(at, path) {
-      not is_wanted(self, at) and (not path.is_prefix_of(at) or not is_item_wanted(self, at))
+      not is_wanted(self, at)
+        and (not path.is_prefix_of(at) or not is_item_wanted(self, at, arrays))
     }
   } by {
-    no_step_overlaps_churn(self, path, at)
+    no_step_overlaps_churn(self, path, at, arrays)
   }
 
-  if change.is_step() and @allows(change, at) {
+  if change.is_step() and @allows(change, at, arrays) {
     return if change is :add(place, format, _) { :add(place, format, kept) } else { change }
   }
 
@@ -170,11 +187,11 @@ pub fn Filter.keep(self, change: Change, at: [Text]) -> Change? {
   }
 }
 
-proof fn no_step_overlaps_churn(filter: Filter, path: [Text], step: [Text]) {
+proof fn no_step_overlaps_churn(filter: Filter, path: [Text], step: [Text], arrays: NamedArrays) {
   require is_unrequested_churn(filter, path), overlap(step, path)
 
   claim not is_wanted(filter, step)
-  claim if path.is_prefix_of(step) { not is_item_wanted(filter, step) }
+  claim if path.is_prefix_of(step) { not is_item_wanted(filter, step, arrays) }
 
   prove every i in 1..filter.idle.size {
     if differs(value_at(filter.idle[i - 1], path), value_at(filter.idle[i], path)) {

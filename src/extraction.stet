@@ -4,7 +4,7 @@ import ./changes {
 }
 import ./churn { Filter, covers, is_unrequested_churn, is_wanted, wanted_step }
 import ./differences { changed_at, is_edit }
-import ./named_arrays { NamedArrays, is_in_array, is_new_item }
+import ./named_arrays { NamedArrays, is_in_array, is_new_item, name_path }
 import ./patterns { Pattern }
 import ./steps { Step, steps_of }
 import ./value { KeyPath, Value, value_at }
@@ -13,6 +13,7 @@ pub data Extraction {
   kept: Change?,
   left_out: List<Step>,
   unmatched: List<Pattern>,  // These cover no change, kept or left out.
+  nameless: List<KeyPath>,   // These new items aren't excluded themselves, but their names are.
 }
 
 // A request that no change is at or inside.
@@ -26,7 +27,12 @@ pub fn extract(before: Value, after: Value, arrays: NamedArrays, filter: Filter)
     every path: [Text] {
       identical(
         step_at(result.kept, path),
-        wanted_step(filter, step_at(named_arrays.between(before, after, arrays), path), path),
+        wanted_step(
+          filter,
+          step_at(named_arrays.between(before, after, arrays), path),
+          path,
+          arrays,
+        ),
       )
     }
   }
@@ -102,12 +108,21 @@ pub fn extract(before: Value, after: Value, arrays: NamedArrays, filter: Filter)
   }
 
   Extraction {
-    kept: if found is some(change) { filter.keep(change, []) } else { none },
-    left_out: all_steps.filter(step => not filter.allows(step.change, step.path)),
+    kept: if found is some(change) { filter.keep(change, [], arrays) } else { none },
+    left_out: all_steps.filter(step => not filter.allows(step.change, step.path, arrays)),
     unmatched: filter.excluded.filter(
       pattern => not all_steps.any(step => pattern.covers(step.path))
     ),
+    nameless: all_steps
+      .filter(step => loses_only_name(step, arrays, filter))
+      .map(step => copy step.path),
   }
+}
+
+fn loses_only_name(step: Step, arrays: NamedArrays, filter: Filter) -> Bool {
+  step.change is :add(_, _, _)
+    and filter.excludes(name_path(arrays, step.path))
+    and not filter.excludes(step.path)
 }
 
 // The lines that an administrator approves a recipe by.

@@ -104,6 +104,9 @@ fn extract(
   }
 
   for pattern in found.unmatched { warn("--exclude {pattern.typed} matches no change") }
+  for item in found.nameless {
+    warn("{key_paths.show(item)} isn't added, since its name is excluded")
+  }
 
   if out is some(recipe_file) {
     contents = Recipe { scope: read.scope, change: found.kept }.encode() catch refusal {

@@ -918,3 +918,47 @@ test "a pattern that matches only churn gets no warning, and a warning has it as
     expect run_command("{extract_command} --exclude x") == run_command(extract_command)
   })
 }
+
+test "a new item whose name is excluded isn't added, and its values reach only one that's there"
+    with scenarios {
+  pattern = each("apps:*:tile:id", "apps:*:tile")
+  with_files(() => {
+    after = apps([app_with_guid("Music", 1), app_with_guid("News", 2)])
+    options = "{by_id} --include apps:News --exclude {pattern} --out recipe"
+    expect extract_items(apps([]), after, options) == CommandResult {
+      stdout: """
+        set apps:Music:GUID to integer 1
+        set apps:News:GUID to integer 2
+        left out: add apps:Music at the end
+        left out: set apps:Music:tile:id to "Music"
+        left out: add apps:News at the end
+        left out: set apps:News:tile:id to "News"
+
+        """,
+      stderr: """
+        prefcopy: warning: apps:Music isn't added, since its name is excluded
+        prefcopy: warning: apps:News isn't added, since its name is excluded
+
+        """,
+    }
+
+    write_list("target", apps([app_with_guid("Music", 90)]))
+    expect run_command("apply recipe target --out once")
+      == CommandResult { stdout: "target: changed\nskipped: apps:News\n" }
+    expect documents.decode(contents_of("once"))
+      == :embedded(:xml, apps([app_with_guid("Music", 1)]))
+    expect run_command("apply recipe once --out twice").exit_code == 0
+    expect contents_of("twice") == contents_of("once")
+  })
+}
+
+test "a pattern that goes on past an item's name doesn't hold the item back" with scenarios {
+  with_files(() => {
+    after = apps([tile("a")])
+    expect extract_items(apps([]), after, "--items apps=id --exclude apps:a:id:*")
+      == CommandResult {
+        stdout: "add apps:a at the end\nset apps:a:id to \"a\"\n",
+        stderr: "prefcopy: warning: --exclude apps:a:id:* matches no change\n",
+      }
+  })
+}

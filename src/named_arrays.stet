@@ -158,6 +158,13 @@ fn places(before: Set<Text>, after: [Text]) -> Map<Text, Place> {
   new_items
 }
 
+// Returns the path of the name of the item at `path`, or just `path` if it isn't an item's.
+pub fn name_path(arrays: NamedArrays, path: [Text]) -> KeyPath {
+  if path.is_empty() { return [] }
+  array = arrays.get(path[..path.size - 1]) else return path
+  path + array.key
+}
+
 pub spec fn is_new_item(arrays: NamedArrays, path: [Text]) -> Bool {
   opaque
   any at, array in arrays {
