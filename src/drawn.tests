@@ -2,7 +2,7 @@
 // generated separately seldom share a nested key.
 import random
 import ./samples { date, real }
-import ./value { Format, Value }
+import ./value { Format, KeyPath, Value }
 
 pub type Draw { rng: random.Rng }
 
@@ -11,6 +11,13 @@ pub fn Draw.new(seed: u64) -> Draw { Draw { rng: random.new(seed) } }
 pub fn Draw.one_in(edit self, count: Size) -> Bool { @rng.below(count) == 0 }
 
 const keys: List<Text> = ["a", "b", "c"]
+
+// The keys of a pattern, each of which is plain or is a lone star.
+pub fn Draw.pattern(edit self) -> KeyPath {
+  choices = keys + ["*"]
+  size = 1 + @rng.below(3)
+  List.filled_by(size, _ => copy choices[@rng.below(choices.size)])
+}
 
 // The outermost value of a file, which is usually a dictionary.
 pub fn Draw.file(edit self) -> Value {

@@ -123,6 +123,7 @@ fn lines_for(steps: [Step], prefix: Str = "") -> List<Text> {
 
 test "the list has exactly the recipe's steps, and every other edit as left out" (seed: u64)
     with scenarios {
+  pattern_count = each(0, 2)
   var draw = Draw.new(seed)
   with_files(() => {
     idle1 = write_drawn("idle1", draw.file())
@@ -141,10 +142,24 @@ test "the list has exactly the recipe's steps, and every other edit as left out"
       }
     }
 
-    ran = run_command(command)
-    expect ran.exit_code == 0 and ran.stderr == ""
+    excluded = List.filled_by(pattern_count, _ => draw.pattern())
+    var warnings = ""
+    for pattern in excluded {
+      typed = pattern.join(":")
+      command.add(" --exclude {typed}")
+      if not edits.any(step => model.is_excluded_by(pattern, step.path)) {
+        warnings.add("prefcopy: warning: --exclude {typed} matches no change\n")
+      }
+    }
 
-    kept = edits.filter(step => not model.is_left_out(step.path, [idle1, idle2, idle3], requested))
+    ran = run_command(command)
+    expect ran.exit_code == 0 and ran.stderr == warnings
+
+    kept = edits.filter(step => {
+      not model.is_left_out(step.path, [idle1, idle2, idle3], requested)
+        and not excluded.any(pattern => model.is_excluded_by(pattern, step.path))
+    })
+
     left_out = edits.filter(step => not kept.has(step))
     var expected = lines_for(kept) + lines_for(left_out, "left out: ")
     if kept.is_empty() { expected.push("no changes to copy") }

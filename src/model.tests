@@ -87,6 +87,14 @@ pub fn is_left_out(path: [Text], idle: [Value], requested: [KeyPath]) -> Bool {
   false
 }
 
+// Each key of the pattern is plain, or is a lone star.
+pub fn is_excluded_by(pattern: [Text], path: [Text]) -> Bool {
+  if pattern.is_empty() { return true }
+  not path.is_empty()
+    and (pattern[0] == "*" or pattern[0] == path[0])
+    and is_excluded_by(pattern[1..], path[1..])
+}
+
 pub fn steps_in(change: Change, path: KeyPath = []) -> List<Step> {
   if change is :inside(_, changes) and not changes.is_empty() {
     return changes.keys().flat_map(key => steps_in(changes[key], path + [key]))

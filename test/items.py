@@ -1,9 +1,12 @@
 #!/usr/bin/env python3
-"""Compares the built program's --items, in $PROGRAM, with a slow model of the rules in NOTES.md."""
+"""Compares the built program's --items and --exclude, in $PROGRAM, with a slow model of NOTES.md."""
+import contextlib
 import os
 import plistlib
 import random
+import re
 import subprocess
+import tempfile
 from pathlib import Path
 
 NAMES, KEYS, LEAVES = "abcdef", ["id", "x", "y"], [True, 1, 1.0, "1", [1], [True]]
@@ -40,6 +43,11 @@ def opened(value):
 def typed(item):
     """Python's == says that True, 1 and 1.0 are equal, but their reprs differ."""
     return repr(sorted(item.items()) if isinstance(item, dict) else item)
+
+
+def covers(pattern, path):
+    """Neither has an escape."""
+    return re.fullmatch("[^:]*".join(map(re.escape, pattern.split("*"))) + "(:.*)?", path) is not None
 
 
 class Case:
@@ -110,6 +118,17 @@ class Case:
     def path(self, verb, name, detail):
         return f"{self.file}:list:{name}" + (f":{detail}" if detail and verb != "add" else "")
 
+    def new_pattern(self):
+        """Returns a pattern that matches no other file. It may end at the array, an item or a key."""
+        choices = [[self.file, f"{self.file[:3]}*"], ["list", "*", "l*t"], [*NAMES, *"***"], [*KEYS, "*", "i*"]]
+        return ":".join(self.rng.choice(keys) for keys in choices[:self.rng.choice([2, 3, 3, 4, 4, 4, 4])])
+
+    def is_excluded(self, patterns, verb, name, detail):
+        return any(covers(pattern, self.path(verb, name, detail)) for pattern in patterns)
+
+    def loses_name(self, patterns, verb, name, detail):
+        return verb == "add" and self.has_key and self.is_excluded(patterns, "set", name, "id")
+
     def line(self, verb, name, detail):
         """Leaves out the value that's set, which is checked in the copy."""
         return f"{verb} {self.path(verb, name, detail)}" + (f" at the {detail}" if verb == "add" else "")
@@ -143,8 +162,9 @@ class Case:
             yield f"the unnamed items of {self.file}:list have changed, but are never copied"
 
 
-def check_against_model():
+def check_against_model(patterns_per_file):
     rng = random.Random(1)
+    unmatched, nameless = [], []
     options, kept_lines, left_out_lines, warnings, skipped_lines, expected = [], [], [], [], [], {}
     for number in range(600):
         case = Case(f"{number:03}.plist", rng)
@@ -155,6 +175,14 @@ def check_against_model():
         options += ["--items", f"{case.file}:list" + ("=id" if case.has_key else "")]
         options += [word for request in requests for word in ("--include", request)]
         kept = [edit for edit in case.edits() if not case.is_churn(*edit) or case.path(*edit).startswith(tuple(requests))]
+
+        patterns = [case.new_pattern() for _ in range(patterns_per_file)]
+        options += [word for pattern in patterns for word in ("--exclude", pattern)]
+        unmatched += [pattern for pattern in patterns if not any(case.is_excluded([pattern], *edit) for edit in case.edits())]
+        not_excluded = [edit for edit in case.edits() if not case.is_excluded(patterns, *edit)]
+        nameless += [case.path(*edit) for edit in not_excluded if case.loses_name(patterns, *edit)]
+        kept = [edit for edit in kept if edit in not_excluded and not case.loses_name(patterns, *edit)]
+
         kept_lines += [case.line(*edit) for edit in kept]
         left_out_lines += [f"left out: {case.line(*edit)}" for edit in case.edits() if edit not in kept]
         warnings += [f"prefcopy: warning: {warning}" for warning in case.warnings()]
@@ -163,6 +191,8 @@ def check_against_model():
         if kept:
             expected[case.file] = items
 
+    warnings += [f"prefcopy: warning: --exclude {pattern} matches no change" for pattern in unmatched]
+    warnings += [f"prefcopy: warning: {item} isn't added, since its name is excluded" for item in nameless]
     done = run("extract", "before", "after", "--idle", "idle1", "--idle", "idle2", *options, "--out", "recipe")
     assert [line.split(" to ")[0] for line in done.stdout.splitlines()] == kept_lines + left_out_lines
     assert done.stderr.splitlines() == warnings
@@ -204,6 +234,15 @@ def check_large_array():
         + tiles(reversed(range(count // 2)), 4, True)
     )
 
+    patterns = ["--exclude", "*:fl*g", "--exclude=-*:id", "--exclude", "*:unused"]
+    done = run("extract", "large/before", "large/after", *idle, "--items", ":=id", *patterns)
+    assert [line for line in done.stdout.splitlines() if not line.startswith("left out: ")] == [
+        f"set {number}:date to integer 3" for number in range(-count // 2, 0)
+    ]
+    assert len(done.stderr.splitlines()) == 1 + count // 2
 
-check_against_model()
+
+for patterns_per_file in (0, 2):
+    with tempfile.TemporaryDirectory(dir=".") as folder, contextlib.chdir(folder):
+        check_against_model(patterns_per_file)
 check_large_array()
