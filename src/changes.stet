@@ -103,6 +103,13 @@ pub spec fn touches(change: Change, path: [Text]) -> Bool {
   path.is_empty() or (changes.get(path[0]) is some(inner) and touches(inner, path[1..]))
 }
 
+// Is the path inside a value that's set or removed whole?
+pub spec fn is_inside_whole(change: Change, path: [Text]) -> Bool {
+  if path.is_empty() { return false }
+  changes = changes_in(change) else return true
+  changes.get(path[0]) is some(inner) and is_inside_whole(inner, path[1..])
+}
+
 pub spec fn has_conflict(change: Change, value: Value?) -> Bool {
   match change {
     :set(_) | :remove => false

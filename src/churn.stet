@@ -1,7 +1,7 @@
 // Leaves out the values that change by themselves, and those that are excluded.
-import ./changes { Change, changes_in, is_through_items, step_at, touches }
+import ./changes { Change, changes_in, is_inside_whole, is_through_items, step_at, touches }
 import ./differences { changed_at, differs, replaced_at }
-import ./named_arrays { NamedArrays, name_path }
+import ./named_arrays { NamedArrays, name_path, path_to_name }
 import ./patterns { Pattern }
 import ./value { KeyPath, Value, child_of, entries_of, is_same, same, same_everywhere, value_at }
 
@@ -33,7 +33,7 @@ pub spec fn is_wanted(filter: Filter, path: [Text]) -> Bool {
 pub spec fn is_item_wanted(filter: Filter, path: [Text], arrays: NamedArrays) -> Bool {
   opaque
   not is_excluded(filter, path)
-    and not is_excluded(filter, name_path(arrays, path))
+    and not is_excluded(filter, path_to_name(arrays, path))
     and (is_requested(filter.requested, path)
       or not any i in 1..filter.idle.size { replaced_at(filter.idle[i - 1], filter.idle[i], path) })
 }
@@ -53,6 +53,8 @@ pub spec fn wanted_step(
   path: [Text],
   arrays: NamedArrays,
 ) -> Change? {
+  claim if is_excluded(filter, path) { result is none }
+
   if step is some(found) and is_step_wanted(filter, found, path, arrays) { step } else { none }
 }
 
@@ -132,6 +134,13 @@ pub fn Filter.keep(self, change: Change, at: [Text], arrays: NamedArrays = Map()
     }
   }
 
+  // Nothing that's kept leads to an excluded path, unless it's a value around it that goes whole.
+  claim every path: [Text] {
+    if is_excluded(self, at + path) and result is some(allowed) and touches(allowed, path) {
+      is_inside_whole(allowed, path)
+    }
+  }
+
   var kept = Map<Text, Change>()
   if changes_in(change) is some(changes) {
     for key, inner in changes {
@@ -150,6 +159,14 @@ pub fn Filter.keep(self, change: Change, at: [Text], arrays: NamedArrays = Map()
           if is_unrequested_churn(self, path) {
             not path.is_prefix_of(at + [done])
               and not ((at + [done]).is_prefix_of(path) and touches(allowed, path[at.size + 1..]))
+          }
+        }
+      }
+
+      invariant every done, allowed in kept {
+        every path: [Text] {
+          if is_excluded(self, at + [done] + path) and touches(allowed, path) {
+            is_inside_whole(allowed, path)
           }
         }
       }

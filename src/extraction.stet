@@ -1,11 +1,12 @@
 // Decides what goes in a recipe.
 import ./changes {
-  Change, is_applied, is_through_items, step_at, step_is_applied, touches, without_items,
+  Change, is_applied, is_inside_whole, is_through_items, step_at, step_is_applied, touches,
+  without_items,
 }
-import ./churn { Filter, covers, is_unrequested_churn, is_wanted, wanted_step }
+import ./churn { Filter, covers, is_excluded, is_unrequested_churn, is_wanted, wanted_step }
 import ./differences { changed_at, is_edit }
 import ./named_arrays { NamedArrays, is_in_array, is_new_item, name_path }
-import ./patterns { Pattern }
+import ./patterns { Pattern, is_covered }
 import ./steps { Step, steps_of }
 import ./value { KeyPath, Value, value_at }
 
@@ -40,6 +41,19 @@ pub fn extract(before: Value, after: Value, arrays: NamedArrays, filter: Filter)
   claim if succeeds and result.kept is some(change) {
     every path: [Text] {
       not (is_unrequested_churn(filter, path) and touches(change, path))
+    }
+  }
+
+  // **The recipe has no change at or inside a path that's excluded.**
+  claim if succeeds {
+    every path: [Text] {
+      not is_excluded(filter, path) or step_at(result.kept, path) is none
+    }
+  }
+
+  claim if succeeds and result.kept is some(change) {
+    every path: [Text] {
+      if is_excluded(filter, path) and touches(change, path) { is_inside_whole(change, path) }
     }
   }
 
@@ -86,6 +100,16 @@ pub fn extract(before: Value, after: Value, arrays: NamedArrays, filter: Filter)
     any path: [Text] {
       request.is_prefix_of(path)
         and step_at(named_arrays.between(before, after, arrays), path) is not none
+    }
+  }
+
+  // A pattern is unmatched exactly when it covers no change.
+  claim if succeeds {
+    every pattern in filter.excluded {
+      result.unmatched.has(pattern) == every path: [Text] {
+        not is_covered(pattern, path)
+          or step_at(named_arrays.between(before, after, arrays), path) is none
+      }
     }
   }
 

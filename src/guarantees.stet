@@ -2,9 +2,10 @@
 // about the snapshots and the copy, and not about the recipe's steps. The snapshots have a
 // dictionary in place of each of the `arrays`, while the target and the copy have real ones.
 import ./changes {
-  Change, apply, is_applied, is_skipped, step_at, step_is_applied, value_by_names, without_items,
+  Change, apply, is_applied, is_inside_whole, is_skipped, step_at, step_is_applied, value_by_names,
+  without_items,
 }
-import ./churn { Filter, is_unrequested_churn, is_wanted }
+import ./churn { Filter, is_excluded, is_unrequested_churn, is_wanted }
 import ./differences { changed_at, is_edit }
 import ./extraction { extract }
 import ./named_arrays { NamedArrays, is_in_array, is_new_item }
@@ -29,6 +30,26 @@ pub proof fn churn_never_reaches_the_target(
       and apply(change, target) returns copied {
     every path: [Text] {
       if is_unrequested_churn(filter, path) { is_kept(change, target, copied, path) }
+    }
+  }
+}
+
+// **The target keeps its own value at an excluded path,** or still has none, unless a value around
+// it is set or removed whole.
+pub proof fn nothing_excluded_reaches_the_target(
+  before: Value,
+  after: Value,
+  arrays: NamedArrays,
+  filter: Filter,
+  target: Value?,
+) {
+  claim if extract(before, after, arrays, filter) returns found
+      and found.kept is some(change)
+      and apply(change, target) returns copied {
+    every path: [Text] {
+      if is_excluded(filter, path) {
+        is_inside_whole(change, path) or is_kept(change, target, copied, path)
+      }
     }
   }
 }

@@ -158,8 +158,18 @@ fn places(before: Set<Text>, after: [Text]) -> Map<Text, Place> {
   new_items
 }
 
-// Returns the path of the name of the item at `path`, or just `path` if it isn't an item's.
+// The path of the name of the item at `path`, or just `path` if it isn't an item's.
+pub spec fn path_to_name(arrays: NamedArrays, path: [Text]) -> [Text] {
+  if not path.is_empty() and arrays.get(path[..path.size - 1]) is some(array) {
+    path + array.key
+  } else {
+    path
+  }
+}
+
 pub fn name_path(arrays: NamedArrays, path: [Text]) -> KeyPath {
+  claim result == path_to_name(arrays, path)
+
   if path.is_empty() { return [] }
   array = arrays.get(path[..path.size - 1]) else return path
   path + array.key
