@@ -56,6 +56,27 @@ two, and `\u{3d}` spells one in a key.
   target lacks are skipped.
 - A new order and items with no name, such as Dock spacers, aren't copied, and get a warning.
 
+### Leaving changes out by path
+Some noise first appears while you make your edits, so no idle snapshot can teach it.
+`--exclude PATTERN` leaves out each change at or inside a path that matches, and can be repeated.
+
+    $ tmp/prefcopy extract example/before example/after --idle example/idle --idle example/before \
+        --exclude '*:view:icon *' --exclude '*:NSWindow Frame *'
+    prefcopy: warning: --exclude *:NSWindow Frame * matches no change
+    set dock.plist:autohide to true
+    left out: set dock.plist:view:icon size to integer 64
+    left out: set dock.plist:view:window x to integer 310
+
+- Write PATTERN like a path for `--include`. In it, `*` stands for any run of characters, even none,
+  within one key, item name or file name, and `\u{2a}` spells a real star. Other options have no
+  wildcard.
+- `--exclude` wins over `--include`. A pattern that matches no change only gets a warning.
+- A new dictionary or item arrives without its excluded values, as a Dock tile does without its GUID
+  after `--exclude 'dock.plist:persistent-apps:*:GUID'`. An item can't arrive without its name, so
+  if that's excluded, the item isn't added, and gets a warning.
+- A pattern only picks among the listed changes. It doesn't reach inside a value that's set or
+  removed whole.
+
 NOTES.md has the finer rules.
 
 ## What's proved
@@ -66,20 +87,27 @@ turned into a dictionary of its named items in each snapshot.
 - Where a value changed between idle snapshots, the copy has the target's own value, or still has
   none, unless a request is at, around or inside it. That holds even if a dictionary around it was
   removed, or a key was added inside it.
+- The recipe has no step at or inside a path that a pattern matches, whatever is requested. There
+  the copy has the target's own value, or still has none, unless the recipe sets or removes a whole
+  value around it.
 - Each value that was added, removed or replaced between BEFORE and AFTER is in the copy as AFTER
-  has it. The exception is one that isn't requested, where it or something in it changed while idle,
-  or something around it appeared, disappeared or was replaced then. Exactly those are left out.
+  has it. The exceptions are one that's excluded, and one that isn't requested, where it or
+  something in it changed while idle, or something around it appeared, disappeared or was replaced
+  then. Exactly those are left out.
   This doesn't cover a value in an item that the target lacks and the recipe doesn't add, or a new
   item that's just a string.
-- An `add` that was found is left out exactly when it isn't requested, and the item or something
-  around it appeared, disappeared or was replaced while idle.
+- An `add` that was found is left out exactly when the item or its name is excluded, or when it
+  isn't requested, and the item or something around it appeared, disappeared or was replaced while
+  idle.
 - The copy has the target's own value at each path where nothing changed between BEFORE and AFTER,
   and nothing around it appeared, disappeared or was replaced. Apart from new items, the
   recipe has no step at a value that's the same in both.
 - The printed list has a line for each step of the recipe, a `left out:` line for each other change
   that was found, and no others but `no changes to copy`. The recipe that's handed on to be saved is
   the one that's listed, and with `--out`, a run that succeeds has saved it.
-- A request is refused exactly when none of the changes that were found is at or inside its path.
+- A request is refused exactly when none of the changes that were found is at or inside its path,
+  excluded or not. A pattern counts as unmatched exactly when none is at or inside a path that it
+  matches.
 - Applying a recipe makes all of its changes, but for those in items that the target lacks and it
   doesn't add. It's refused exactly when it has changes inside something that isn't a dictionary or
   to the items of something that isn't an array, uses a name that's there twice, or would leave an
@@ -110,10 +138,13 @@ src/guarantees.stet has the claims that join extracting to applying.
 - For `--items`: putting the dictionaries of items in the snapshots, the refusals and warnings of
   `extract`, that each new item and no other becomes an `add`, where added and changed items stand
   in the array, how it's stored, and the `skipped:` lines. test/items.py has a model of the rules.
+- For `--exclude`: reading a pattern, matching one key against its stars, which the claims share
+  with the code, printing the warnings, and that nothing is created for changes that are all
+  excluded. Both slow models have patterns too.
 - That the recipe's file reads back with the same steps, and that no step is listed twice.
 - How a line is worded. It gives only the size of an array, a dictionary or data, so read the recipe
   to see what's in one.
-- Typed paths, which files of a folder are read and copied, and that the snapshots, requests, recipe
-  and target on the command line are the ones that are used.
+- Typed paths, which files of a folder are read and copied, and that the snapshots, requests,
+  patterns, recipe and target on the command line are the ones that are used.
 - That those library calls overwrite nothing, and that a recipe or a copy is whole or missing after
   a crash or a disk fault.
