@@ -80,46 +80,55 @@ Some noise first appears while you make your edits, so no idle snapshot can teac
 NOTES.md has the finer rules.
 
 ## What's proved
-These are about the values once they've been read, and not about the bytes of the files. Two values
-count as the same if only their storage or the order of their keys differs. A dictionary that's new,
-or is in both snapshots, is judged key by key. So is an array that `--items` names, which is first
-turned into a dictionary of its named items in each snapshot.
-- Where a value changed between idle snapshots, the copy has the target's own value, or still has
-  none, unless a request is at, around or inside it. That holds even if a dictionary around it was
-  removed, or a key was added inside it.
-- The recipe has no step at or inside a path that a pattern matches, whatever is requested. There
-  the copy has the target's own value, or still has none, unless the recipe sets or removes a whole
-  value around it.
-- Each value that was added, removed or replaced between BEFORE and AFTER is in the copy as AFTER
-  has it. The exceptions are one that's excluded, and one that isn't requested, where it or
-  something in it changed while idle, or something around it appeared, disappeared or was replaced
-  then. Exactly those are left out.
-  This doesn't cover a value in an item that the target lacks and the recipe doesn't add, or a new
-  item that's just a string.
-- An `add` that was found is left out exactly when the item or its name is excluded, or when it
-  isn't requested, and the item or something around it appeared, disappeared or was replaced while
-  idle.
-- The copy has the target's own value at each path where nothing changed between BEFORE and AFTER,
-  and nothing around it appeared, disappeared or was replaced. Apart from new items, the
-  recipe has no step at a value that's the same in both.
-- The printed list has a line for each step of the recipe, a `left out:` line for each other change
-  that was found, and no others but `no changes to copy`. The recipe that's handed on to be saved is
-  the one that's listed, and with `--out`, a run that succeeds has saved it.
-- A request is refused exactly when none of the changes that were found is at or inside its path,
-  excluded or not. A pattern counts as unmatched exactly when none is at or inside a path that it
-  matches.
-- Applying a recipe makes all of its changes, but for those in items that the target lacks and it
-  doesn't add. It's refused exactly when it has changes inside something that isn't a dictionary or
-  to the items of something that isn't an array, uses a name that's there twice, or would leave an
-  item without its name. Writing the copy can still be refused after that.
-- Applying a recipe twice equals applying it once. The copy has an item that the recipe names
-  exactly once if it's added, or was there and isn't removed, and otherwise doesn't have it.
+The proofs are about values, from after the files are read until before they're written. Reading and
+writing the files, the recipe's included, is only tested or checked at run time. What's said of a
+copy holds when `apply` succeeds.
+
+A *change* is one line of the list. A dictionary that's new, or is in both snapshots, is compared key
+by key, and an array that `--items` names, item by item. The order of keys doesn't count, and nor
+does how a dictionary is stored. A change is *requested* if it's at or inside an `--include` path,
+and *excluded* if it's at or inside a path that an `--exclude` pattern matches.
+
+### What reaches the copy
+To *leave a value alone* means that the copy has the target's own value there, or still has none.
+- **A value that changed while idle is left alone,** unless an `--include` path is at, around or
+  inside it. That holds even if you removed a dictionary around it.
+- **The recipe has no excluded change,** even a requested one. An excluded value is left alone,
+  unless the recipe sets or removes a whole value around it.
+- **A value that you didn't edit is left alone,** unless you added, removed or replaced something
+  around it. Apart from new items, the recipe has no change to a value that's the same in BEFORE and
+  AFTER.
+- **Each value that you added, removed or replaced is in the copy as AFTER has it,** unless it's
+  excluded or is unrequested churn. It's churn if, while idle, it or something in it changed, or
+  something around it appeared, disappeared or was replaced. This doesn't cover a value in an item
+  that the target lacks and the recipe doesn't add, or a new item that's just a string.
+- **A new item's `add` is left out only for a reason:** the item or its name is excluded, or it isn't
+  requested and it or something around it appeared, disappeared or was replaced while idle. Then it's
+  always left out. That each new item gets an `add` in the first place is only tested.
+
+### What `extract` tells you
+- The list has a line for each change in the recipe, a `left out:` line for each other change that
+  was found, and no others but `no changes to copy`.
+- With `--out`, a run that succeeds has saved the recipe that it lists.
+- An `--include` is refused, and an `--exclude` counts as unmatched, exactly when it covers none of
+  the changes that were found, whether kept or left out.
+
+### What `apply` does with any recipe
+- It makes all of the recipe's changes, except those in an item that the target lacks and the recipe
+  doesn't add.
+- Applying a recipe twice equals applying it once.
 - A value that the recipe doesn't touch keeps its contents and its type, inside an item too.
-- The items that the recipe doesn't name, unnamed ones too, keep their contents, their types and
-  their order. That, and which items the copy has, isn't claimed of an array that's inside an item,
-  which only an edited recipe can change by name.
-- Files are written only by the library's calls for a new file or a new folder, and never with
-  their option to replace one.
+- In an array that's changed item by item, the items that the recipe doesn't name keep their
+  contents, types and order, as do unnamed ones. One that it names is there exactly once if it's
+  added, or was there and isn't removed, and otherwise isn't there. This doesn't cover an array
+  inside an item, which only an edited recipe can change item by item.
+- A recipe is refused as not fitting the target exactly when it changes keys in something that isn't
+  a dictionary, changes items in something that isn't an array, uses a name that's in the array
+  twice, or would leave an item without its name. Reading or writing a file can fail as well.
+
+### Your files
+Files are written only by the library's calls for a new file or a new folder, and never with their
+option to replace one.
 
 src/guarantees.stet has the claims that join extracting to applying.
 
@@ -131,17 +140,23 @@ src/guarantees.stet has the claims that join extracting to applying.
 ## What's only tested
 - Reading property lists and opening the embedded ones, and looking up a key in a dictionary or an
   embedded list, which the claims share with the code.
-- That a file is refused if it would be read only in part, or is past the limits in NOTES.md.
+- That a file is refused if it would be read only in part, or is past the limits in NOTES.md. A
+  binary file that's cut short can still get through, as REVIEWS.md shows.
+- That the copy's values are all handed to plistlib, with embedded lists turned back into bytes. The
+  check at run time starts after that.
+- That a changed dictionary stays stored the target's way, as bytes or inline, and that a new empty
+  one is copied.
 - Twice equals once for the bytes of a file. An untouched file or embedded list keeps its exact
   bytes, and a changed one its format unless XML can't hold it. The drawn files have lists embedded
   in arrays and in each other, and values that turn XML into binary.
 - For `--items`: putting the dictionaries of items in the snapshots, the refusals and warnings of
-  `extract`, that each new item and no other becomes an `add`, where added and changed items stand
-  in the array, how it's stored, and the `skipped:` lines. test/items.py has a model of the rules.
+  `extract`, that the recipe finds items by the KEY that you gave, that each new item and no other
+  becomes an `add`, where added and changed items stand in the array, how it's stored, and the
+  `skipped:` lines. test/items.py has a model of the rules.
 - For `--exclude`: reading a pattern, matching one key against its stars, which the claims share
   with the code, printing the warnings, and that nothing is created for changes that are all
   excluded. Both slow models have patterns too.
-- That the recipe's file reads back with the same steps, and that no step is listed twice.
+- That the recipe's file reads back with the same changes, and that none is listed twice.
 - How a line is worded. It gives only the size of an array, a dictionary or data, so read the recipe
   to see what's in one.
 - Typed paths, which files of a folder are read and copied, and that the snapshots, requests,
