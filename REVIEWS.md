@@ -74,3 +74,87 @@ Each of these is as README.md or NOTES.md says. I saw each, and each could hurt.
   was a 20 MB file of 1.2 million values, at 20 s to extract and 48 s to apply. A new dictionary of
   20,000 keys took 14 s to extract where the idle snapshots had an array of 50,000 items in its
   place, which is out of proportion, but not a likely input.
+
+## 2027-01-07, a second review, at 0e98303
+The code is the same as in the review above, so its bug is still open. The inputs below begin with:
+
+    import plistlib, pathlib
+    def b(v): return plistlib.dumps(v, fmt=plistlib.FMT_BINARY, sort_keys=False)
+    def save(name, contents): pathlib.Path(name).write_bytes(contents)
+
+Each is then run by:
+
+    $ prefcopy extract before after --idle before --idle before --out recipe
+    $ prefcopy apply recipe target --out copy
+
+### Bug 1: one edit in a dictionary that's encoded twice replaces the target's whole dictionary
+Here `view` is an embedded list whose only value is another embedded list, as when an app encodes
+data that it has encoded already. That's uncommon, but it loses settings with no warning.
+
+    def prefs(view): return b({"view": b(b(view))})
+    save("before", prefs({"icon size": 48, "window x": 310}))
+    save("after", prefs({"icon size": 64, "window x": 310}))
+    save("target", prefs({"icon size": 48, "window x": 7, "sort": "date"}))
+
+**The right answer** is `set view:icon size to integer 64`, and a copy that still has its own
+`window x` and `sort`. SPEC.md finds edits "even inside embedded lists stored as bytes", and rule 2 in
+NOTES.md says that the recipe has nothing that I didn't make. README.md says that a dictionary in both
+snapshots is compared key by key, however it's stored, and names only arrays and keyed archives as
+going whole.
+
+**What it did.** It lists `set view to dictionary of 2 keys, stored as binary, stored as binary`, and
+both commands exit with 0. The copy's `view` is `{"icon size": 64, "window x": 310}`, so it has the
+first machine's window position, and `sort` is gone.
+
+If `window x` changes while idle, the edit to `icon size` is left out along with it, and
+`--include 'view:icon size'` is refused with "matches no change".
+
+### Bug 2: a picture that's stored as data takes minutes, if it's an SVG with a photo in it
+The picture is the same in every file, and the only edit is to `autohide`.
+
+    logo = (b'<?xml version="1.0"?><svg><image href="data:image/png;base64,'
+            + b"A" * 8_000_000 + b'"/></svg>')
+    for name, hide in dict(before=False, after=True, target=False).items():
+        save(name, b({"autohide": hide, "logo": logo}))
+
+**The right answer** takes about a second. NOTES.md says that data that isn't a property list is just
+data, and with the `<?xml version="1.0"?>` left off, each command takes 0.3 s.
+
+**What it did.** The answers are right, but `extract` took 98 s and `apply` 46 s. Twice the size takes
+four times as long: `extract` took 1.5, 5 and 24 s for 1, 2 and 4 MB. So it takes a picture of several
+megabytes to hurt, which few preference files have.
+
+### For the owner to decide
+I saw each of these. README.md and NOTES.md allow them, but each could hurt.
+1. **An embedded list that can't be read replaces the target's good one.** If AFTER's `v` lacks its
+   last 5 bytes, the recipe has `set v to data of 58 bytes`, and the target loses its dictionary, with
+   no warning. XML with a literal escape character goes whole too. Should data that begins like a
+   property list, but can't be read as one, get a warning?
+2. **A new embedded list doesn't arrive with AFTER's bytes,** even inside an array that's set whole.
+   It's written afresh. So if a license is stored as data with its checksum beside it, both are
+   copied, and they no longer agree.
+3. **`--items` can put a new item in another place, with no warning.** Changing the languages from
+   `[en, fr]` to `[en, de, fr]` gives `[en, fr, de]` on a target that's the same as BEFORE. Changing
+   `[en]` to `[de]` turns a target's `[en, fr]` into `[fr, de]`, so French comes first. The only sign
+   is `at the end` in the list.
+4. **`--exclude` can't get past a damaged file.** The `._dock.plist` that macOS leaves beside a file on
+   other disks isn't a property list. If it differs between BEFORE and AFTER, `extract` stops, even
+   with `--exclude '._*'`, until you delete it from the snapshots.
+5. **Cutting the last change from an `inside` by hand doesn't cancel it.** What's left means "add the
+   dictionary", so a target that lacks the file gets a new one with nothing set in it.
+
+### What I tried without finding a bug
+- 4,000 drawn recipes such as a person might write, against a model of my own, with items inside
+  items, embedded items, `stored as` and keyed archives. A second `apply` never changed a byte. The
+  model first differed on 55 of them, and agreed on all once it took a dictionary that's encoded twice
+  as one value, as in bug 1.
+- Recipes whose file names have `..`, `./`, a leading slash or a NUL, which are all refused.
+  Snapshots with `.GlobalPreferences.plist`, a folder named `x.plist`, and names that differ only in
+  case or in how an accent is encoded.
+- Six runs of `apply` to one `--out` at once, of which just one succeeded. A recipe through a pipe,
+  closed or full output streams, a umask of 0, and a plistlib.py in the current folder or PYTHONPATH.
+- Keys and strings with a NUL, a byte order mark or a noncharacter, and dates out to infinity and NaN.
+- 80,000 removed keys, 80,000 skipped items, 20,000 embedded items, and 200 patterns on 80,000
+  changes. Where I compared, four times the input took about four times as long.
+- Under `ulimit -f 100`, both commands panic with "too many open files", and write nothing. I don't
+  count that, since it's a limit that a user is unlikely to have, and `extract` ran at 10 MB.
