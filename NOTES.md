@@ -1,12 +1,7 @@
 # Notes
 
 ## Open questions about the spec
-- **What if `--exclude` matches a new item's name, but not the item?** The item can't arrive without
-  its name, since a second `apply` would add it again, against rule 3. So its `add` is left out too,
-  with a warning. Its other values go to a target that has the item already, and are skipped for
-  others.
-- **Does `*` match the slash in a file's name, as in `ByHost/a.plist`?** Yes. The name is all that's
-  listed before the first colon, so `*:NSWindow Frame *` covers the files in subfolders too.
+None.
 
 ## Rules that must always hold
 1. A value that changed during the idle snapshots is left out, unless I asked for it. That holds
@@ -97,9 +92,14 @@
 ## Rules for `--exclude`
 - A pattern's only wildcard is a bare `*`, so `\*` is a real star too, and case counts. `:` alone
   excludes every change. A bad escape is a failure, as it is for `--include`.
+- A file's name is all that's listed before the first colon, so `*` matches the slash in
+  `ByHost/a.plist`, and `*:NSWindow Frame *` covers the files in subfolders too.
 - An excluded change is listed once as `left out:`, among the churn, even if it's churn as well.
 - A new dictionary or item arrives without its excluded values. A file, a dictionary or an array
   whose changes are all excluded isn't created.
+- If a new item's name is excluded, its `add` is left out too, with a warning, since a second `apply`
+  would add it again. Its other values go to a target that has the item already, and are skipped for
+  others.
 - A pattern only picks among the listed changes, so it doesn't reach inside a value that's set or
   removed whole. An excluded file or array is still read, and gets its usual warnings and refusals.
 - A pattern that matches no change, kept or left out, gets a warning that shows it as it was typed.

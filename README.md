@@ -29,6 +29,8 @@ more while you change nothing on purpose, one before your edits and one after. e
   changes `inside`, or an array's `items`. Each of those has its `name`, and `add` if it's new.
 - A keyed archive is one value, which is copied whole or left out whole. So is an array, unless
   `--items` names it.
+- An embedded list that's copied is written afresh, so its bytes may differ from AFTER's, and a
+  checksum that's stored beside it may no longer fit. A keyed archive keeps its bytes.
 - The exit code is 0 for success, 1 for a failure and 2 for a wrong command line. It's 101 if the
   list can't be printed, though the recipe or the copy has been saved by then.
 
