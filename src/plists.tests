@@ -1,5 +1,7 @@
 // These tests call the real plistlib.
 import time
+import ./documents
+import ./drawn { Draw }
 import ./samples { date, dictionary, real, xml }
 
 test "each XML element is read as its own type" {
@@ -126,6 +128,38 @@ test "other files are refused" {
   expect Plists.parse(contents) fails Refusal { .. }
 }
 
+fn drawn_file(edit draw: Draw) -> List<u8> {
+  :embedded(format, root) = draw.file() else panic("a file is drawn as an embedded list")
+  documents.encode(format, root, none)
+}
+
+fn is_read(contents: [u8]) -> Bool { documents.is_property_list(contents) }
+
+test "a whole file is read, and no part of it is" (seed: u64) {
+  set_time_limit(120s)
+  var draw = Draw.new(seed)
+  whole = drawn_file(edit draw)
+  expect is_read(whole)
+
+  // XML is still whole without its last line break.
+  size = if whole.starts_with("<?xml") { whole.size - 1 } else { whole.size }
+  for cut in 0..size {
+    // Tries each cut that might leave a trailer, whose last number has leading zeros, and a few
+    // more.
+    if whole[..cut].last_items(8).starts_with([0, 0, 0, 0]) or draw.one_in(100) {
+      expect not is_read(whole[..cut])
+    }
+  }
+}
+
+test "no file is read with another joined to it, whether either is whole or cut" (seed: u64) {
+  var draw = Draw.new(seed)
+  (first, second) = (drawn_file(edit draw), drawn_file(edit draw))
+  expect not is_read(first + each(first, second))
+  expect not is_read(concat([first[..first.size / 2], second]))
+  expect not is_read(concat([first, second[..second.size / 2]]))
+}
+
 // Lays out a binary file whose first object is its root. The objects have to fit in 256 bytes.
 fn binary_file(objects: [List<u8>]) -> List<u8> {
   var contents = copy "bplist00".bytes, offsets = List<u8>()
@@ -139,6 +173,15 @@ fn binary_file(objects: [List<u8>]) -> List<u8> {
   contents.extend([0, 0, 0, 0, 0, 0, 1, 1])
   for number in [objects.size, 0, table_at] { contents.put_be64(u64(number)) }
   contents
+}
+
+test "a binary file is whole though it has an unused object, or zeros before its trailer" {
+  contents = binary_file([[0x09], [0x51, 'a']])
+  trailer_at = contents.size - 32
+  padded =
+    concat([contents[..trailer_at], List.filled(each(0, 1, 7), u8(0)), contents[trailer_at..]])
+  expect Plists.parse(padded).root == :boolean(true)
+  expect not is_read(padded + padded)
 }
 
 test "a binary dictionary that has a key twice is refused" {
