@@ -14,6 +14,7 @@ None.
 6. The target's items that the recipe doesn't name, unnamed ones too, keep their contents, their
    types and their order.
 7. The recipe has no change at or inside a path that I exclude, even if I also asked for it.
+8. A file that's cut short, or has another joined to it, is never taken for a whole one.
 
 ## Other rules
 - Idle snapshots are compared only with each other. To count BEFORE as one, pass it as `--idle` too.
@@ -45,6 +46,8 @@ None.
   property list is just data.
 - A file or a recipe counts as damaged if plistlib would pass over part of it: a key that's in one
   dictionary twice, stray text, an unknown entity such as `&nbsp;`, or data that isn't base64.
+- A binary list is damaged unless its table of offsets ends at its trailer, or at zeros that lead up
+  to it. As a value, a damaged list is compared by all its bytes.
 - A changed file is written afresh, so it loses its XML comments and layout, and 32-bit reals are
   stored in 64 bits. XML is read as plistlib reads it, so a literal CR or CR LF becomes LF, and a
   file with a literal escape character is refused.

@@ -142,8 +142,8 @@ src/guarantees.stet has the claims that join extracting to applying.
 ## What's only tested
 - Reading property lists and opening the embedded ones, and looking up a key in a dictionary or an
   embedded list, which the claims share with the code.
-- That a file is refused if it would be read only in part, or is past the limits in NOTES.md. A
-  binary file that's cut short can still get through, as REVIEWS.md shows.
+- That a file is refused if it's cut short, has another joined to it, would be read only in part, or
+  is past the limits in NOTES.md.
 - That the copy's values are all handed to plistlib, with embedded lists turned back into bytes. The
   check at run time starts after that.
 - That a changed dictionary stays stored the target's way, as bytes or inline, and that a new empty

@@ -13,6 +13,9 @@ from stet import Document, Format, Refusal, Value
 EPOCH = datetime(2001, 1, 1)
 REAL_MARKER, DATE_MARKER = b"\x23", b"\x33"
 
+# The end of a binary file: the size of an offset, the count of offsets, and where their table begins.
+TRAILER = struct.Struct(">6xBxQ8xQ")
+
 # Each XML element, and the text in it that plistlib either reads in full or refuses.
 XML_TEXT = {
     **dict.fromkeys(["plist", "dict", "array", "true", "false"], re.compile(r"\s*")),
@@ -99,6 +102,20 @@ def bits_of(number):
 
 def float_of(bits):
     return struct.unpack(">d", struct.pack(">Q", bits))[0]
+
+
+def check_trailer(contents):
+    """plistlib trusts the last bytes, though they may be the trailer of an embedded or a joined list.
+
+    That one counts from its own start, so its table seems to end early, with more than padding after it.
+    """
+    trailer_at = len(contents) - TRAILER.size
+    if trailer_at > 0:
+        offset_size, offset_count, table_at = TRAILER.unpack_from(contents, trailer_at)
+        table_end = table_at + offset_size * offset_count
+        if table_end <= trailer_at and not any(contents[table_end:trailer_at]):
+            return
+    raise ValueError("it's cut short, or has something joined to its end")
 
 
 @dataclass
@@ -233,6 +250,7 @@ def from_value(value, format):
 def parse(contents):
     try:
         if contents.startswith(b"bplist00"):
+            check_trailer(contents)
             format, root = Format.binary, BinaryParser(len(contents)).parse(io.BytesIO(contents))
         elif plistlib._is_fmt_xml(contents):
             format, root = Format.xml, XmlParser(dict_type=UniqueKeys).parse(io.BytesIO(contents))
