@@ -7,6 +7,11 @@ pub fn real(number: F64) -> Value { :real(number.bits()) }
 pub fn date(seconds: F64) -> Value { :date(seconds.bits()) }
 pub fn xml(body: Str) -> List<u8> { concat(["<plist>{body}</plist>"]) }
 
+// Encodes the value once for each format. The first is the outermost.
+pub fn encoded(formats: [Format], take value: Value) -> Value {
+  if formats.is_empty() { value } else { :embedded(formats[0], encoded(formats[1..], value)) }
+}
+
 pub fn inside(take changes: List<(Text, Change)>, format: Format? = none) -> Change {
   :inside(format, Map.of_pairs(changes))
 }
