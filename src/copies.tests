@@ -48,10 +48,18 @@ fn opened(stored: Value) -> Document? {
   Plists.parse(contents) catch _ { none }
 }
 
+// The lists that a value is stored in, the outermost first.
+fn layers(stored: Value) -> List<Document> {
+  document = opened(stored) else return []
+  [document] + layers(document.root)
+}
+
+fn fully_opened(stored: Value) -> Value { layers(stored).last()?.root else stored }
+
 // Lists each value by its path just as it's stored, so an embedded list is its exact bytes.
 fn stored_by_path(stored: Value, path: KeyPath = []) -> Map<KeyPath, Value> {
   var found = Map.of_pairs([(path, stored)])
-  if (opened(stored)?.root else stored) is :dictionary(entries) {
+  if fully_opened(stored) is :dictionary(entries) {
     for key, child in entries {
       for below, value in stored_by_path(child, path + [key]) { found[below] = value }
     }
@@ -121,7 +129,7 @@ test "the copy has each step's value, and every untouched one exactly as it was 
   }
 }
 
-fn is_dictionary(stored: Value) -> Bool { (opened(stored)?.root else stored) is :dictionary(_) }
+fn is_dictionary(stored: Value) -> Bool { fully_opened(stored) is :dictionary(_) }
 
 test "what the target has stays stored its way, unless XML can't hold it" (seed: u64) {
   set_time_limit(120s)
@@ -138,7 +146,12 @@ test "what the target has stays stored its way, unless XML can't hold it" (seed:
 
       now = has.get(path) else continue
       if is_dictionary(had) and is_dictionary(now) {
-        expect (had is :bytes(_)) == (now is :bytes(_))
+        (had_layers, has_layers) = (layers(had), layers(now))
+        expect has_layers.size == had_layers.size
+        for at, layer in has_layers {
+          expect layer.format
+            == if fits_xml(layer.root) { had_layers[at].format } else { Format.binary }
+        }
       }
 
       if opened(had) is some(was) and opened(now) is some(document) {
@@ -180,6 +193,7 @@ test "items that are pushed along keep their stored bytes and the order of their
     archive,
     unnamed,
     :embedded(:xml, tile("twin")),
+    :embedded(:xml, :embedded(:xml, tile("layered", [("z", blob)]))),
     tile("twin", [("z", blob)]),
     blob,
   ]

@@ -1,7 +1,7 @@
 // Draws values that resemble each other, as the snapshots of one machine do. Two values that are
 // generated separately seldom share a nested key.
 import random
-import ./samples { date, real }
+import ./samples { date, encoded, real }
 import ./value { Format, KeyPath, Value }
 
 pub type Draw { rng: random.Rng }
@@ -21,7 +21,8 @@ pub fn Draw.pattern(edit self) -> KeyPath {
 
 // The outermost value of a file, which is usually a dictionary.
 pub fn Draw.file(edit self) -> Value {
-  :embedded(@format(), if @one_in(12) { @array(3) } else { @dictionary(3) })
+  root = if @one_in(12) { @array(3) } else { @dictionary(3) }
+  :embedded(@format(), if @one_in(8) { @stored(root) } else { root })
 }
 
 fn Draw.value(edit self, depth: Int) -> Value {
@@ -59,8 +60,11 @@ fn Draw.format(edit self) -> Format {
   if @one_in(2) { :xml } else { :binary }
 }
 
-fn Draw.stored(edit self, take dictionary: Value) -> Value {
-  if @one_in(3) { dictionary } else { :embedded(@format(), dictionary) }
+// Leaves the value inline, or encodes it up to three times.
+fn Draw.stored(edit self, take value: Value) -> Value {
+  layer_counts = [0, 0, 0, 1, 1, 1, 1, 2, 2, 3]
+  count = layer_counts[@rng.below(layer_counts.size)]
+  encoded(List.filled_by(count, _ => @format()), value)
 }
 
 // Sets, adds or removes about one value in `rarity`, at any depth, and stores the rest another way.
@@ -105,11 +109,10 @@ pub fn Draw.restored(edit self, value: Value) -> Value {
 }
 
 fn Draw.restored_child(edit self, child: Value) -> Value {
-  match child {
-    :dictionary(entries) | :embedded(_, :dictionary(entries)) => {
-      restored = @restored(:dictionary(entries))
-      @stored(restored)
-    }
-    else => @restored(child)
-  }
+  var root = child
+  while root is :embedded(_, inner) { root = copy inner }
+  if root is not :dictionary(_) { return @restored(child) }
+
+  restored = @restored(root)
+  @stored(restored)
 }

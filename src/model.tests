@@ -7,10 +7,9 @@ import ./value { KeyPath, Value }
 // contents and types.
 pub fn plain(value: Value) -> Value {
   match value {
-    :embedded(_, root) => if root is :dictionary(_) {
-      plain(root)
-    } else {
-      :embedded(:xml, plain(root))
+    :embedded(_, root) => {
+      inner = plain(root)
+      if inner is :dictionary(_) { inner } else { :embedded(:xml, inner) }
     }
     :array(items) => :array(items.map(item => plain(item)))
     :dictionary(entries) =>

@@ -133,6 +133,15 @@ pub fn is_same(a: read Value?, b: read Value?) -> Bool {
   }
 }
 
+// **Encoding a dictionary or an array once more hides nothing in it.** The other claims find keys
+// and items by these same functions.
+pub proof fn layers_hide_nothing(format: Format, value: Value) {
+  claim identical(entries_of(Value.embedded(format, value)), entries_of(value))
+  claim identical(items_of(Value.embedded(format, value)), items_of(value))
+  claim if value is :dictionary(entries) { identical(entries_of(value), entries) }
+  claim if value is :array(items) { identical(items_of(value), items) }
+}
+
 pub proof fn same_by_keys(a: Value?, b: Value?) {
   claim if entries_of(a) is not none and entries_of(b) is not none {
     same(a, b) == every key: Text { same(child_of(a, key), child_of(b, key)) }

@@ -28,16 +28,28 @@ def dump(root, rng):
     return plistlib.dumps(root, fmt=rng.choice([plistlib.FMT_XML, plistlib.FMT_BINARY]), sort_keys=False)
 
 
+def layered(value, rng):
+    """Leaves the value inline, or encodes it one or more times."""
+    while rng.random() < 0.4:
+        value = dump(value, rng)
+    return value
+
+
 def stored(items, rng):
     """Returns a file with the array, or with none. The array and each dictionary may be in bytes."""
     if items is None:
         return dump({}, rng)
-    array = [dump(item, rng) if isinstance(item, dict) and rng.random() < 0.3 else item for item in items]
-    return dump({"list": dump(array, rng) if rng.random() < 0.3 else array}, rng)
+    array = [layered(item, rng) if isinstance(item, dict) else item for item in items]
+    return dump({"list": layered(array, rng)}, rng)
 
 
 def opened(value):
-    return plistlib.loads(value) if isinstance(value, bytes) else value
+    return opened(plistlib.loads(value)) if isinstance(value, bytes) else value
+
+
+def layers(value):
+    """Says whether each layer around the value is binary, the outermost first."""
+    return [value.startswith(b"bplist00"), *layers(plistlib.loads(value))] if isinstance(value, bytes) else []
 
 
 def typed(item):
@@ -206,7 +218,7 @@ def check_against_model(patterns_per_file):
         had, has = opened(Path("target", file).read_bytes()).get("list"), opened(once).get("list")
         assert (has is None) == (items is None), file
         assert [typed(opened(item)) for item in opened(has) or []] == [typed(item) for item in items or []], file
-        assert had is None or type(had) is type(has), file
+        assert had is None or layers(had) == layers(has), file
 
 
 def check_large_array():

@@ -91,18 +91,20 @@ def check_against_model():
 
 
 def store(value, rng, is_file=False):
-    """Draws how each dictionary is stored: the order of its keys, and inline, XML or binary."""
+    """Draws how each dictionary is stored: the order of its keys, and inline or in layers of XML or binary."""
     if isinstance(value, list):
         return [store(item, rng) for item in value]
     if not isinstance(value, dict):
         return value
-    entries = {key: store(value[key], rng) for key in rng.sample(list(value), len(value))}
+    stored = {key: store(value[key], rng) for key in rng.sample(list(value), len(value))}
     if not is_file and rng.random() < 0.3:
-        return entries
-    try:
-        return plistlib.dumps(entries, fmt=rng.choice([FMT_XML, FMT_BINARY]), sort_keys=False)
-    except TypeError:  # XML can't hold a UID.
-        return plistlib.dumps(entries, fmt=FMT_BINARY, sort_keys=False)
+        return stored
+    for _ in range(rng.choice([1, 1, 2, 3])):
+        try:
+            stored = plistlib.dumps(stored, fmt=rng.choice([FMT_XML, FMT_BINARY]), sort_keys=False)
+        except TypeError:  # XML can't hold a UID.
+            stored = plistlib.dumps(stored, fmt=FMT_BINARY, sort_keys=False)
+    return stored
 
 
 def contents_of(stored):
