@@ -15,6 +15,8 @@ None.
    types and their order.
 7. The recipe has no change at or inside a path that I exclude, even if I also asked for it.
 8. A file that's cut short, or has another joined to it, is never taken for a whole one.
+9. However a dictionary is stored, the values in it that I didn't edit stay as the target has them.
+10. Recipes that I've already saved still apply.
 
 ## Other rules
 - Idle snapshots are compared only with each other. To count BEFORE as one, pass it as `--idle` too.
@@ -25,13 +27,15 @@ None.
 - A value or a file that appears, disappears or changes type while idle has changed, and so has
   every path inside it. Requesting one of those paths creates the dictionaries that lead to it.
 - Any other brand-new key isn't churn, even if keys beside it came and went while idle.
-- The order of keys is never a change, and nor is how a dictionary is stored: inline, XML or binary.
-  That holds inside arrays too. Nor is the format of any other embedded list or file a change.
+- The order of keys is never a change, and nor is how a dictionary is stored: inline, or encoded
+  any number of times, as XML or binary. That holds inside arrays too. Nor is the format of any other
+  embedded list or file a change, but the number of times that it's encoded is.
 - A new dictionary is added key by key. One that's removed, or replaced by another type, goes whole,
   with any keys that only the target has, or is left out whole if anything in it changed while idle.
 - A dictionary or a file that the target lacks is created the way that AFTER stores it, unless the
-  recipe only removes from it. One that the target has stays stored the target's way, even if it's
-  set whole. What's inside a value that's set whole is stored as in AFTER.
+  recipe only removes from it. One that the target has stays stored the target's way, with each layer
+  in its own format, even if it's set whole. What's inside a value that's set whole is stored as in
+  AFTER.
 - A file or an embedded list with the key `$archiver` is a keyed archive, which is compared by its
   bytes. A recipe that would add that key to another list is refused.
 - A recipe never deletes a file. One that's missing from AFTER gets a warning.
@@ -69,7 +73,7 @@ None.
   twice in any snapshot. That holds in a file that hasn't changed, too.
 - An array that BEFORE lacks counts as empty there. So if it has no named items in AFTER, it isn't
   created, and nor is a new dictionary that holds nothing else. How the array is stored is never a
-  change.
+  change, and nor is the number of times that it's encoded.
 - An item that's in both snapshots is compared key by key, and one that's gone is removed.
 - A new item goes at the front if AFTER has named items that BEFORE had, and it precedes them all.
   Otherwise it goes at the end. Its keys are listed after it, its name included.

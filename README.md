@@ -2,7 +2,7 @@
 
 Copies a few deliberate preference changes to another machine, without the window positions and
 recent file lists that change by themselves. It reads XML and binary property lists with Python's
-plistlib, and looks inside those that are embedded in others as bytes.
+plistlib, and looks inside those that are embedded in others as bytes, however many times over.
 
 Build it with `stet build -o tmp/prefcopy`, which needs Python 3.11 and a C compiler. Keep the folder
 prefcopy.foreign beside the program.
@@ -27,6 +27,8 @@ more while you change nothing on purpose, one before your edits and one after. e
 - For a folder, the copy has just the files that the recipe names. Installing them is up to you.
 - The recipe is a property list that you can edit. Each change in it has `set`, `remove`, or more
   changes `inside`, or an array's `items`. Each of those has its `name`, and `add` if it's new.
+  `stored as` says how to create a dictionary or an array that the target lacks: `xml`, `binary`, or
+  an array of those if it's encoded several times, with the outermost first.
 - A keyed archive is one value, which is copied whole or left out whole. So is an array, unless
   `--items` names it.
 - An embedded list that's copied is written afresh, so its bytes may differ from AFTER's, and a
@@ -88,8 +90,9 @@ copy holds when `apply` succeeds.
 
 A *change* is one line of the list. A dictionary that's new, or is in both snapshots, is compared key
 by key, and an array that `--items` names, item by item. The order of keys doesn't count, and nor
-does how a dictionary is stored. A change is *requested* if it's at or inside an `--include` path,
-and *excluded* if it's at or inside a path that an `--exclude` pattern matches.
+does how a dictionary is stored, or how many times it's encoded. A change is *requested* if it's at
+or inside an `--include` path, and *excluded* if it's at or inside a path that an `--exclude` pattern
+matches.
 
 ### What reaches the copy
 To *leave a value alone* means that the copy has the target's own value there, or still has none.
@@ -140,14 +143,14 @@ src/guarantees.stet has the claims that join extracting to applying.
 - The program can write only at `--out`, and the Python has no access to your files or the network.
 
 ## What's only tested
-- Reading property lists and opening the embedded ones, and looking up a key in a dictionary or an
-  embedded list, which the claims share with the code.
+- Reading property lists and opening the embedded ones, and looking up a key among a dictionary's
+  entries, which the claims share with the code. That no layer of encoding hides them is proved.
 - That a file is refused if it's cut short, has another joined to it, would be read only in part, or
   is past the limits in NOTES.md.
 - That the copy's values are all handed to plistlib, with embedded lists turned back into bytes. The
   check at run time starts after that.
-- That a changed dictionary stays stored the target's way, as bytes or inline, and that a new empty
-  one is copied.
+- That a changed dictionary stays stored the target's way, inline or in the same layers, that a new
+  one gets AFTER's layers, and that a new empty one is copied.
 - Twice equals once for the bytes of a file. An untouched file or embedded list keeps its exact
   bytes, and a changed one its format unless XML can't hold it. The drawn files have lists embedded
   in arrays and in each other, and values that turn XML into binary.
@@ -158,7 +161,8 @@ src/guarantees.stet has the claims that join extracting to applying.
 - For `--exclude`: reading a pattern, matching one key against its stars, which the claims share
   with the code, printing the warnings, and that nothing is created for changes that are all
   excluded. Both slow models have patterns too.
-- That the recipe's file reads back with the same changes, and that none is listed twice.
+- That the recipe's file reads back with the same changes, that older recipes still apply, and that
+  no change is listed twice.
 - How a line is worded. It gives only the size of an array, a dictionary or data, so read the recipe
   to see what's in one.
 - Typed paths, which files of a folder are read and copied, and that the snapshots, requests,

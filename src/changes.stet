@@ -1,23 +1,22 @@
 // What a recipe does to a value. Changes nest as dictionaries do, so no two of them can overlap.
 import ./items { is_present_after, others, preserves_name, reaches }
 import ./value {
-  Format, KeyPath, Value, child_of, entries_of, format_of, item_named, items_in, items_of, value_at,
-  with_name,
+  KeyPath, Layers, Value, child_of, entries_of, in_layers, item_named, items_in, items_of,
+  layers_of, value_at, with_name,
 }
 
 pub type Change =
   | set(Value)
   | remove
-  // Changes some keys of a dictionary. A missing one is created, as bytes if there's a format,
-  // unless all the changes are removals. With no changes, this only makes sure that the dictionary
-  // exists.
-  | inside(format: Format?, changes: Map<Text, Change>)
+  // Changes some keys of a dictionary. A missing one is created in these layers, unless all the
+  // changes are removals. With no changes, this only makes sure that the dictionary exists.
+  | inside(layers: Layers, changes: Map<Text, Change>)
   // Changes some items of an array, each by the name that it has at `key`. A missing array is
-  // created, as bytes if there's a format, only if an item is added.
-  | items(format: Format?, key: KeyPath, changes: Map<Text, Change>)
+  // created in these layers, only if an item is added.
+  | items(layers: Layers, key: KeyPath, changes: Map<Text, Change>)
   // Changes an item as `inside` does, and creates it if the array lacks it. An item that's its own
   // name has no changes.
-  | add(place: Place, format: Format?, changes: Map<Text, Change>)
+  | add(place: Place, layers: Layers, changes: Map<Text, Change>)
 
 pub type Place = front | end
 
@@ -55,7 +54,7 @@ pub fn Change.is_step(self) -> Bool {
 }
 
 pub fn Change.as_step(self) -> Change {
-  if self is :add(place, format, _) { :add(place, format, Map()) } else { self }
+  if self is :add(place, layers, _) { :add(place, layers, Map()) } else { self }
 }
 
 pub spec fn step_at(change: Change?, path: [Text]) -> Change? {
@@ -68,7 +67,7 @@ pub spec fn step_at(change: Change?, path: [Text]) -> Change? {
   step_at(changes.get(path[0]), path[1..])
 }
 
-// Only the outermost level may be stored another way.
+// Only the layers around the value itself may differ, and nothing inside it.
 pub spec fn identical_but_for_storage(a: Value, b: Value) -> Bool {
   identical(a, b)
     or (entries_of(a) is some(entries)
@@ -182,8 +181,8 @@ pub fn apply(change: Change, current: read Value?) -> Value? {
   match change {
     :set(wanted) => in_place_of(current, wanted)
     :remove => none
-    :items(format, key, changes) => items.apply(format, key, changes, current)
-    :inside(format, changes) | :add(_, format, changes) => {
+    :items(layers, key, changes) => items.apply(layers, key, changes, current)
+    :inside(layers, changes) | :add(_, layers, changes) => {
       var entries = Map<Text, Value>()
       if current is not none {
         entries = entries_of(current) else fail Conflict { path: [], problem: :not_dictionary }
@@ -230,9 +229,9 @@ pub fn apply(change: Change, current: read Value?) -> Value? {
         if changed is some(child) { entries[key] = child } else { entries.swap_remove(key) }
       }
 
-      if current is some(existing) { return stored_as(format_of(existing), entries) }
+      if current is some(existing) { return in_layers(layers_of(existing), :dictionary(entries)) }
       if entries.is_empty() and not changes.is_empty() { return none }
-      stored_as(format, entries)
+      in_layers(layers, :dictionary(entries))
     }
   }
 }
@@ -241,22 +240,14 @@ pub fn apply(change: Change, current: read Value?) -> Value? {
 fn in_place_of(current: read Value?, wanted: Value) -> Value {
   existing = current else return wanted
   if entries_of(existing) is not none and entries_of(wanted) is some(entries) {
-    return stored_as(format_of(existing), entries)
+    return in_layers(layers_of(existing), :dictionary(entries))
   }
 
-  if format_of(existing) is some(format) and wanted is :embedded(_, root) {
+  if existing is :embedded(format, _) and wanted is :embedded(_, root) {
     return :embedded(format, root)
   }
 
   wanted
-}
-
-pub fn stored_as(format: Format?, take entries: Map<Text, Value>) -> Value {
-  if format is some(chosen) {
-    :embedded(chosen, :dictionary(entries))
-  } else {
-    :dictionary(entries)
-  }
 }
 
 // **Applying a recipe twice equals applying it once.**

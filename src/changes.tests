@@ -7,7 +7,7 @@ test "a change sets and removes its keys, and leaves the others" {
 }
 
 test "a dictionary stays stored the way that it was" {
-  change = inside([("a", :set(:null))], :binary)
+  change = inside([("a", :set(:null))], [:binary])
   changed = dictionary([("a", :null)])
   expect apply(change, dictionary([])) == changed
   expect apply(change, Value.embedded(:xml, dictionary([]))) == :embedded(:xml, changed)
@@ -21,7 +21,7 @@ test "so does one that's replaced whole" {
 }
 
 test "a missing dictionary is created the way that the recipe says" {
-  change = inside([("view", inside([("a", :set(:null))], :binary)), ("empty", inside([]))])
+  change = inside([("view", inside([("a", :set(:null))], [:binary])), ("empty", inside([]))])
   view: Value = :embedded(:binary, dictionary([("a", :null)]))
   expect apply(change, none) == dictionary([("view", view), ("empty", dictionary([]))])
 }

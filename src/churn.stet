@@ -193,13 +193,13 @@ pub fn Filter.keep(self, change: Change, at: [Text], arrays: NamedArrays = Map()
   }
 
   if change.is_step() and @allows(change, at, arrays) {
-    return if change is :add(place, format, _) { :add(place, format, kept) } else { change }
+    return if change is :add(place, layers, _) { :add(place, layers, kept) } else { change }
   }
 
   if kept.is_empty() { return none }
   match change {
-    :items(format, key, _) => :items(format, key, kept)
-    :inside(format, _) | :add(_, format, _) => :inside(format, kept)
+    :items(layers, key, _) => :items(layers, key, kept)
+    :inside(layers, _) | :add(_, layers, _) => :inside(layers, kept)
     :set(_) | :remove => none
   }
 }

@@ -46,7 +46,7 @@ fn copy_folder(change: Change?, target: Path, out: Path) -> Copied {
   folder = io.Folder.open_to_read(target)
   var copies = List<FileCopy>(), skipped = List<KeyPath>()
   if change is some(found) {
-    :inside(none, files) = found
+    :inside([], files) = found
       else fail Failure { message: "a recipe for a folder has to list its files under \"inside\"" }
 
     for name, file_change in files {

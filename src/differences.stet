@@ -1,6 +1,6 @@
 // Finds the change that leads from one snapshot to another.
 import ./changes { Change, is_applied, is_through_items, step_at, touches }
-import ./value { Value, child_of, entries_of, format_of, is_same, same, same_by_keys, value_at }
+import ./value { Value, child_of, entries_of, is_same, layers_of, same, same_by_keys, value_at }
 
 // Two dictionaries never differ as a whole. Only their keys' values do.
 pub spec fn differs(before: Value?, after: Value?) -> Bool {
@@ -125,7 +125,7 @@ pub fn between(before: read Value?, after: read Value?) -> Change? {
   }
 
   proof same_by_keys(before, after)
-  if changes.is_empty() and before is not none { none } else { :inside(format_of(value), changes) }
+  if changes.is_empty() and before is not none { none } else { :inside(layers_of(value), changes) }
 }
 
 fn keys_of_either(first: read Value?, second: read Value?) -> Set<Text> {

@@ -24,7 +24,7 @@ test "NaN doesn't differ from itself" {
 test "an edit is found inside an embedded list, even if its format has changed" {
   before: Value = :embedded(:xml, dictionary([("a", :null), ("b", :integer(1))]))
   after: Value = :embedded(:binary, dictionary([("a", :null), ("b", :integer(2))]))
-  expect between(before, after) == inside([("b", :set(:integer(2)))], :binary)
+  expect between(before, after) == inside([("b", :set(:integer(2)))], [:binary])
 }
 
 test "a new dictionary is added key by key, and an array is set whole" {

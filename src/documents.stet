@@ -4,7 +4,7 @@ import ./plists { Document, Plists, Refusal }
 import ./value { Format, Value, name_of }
 
 // How deeply a file's values can nest, through all of its embedded lists.
-const max_total_levels = 1024
+pub const max_total_levels = 1024
 
 // Returns an `:embedded` value, or `:bytes` for a keyed archive. An archive's objects refer to each
 // other by position, so it only makes sense as a whole.
@@ -169,7 +169,7 @@ fn stored_name(stored: Value, key: [Text]) -> Text? {
     :dictionary(entries) => stored_name(try entries.get(key[0]), key[1..])
     :bytes(contents) => {
       root = (try try_parse(contents)).root
-      if root is :dictionary(_) and not is_archive(root) { stored_name(root, key) } else { none }
+      if is_archive(root) { none } else { stored_name(root, key) }
     }
     else => none
   }

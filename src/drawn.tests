@@ -1,8 +1,8 @@
 // Draws values that resemble each other, as the snapshots of one machine do. Two values that are
 // generated separately seldom share a nested key.
 import random
-import ./samples { date, encoded, real }
-import ./value { Format, KeyPath, Value }
+import ./samples { date, real }
+import ./value { Format, KeyPath, Value, in_layers }
 
 pub type Draw { rng: random.Rng }
 
@@ -64,7 +64,7 @@ fn Draw.format(edit self) -> Format {
 fn Draw.stored(edit self, take value: Value) -> Value {
   layer_counts = [0, 0, 0, 1, 1, 1, 1, 2, 2, 3]
   count = layer_counts[@rng.below(layer_counts.size)]
-  encoded(List.filled_by(count, _ => @format()), value)
+  in_layers(List.filled_by(count, _ => @format()), value)
 }
 
 // Sets, adds or removes about one value in `rarity`, at any depth, and stores the rest another way.

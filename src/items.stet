@@ -3,8 +3,8 @@ import ./changes {
   Change, Conflict, Place, has_conflict, is_applied, has_right_items, touches, value_by_names,
 }
 import ./value {
-  Format, KeyPath, Value, child_of, format_of, item_named, items_in, items_of, name_at, name_of,
-  value_at, with_name,
+  KeyPath, Layers, Value, child_of, in_layers, item_named, items_in, items_of, layers_of, name_at,
+  name_of, value_at, with_name,
 }
 
 // The items that the changes don't name, unnamed ones included.
@@ -50,12 +50,12 @@ spec fn ends_with_name(change: Change, key: [Text], name: Text, was_there: Bool)
 
 // Returns what the array `current` becomes. A missing one is none.
 pub fn apply(
-  format: Format?,
+  layers: Layers,
   key: KeyPath,
   edits: Map<Text, Change>,
   current: read Value?,
 ) -> Value? {
-  spec whole = Change.items(format, key, edits)
+  spec whole = Change.items(layers, key, edits)
   claim fails == has_conflict(whole, current)
   claim if succeeds {
     is_applied(whole, result) and has_right_items(whole, current, result)
@@ -98,8 +98,8 @@ pub fn apply(
   prove if is_applied(whole, current) { identical(arranged, items) }
   spec new_order = arranged
   array: Value? = match current {
-    some(existing) => stored_as(format_of(existing), arranged)
-    none => if arranged.is_empty() { none } else { stored_as(format, arranged) }
+    some(existing) => in_layers(layers_of(existing), :array(arranged))
+    none => if arranged.is_empty() { none } else { in_layers(layers, :array(arranged)) }
   }
 
   prove identical(items_in(array), new_order) and identical(items_in(current), items)
@@ -379,10 +379,6 @@ spec fn is_updated(
     } {
       identical(kept, items)
     }
-}
-
-fn stored_as(format: Format?, take items: List<Value>) -> Value {
-  if format is some(chosen) { :embedded(chosen, :array(items)) } else { :array(items) }
 }
 
 // Returns the paths of the items that `change` has changes inside, but that `current` lacks.

@@ -39,7 +39,7 @@ test "only an add creates an item, or the array and what leads to it" {
 }
 
 test "a new array is stored as the recipe says, and an existing one as it was" {
-  change = by_name([], [("a", add_string(:end))], :binary)
+  change = by_name([], [("a", add_string(:end))], [:binary])
   expect changes.apply(change, none) == :embedded(:binary, strings(["a"]))
   expect changes.apply(change, strings([])) == strings(["a"])
   expect changes.apply(change, Value.embedded(:xml, strings([]))) == :embedded(:xml, strings(["a"]))
@@ -69,7 +69,7 @@ test "a change that leaves an item without its name is refused, whatever the tar
     inside([("tile", each(:remove, :set(tile("b")), by_name([], [])))]),
     :set(tile("a")),
     add_string(:end),
-    :add(:end, none, Map.of_pairs([("tile", inside([("date", :set(:null))]))])),
+    :add(:end, [], Map.of_pairs([("tile", inside([("date", :set(:null))]))])),
   )
   current: Value = :array(each([], [dictionary([("tile", tile("a"))])]))
   expect conflict(by_name(["tile", "id"], [("a", change)]), current) == (["a"], :renamed)

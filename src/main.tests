@@ -9,9 +9,9 @@ import ./changes { Change }
 import ./documents
 import ./drawn { Draw }
 import ./model
-import ./samples { add_tile, by_name, dictionary, encoded, inside, strings, tile }
+import ./samples { add_tile, by_name, dictionary, inside, strings, tile }
 import ./steps { Step }
-import ./value { Format, KeyPath, Value }
+import ./value { Format, KeyPath, Value, in_layers }
 
 fn plist(entries: Str) -> Text { "<plist><dict>{entries}</dict></plist>" }
 
@@ -46,7 +46,7 @@ test "the deliberate change is in the recipe, and the churn is only listed" with
     expect run_command("{extract_command} --out recipe")
       == CommandResult { stdout: "set autohide to true\nleft out: set x to integer 4\n" }
     expect recipes.decode(contents_of("recipe")).change
-      == inside([("autohide", :set(:boolean(true)))], :xml)
+      == inside([("autohide", :set(:boolean(true)))], [:xml])
   })
 }
 
@@ -428,7 +428,7 @@ fn write_folder_recipe(name: Str, change: Change) {
 test "a recipe can't name a file outside the folder" with scenarios {
   with_folders(() => {
     name = each("../before/dock.plist", "../new.plist", "/new.plist", "")
-    write_folder_recipe(name, inside([("a", :set(:boolean(true)))], :xml))
+    write_folder_recipe(name, inside([("a", :set(:boolean(true)))], [:xml]))
     expect run_command("apply recipe target --out copy").exit_code == 1
     expect read_file("before/dock.plist") == dock(false, 3) and read_file("new.plist") is none
   })
@@ -436,7 +436,7 @@ test "a recipe can't name a file outside the folder" with scenarios {
 
 test "a missing file isn't created just to remove from it" with scenarios {
   with_folders(() => {
-    write_folder_recipe("new.plist", inside([("a", :remove)], :xml))
+    write_folder_recipe("new.plist", inside([("a", :remove)], [:xml]))
     expect run_command("apply recipe target --out copy") == CommandResult {}
     expect read_file("copy/new.plist") is none
   })
@@ -458,7 +458,7 @@ fn write_list(path: Str, root: Value) { write_file(path, documents.encode(:xml, 
 fn apps(take tiles: List<Value>) -> Value { dictionary([("apps", :array(tiles))]) }
 
 fn change_apps(take changes: List<(Text, Change)>) -> Change {
-  inside([("apps", by_name(["id"], changes))], :xml)
+  inside([("apps", by_name(["id"], changes))], [:xml])
 }
 
 test "each skipped item is listed once, after the files, even if its file is missing"
@@ -1048,7 +1048,7 @@ test "as a value, a list that's cut or joined is data, and all of its bytes coun
 }
 
 fn with_view(layers: [Format], take view: Value) -> Value {
-  dictionary([("view", encoded(layers, view))])
+  dictionary([("view", in_layers(layers, view))])
 }
 
 fn window(icon_size: Int, x: Int) -> Value { numbers([("icon size", icon_size), ("window x", x)]) }
@@ -1082,7 +1082,7 @@ test "one edit in a dictionary that's encoded twice leaves the target its other 
 }
 
 fn list_view(layers: [Format], take columns: Value, x: Int, y: Int) -> Value {
-  encoded(layers, dictionary([("columns", columns), ("x", :integer(x)), ("y", :integer(y))]))
+  in_layers(layers, dictionary([("columns", columns), ("x", :integer(x)), ("y", :integer(y))]))
 }
 
 test "every option reaches through layers, and their number is never a change" with scenarios {
@@ -1094,15 +1094,15 @@ test "every option reaches through layers, and their number is never a change" w
       ("same", flag),
     ]))
     write_list("before", dictionary([
-      ("view", list_view(twice, encoded(twice, strings(["name"])), 2, 1)),
-      ("same", encoded(twice, flag)),
+      ("view", list_view(twice, in_layers(twice, strings(["name"])), 2, 1)),
+      ("same", in_layers(twice, flag)),
     ]))
     write_list("after", dictionary([
       (
         "view",
-        list_view([:binary, :xml, :binary], encoded(twice, strings(["name", "size"])), 3, 2),
+        list_view([:binary, :xml, :binary], in_layers(twice, strings(["name", "size"])), 3, 2),
       ),
-      ("same", encoded([:binary], flag)),
+      ("same", in_layers([:binary], flag)),
     ]))
     options = "--items view:columns --include view:x --exclude view:y"
     expect run_command("extract before after {idle_and_before} {options}").stdout.lines() == [
@@ -1116,12 +1116,12 @@ test "every option reaches through layers, and their number is never a change" w
 test "a dictionary, an array, an item and a file that the target lacks get AFTER's layers"
     with scenarios {
   with_folders(() => {
-    list = encoded([:binary, :xml], :array([encoded([:xml, :binary, :binary], tile("a"))]))
-    root = dictionary([("apps", list), ("view", encoded([:xml, :binary], window(64, 5)))])
+    list = in_layers([:binary, :xml], :array([in_layers([:xml, :binary, :binary], tile("a"))]))
+    root = dictionary([("apps", list), ("view", in_layers([:xml, :binary], window(64, 5)))])
     write_list("after/new.plist", :embedded(:binary, root))
     expect run_command("{extract_command} --items new.plist:apps=id --out recipe").exit_code == 0
     expect run_command("apply recipe target --out copy").exit_code == 0
-    expect documents.decode(contents_of("copy/new.plist")) == encoded([:xml, :binary], root)
+    expect documents.decode(contents_of("copy/new.plist")) == in_layers([:xml, :binary], root)
   })
 }
 
@@ -1135,12 +1135,12 @@ test "a keyed archive, and an array that --items doesn't name, go whole inside t
     with scenarios {
   with_files(() => {
     before = dictionary([
-      ("k", encoded([:binary], archived(1))),
-      ("list", encoded([:binary], strings(["a"]))),
+      ("k", in_layers([:binary], archived(1))),
+      ("list", in_layers([:binary], strings(["a"]))),
     ])
     after = dictionary([
-      ("k", encoded([:binary], archived(2))),
-      ("list", encoded([:binary, :xml], strings(["a"]))),
+      ("k", in_layers([:binary], archived(2))),
+      ("list", in_layers([:binary, :xml], strings(["a"]))),
     ])
     expect extract_items(before, after, "--out recipe").stdout.lines() == [
       "set k to data of 87 bytes, stored as binary",

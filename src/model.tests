@@ -58,7 +58,7 @@ pub fn edits(before: Value, after: Value) -> List<Step> {
     } else if had.has(path) or has[path] is not :dictionary(_) {
       steps.push(Step { path, change: :set(stored_value(after, path)) })
     } else if not differing.any(inner => inner != path and starts_with(inner, path)) {
-      steps.push(Step { path, change: :inside(none, Map()) })
+      steps.push(Step { path, change: :inside([], Map()) })
     }
   }
 

@@ -1,13 +1,13 @@
 // Compares the arrays that --items names. Each one is turned into a dictionary of its items by
 // name, so that its edits and its churn are found just as a dictionary's are.
-import ./changes { Change, Place, is_through_items, step_at, stored_as, touches }
+import ./changes { Change, Place, is_through_items, step_at, touches }
 import ./differences
 import ./failure { Failure }
 import ./items { as_list }
 import ./key_paths
 import ./snapshots { Snapshots }
 import ./value {
-  KeyPath, Value, entries_of, find, format_of, is_same, items_of, name_of, with_name,
+  KeyPath, Value, entries_of, find, in_layers, is_same, items_of, layers_of, name_of, with_name,
 }
 
 // The array at `path` holds items whose names are at `key`.
@@ -94,7 +94,7 @@ fn open_array(edit snapshot: Value, naming: Naming, label: Str) -> Layout {
     unnamed: items.filter(item => name_of(item, naming.key) is none),
   }
 
-  put(edit snapshot, naming.path, stored_as(format_of(found), named))
+  put(edit snapshot, naming.path, in_layers(layers_of(found), :dictionary(named)))
   layout
 }
 
@@ -223,7 +223,7 @@ fn itemized(change: Change, at: [Text], arrays: NamedArrays) -> Change {
   claim every path: [Text] { corresponds(result, change, at, path, arrays) }
 
   proof maps_go_by_entries()
-  :inside(format, changes) = change else return change
+  :inside(layers, changes) = change else return change
   var converted = Map<Text, Change>()
   if arrays.get(at) is some(array) {
     for name, inner in changes {
@@ -244,7 +244,7 @@ fn itemized(change: Change, at: [Text], arrays: NamedArrays) -> Change {
 
     prove every path: [Text] { is_in_array(arrays, at + path) }
     prove every name, _ in array.new_items { is_new_item(arrays, at + [name]) }
-    return :items(format, array.key, converted)
+    return :items(layers, array.key, converted)
   }
 
   for key, inner in changes {
@@ -277,15 +277,15 @@ fn itemized(change: Change, at: [Text], arrays: NamedArrays) -> Change {
   }
 
   prove converted.is_empty() == changes.is_empty()
-  :inside(format, converted)
+  :inside(layers, converted)
 }
 
 // `place` is none unless the item is new. A new item that's set whole is its own name.
 fn item_change(change: Change, place: read Place?) -> Change {
   chosen = place else return change
   match change {
-    :inside(format, changes) => :add(chosen, format, changes)
-    :set(_) => :add(chosen, none, Map())
+    :inside(layers, changes) => :add(chosen, layers, changes)
+    :set(_) => :add(chosen, [], Map())
     else => change
   }
 }

@@ -1,7 +1,7 @@
 // The recipe's file, which is a property list itself, so that each value in it carries its type.
 import ./changes { Change, Place }
 import ./documents
-import ./value { Format, KeyPath, Value }
+import ./value { Format, KeyPath, Layers, Value }
 
 const version_key = "prefcopy recipe"
 const version = 1
@@ -38,27 +38,31 @@ fn put_change(edit fields: Map<Text, Value>, change: Change) {
   match change {
     :set(value) => fields["set"] = value
     :remove => fields["remove"] = :boolean(true)
-    :inside(format, changes) => {
-      put_format(edit fields, format)
+    :inside(layers, changes) => {
+      put_layers(edit fields, layers)
       fields["inside"] = changes_to_value(changes)
     }
-    :items(format, key, changes) => {
-      put_format(edit fields, format)
+    :items(layers, key, changes) => {
+      put_layers(edit fields, layers)
       fields["named by"] = :array(key.map(part => Value.string(part)))
 
       // Their order matters, so they aren't in a dictionary, whose keys an editor may sort.
       fields["items"] = :array(changes.map((name, inner) => item_to_value(name, inner)))
     }
-    :add(place, format, changes) => {
+    :add(place, layers, changes) => {
       fields["add"] = :string(place.name)
-      put_format(edit fields, format)
+      put_layers(edit fields, layers)
       if not changes.is_empty() { fields["inside"] = changes_to_value(changes) }
     }
   }
 }
 
-fn put_format(edit fields: Map<Text, Value>, format: Format?) {
-  if format is some(chosen) { fields["stored as"] = :string(chosen.name) }
+fn put_layers(edit fields: Map<Text, Value>, layers: Layers) {
+  match layers {
+    [] => {}
+    [only] => fields["stored as"] = :string(only.name)
+    else => fields["stored as"] = :array(layers.map(layer => Value.string(layer.name)))
+  }
 }
 
 fn changes_to_value(changes: Map<Text, Change>) -> Value {
@@ -84,8 +88,21 @@ fn from_value(value: Value) -> Recipe {
   scope = Scope.from_name(text_in(fields, "scope"))
     else fail BadRecipe { reason: "\"scope\" has to be file or folder" }
 
-  change = fields.get("change") else return Recipe { scope, change: none }
-  Recipe { scope, change: change_from_value(change) }
+  change = change_from_value(fields.get("change") else return Recipe { scope, change: none })
+  if layer_depth(change) > documents.max_total_levels {
+    fail BadRecipe { reason: "it's nested too deeply" }
+  }
+
+  Recipe { scope, change }
+}
+
+// The most layers that a change can create around one value.
+fn layer_depth(change: Change) -> Int {
+  match change {
+    :inside(layers, changes) | :items(layers, _, changes) | :add(_, layers, changes) =>
+      layers.size + (changes.map((_, inner) => layer_depth(inner)).max() else 0)
+    :set(_) | :remove => 0
+  }
 }
 
 fn change_from_value(value: Value) -> Change {
@@ -102,12 +119,12 @@ fn change_from_value(value: Value) -> Change {
 
   if fields.get("items") is some(:array(items)) {
     allow_only(fields, ["items", "named by", "stored as"])
-    return :items(format_in(fields), name_key_in(fields), items_from_values(items))
+    return :items(layers_in(fields), name_key_in(fields), items_from_values(items))
   }
 
   changes = inner_changes_in(fields)
   allow_only(fields, ["inside", "stored as"])
-  :inside(format_in(fields), changes)
+  :inside(layers_in(fields), changes)
 }
 
 fn inner_changes_in(fields: Map<Text, Value>) -> Map<Text, Change> {
@@ -144,7 +161,7 @@ fn item_change_in(take fields: Map<Text, Value>) -> Change {
 
   :add(
     place,
-    format_in(fields),
+    layers_in(fields),
     if fields.has("inside") { inner_changes_in(fields) } else { Map() },
   )
 }
@@ -161,10 +178,18 @@ fn name_key_in(fields: Map<Text, Value>) -> KeyPath {
   key
 }
 
-fn format_in(fields: Map<Text, Value>) -> Format? {
-  if not fields.has("stored as") { return none }
-  Format.from_name(text_in(fields, "stored as"))
-    else fail BadRecipe { reason: "\"stored as\" has to be xml or binary" }
+fn layers_in(fields: Map<Text, Value>) -> Layers {
+  stored_as = fields.get("stored as") else return []
+  if stored_as is :array(names) {
+    names.map(name => format_named(name))
+  } else {
+    [format_named(stored_as)]
+  }
+}
+
+fn format_named(name: Value) -> Format {
+  if name is :string(text) and Format.from_name(text) is some(format) { return format }
+  fail BadRecipe { reason: "\"stored as\" has to be xml or binary" }
 }
 
 // People edit recipes, and a key that was mistyped mustn't be skipped.

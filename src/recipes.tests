@@ -14,7 +14,7 @@ test "a recipe that was written by hand is read" {
       + "<key>a</key><dict><key>set</key><true/></dict>"
       + "<key>b</key><dict><key>remove</key><true/></dict></dict></dict>"
   )
-  change = inside([("a", :set(:boolean(true))), ("b", :remove)], :binary)
+  change = inside([("a", :set(:boolean(true))), ("b", :remove)], [:binary])
   expect decode(contents) == Recipe { scope: :file, change }
 }
 
@@ -24,8 +24,27 @@ test "a recipe reads back" (scope: Scope, before: Sketch, after: Sketch) {
 }
 
 test "so does one with a value that XML can't hold" {
-  recipe = Recipe { scope: :file, change: inside([("a", :set(date(0.25)))], :xml) }
+  recipe = Recipe { scope: :file, change: inside([("a", :set(date(0.25)))], [:xml]) }
   expect decode(recipe.encode()) == recipe
+}
+
+test "several layers are an array, the outermost first" {
+  contents = with_change(
+    "<dict><key>stored as</key><array><string>xml</string><string>binary</string></array>"
+      + "<key>inside</key><dict/></dict>"
+  )
+  recipe = Recipe { scope: :file, change: inside([], [:xml, :binary]) }
+  expect decode(contents) == recipe
+  expect documents.decode(recipe.encode()) == documents.decode(contents)
+}
+
+test "a recipe can't have more layers around a value than a file can" {
+  half = List.filled(512, Format.binary)
+  recipe = Recipe { scope: :file, change: inside([("a", inside([], half))], half) }
+  expect decode(recipe.encode()) == recipe
+
+  deeper = Recipe { scope: :file, change: inside([("a", inside([], half + [:xml]))], half) }
+  expect decode(deeper.encode()) fails BadRecipe { reason: "it's nested too deeply" }
 }
 
 test "a change that's unclear is refused" {
@@ -36,6 +55,7 @@ test "a change that's unclear is refused" {
     "<dict><key>set</key><true/><key>remove</key><true/></dict>",
     "<dict><key>inside</key><array/></dict>",
     "<dict><key>inside</key><dict/><key>stored as</key><string>json</string></dict>",
+    "<dict><key>inside</key><dict/><key>stored as</key><array><true/></array></dict>",
     "<dict><key>inside</key><dict/><key>stored</key><string>xml</string></dict>",
   )
   expect decode(with_change(change)) fails BadRecipe { .. }
@@ -65,10 +85,10 @@ test "changes to items read back, in their order" {
     [
       ("z", add_tile("z", :front)),
       ("b", :remove),
-      ("y", inside([("badge", :set(:null))], :xml)),
-      ("a", :add(:end, :binary, Map.of_pairs([("id", :set(:string("a")))]))),
+      ("y", inside([("badge", :set(:null))], [:xml])),
+      ("a", :add(:end, [:binary], Map.of_pairs([("id", :set(:string("a")))]))),
     ],
-    :binary,
+    [:binary],
   )
   recipe = Recipe { scope: :file, change: each(tiles, by_name([], [("de", add_string(:end))])) }
   expect decode(recipe.encode()) == recipe

@@ -1,19 +1,14 @@
 // Short ways to write values in tests.
 import ./changes { Change, Place }
-import ./value { Format, KeyPath, Value }
+import ./value { Format, KeyPath, Layers, Value }
 
 pub fn dictionary(take entries: List<(Text, Value)>) -> Value { :dictionary(Map.of_pairs(entries)) }
 pub fn real(number: F64) -> Value { :real(number.bits()) }
 pub fn date(seconds: F64) -> Value { :date(seconds.bits()) }
 pub fn xml(body: Str) -> List<u8> { concat(["<plist>{body}</plist>"]) }
 
-// Encodes the value once for each format. The first is the outermost.
-pub fn encoded(formats: [Format], take value: Value) -> Value {
-  if formats.is_empty() { value } else { :embedded(formats[0], encoded(formats[1..], value)) }
-}
-
-pub fn inside(take changes: List<(Text, Change)>, format: Format? = none) -> Change {
-  :inside(format, Map.of_pairs(changes))
+pub fn inside(take changes: List<(Text, Change)>, take layers: Layers = []) -> Change {
+  :inside(layers, Map.of_pairs(changes))
 }
 
 pub fn strings(texts: [Str]) -> Value { :array(texts.map(text => Value.string(text))) }
@@ -26,15 +21,15 @@ pub fn tile(name: Str, take others: List<(Text, Value)> = []) -> Value {
 pub fn by_name(
   take key: KeyPath,
   take changes: List<(Text, Change)>,
-  format: Format? = none,
+  take layers: Layers = [],
 ) -> Change {
-  :items(format, key, Map.of_pairs(changes))
+  :items(layers, key, Map.of_pairs(changes))
 }
 
-pub fn add_string(place: Place) -> Change { :add(place, none, Map()) }
+pub fn add_string(place: Place) -> Change { :add(place, [], Map()) }
 
 pub fn add_tile(name: Str, place: Place, take others: List<(Text, Change)> = []) -> Change {
-  :add(place, none, Map.of_pairs([("id", :set(:string(name)))] + others))
+  :add(place, [], Map.of_pairs([("id", :set(:string(name)))] + others))
 }
 
 // A generated value with few keys and leaves, so that two of them often overlap.

@@ -2,7 +2,7 @@ import ./samples { add_string, add_tile, by_name, date, dictionary, inside, real
 
 test "each step is described with its whole path" {
   change = inside([
-    ("a:b", inside([("size", :set(:integer(1))), ("old", :remove)], :binary)),
+    ("a:b", inside([("size", :set(:integer(1))), ("old", :remove)], [:binary])),
     ("new", inside([])),
   ])
   expect steps_of(change).map(step => step.describe())

@@ -20,25 +20,47 @@ pub type Value =
 // The keys that lead to a value, through dictionaries and embedded lists alike.
 pub type KeyPath = List<Text>
 
-// Returns the entries of a dictionary, even if it's stored as bytes.
+// The format of each embedded list around a value, the outermost first. An inline value has none.
+pub type Layers = List<Format>
+
+pub spec fn innermost(value: Value) -> Value {
+  claim result is not :embedded(_, _)
+
+  if value is :embedded(_, root) { innermost(root) } else { value }
+}
+
+pub spec fn wrapped(layers: [Format], value: Value) -> Value {
+  claim identical(innermost(result), innermost(value))
+
+  if layers.is_empty() { value } else { :embedded(layers[0], wrapped(layers[1..], value)) }
+}
+
+pub fn layers_of(value: Value) -> Layers {
+  claim identical(wrapped(result, innermost(value)), value)
+
+  if value is :embedded(format, root) { [format] + layers_of(root) } else { [] }
+}
+
+pub fn in_layers(layers: [Format], take value: Value) -> Value {
+  claim identical(result, wrapped(layers, old value))
+
+  if layers.is_empty() { value } else { :embedded(layers[0], in_layers(layers[1..], value)) }
+}
+
+fn without_layers(value: Value) -> read Value {
+  claim identical(result, innermost(value))
+
+  if value is :embedded(_, root) { without_layers(root) } else { value }
+}
+
+// Returns the entries of a dictionary, however many times it's encoded.
 pub fn entries_of(value: read Value?) -> read Map<Text, Value>? {
-  match try value {
-    :dictionary(entries) | :embedded(_, :dictionary(entries)) => entries
-    else => none
-  }
+  if without_layers(try value) is :dictionary(entries) { entries } else { none }
 }
 
-// Returns the items of an array, even if it's stored as bytes.
+// Returns the items of an array, however many times it's encoded.
 pub fn items_of(value: read Value?) -> read List<Value>? {
-  match try value {
-    :array(items) | :embedded(_, :array(items)) => items
-    else => none
-  }
-}
-
-// Returns none unless the value is stored as bytes.
-pub fn format_of(value: Value) -> Format? {
-  if value is :embedded(format, _) { format } else { none }
+  if without_layers(try value) is :array(items) { items } else { none }
 }
 
 pub fn child_of(value: read Value?, key: Str) -> read Value? { (try entries_of(value)).get(key) }
@@ -90,7 +112,7 @@ spec fn matches(first: Value, b: Value?) -> Bool {
     :dictionary(entries) => entries_of(b) is some(others)
       and (every key, child in entries { matches(child, others.get(key)) })
       and (every key, _ in others { entries.has(key) })
-    :embedded(_, root) => if root is :dictionary(_) {
+    :embedded(_, root) => if entries_of(root) is not none {
       matches(root, b)
     } else {
       entries_of(b) is none and second is :embedded(_, other) and matches(root, other)
@@ -109,6 +131,7 @@ pub fn is_same(a: read Value?, b: read Value?) -> Bool {
   first = a else return b is none
   second = b else return false
   if entries_of(first) is some(entries) {
+    proof matches_through_layers(first, b)
     others = entries_of(second) else return false
     for key, child in entries {
       if not is_same(child, others.get(key)) { return false }
@@ -142,15 +165,26 @@ pub proof fn layers_hide_nothing(format: Format, value: Value) {
   claim if value is :array(items) { identical(items_of(value), items) }
 }
 
+proof fn matches_through_layers(first: Value, b: Value?) {
+  claim if entries_of(first) is some(entries) {
+    matches(first, b) == matches(:dictionary(entries), b)
+  }
+
+  if first is :embedded(_, root) { matches_through_layers(root, b) }
+}
+
 pub proof fn same_by_keys(a: Value?, b: Value?) {
   claim if entries_of(a) is not none and entries_of(b) is not none {
     same(a, b) == every key: Text { same(child_of(a, key), child_of(b, key)) }
   }
+
+  if a is some(first) { matches_through_layers(first, b) }
 }
 
 pub proof fn same_everywhere(a: Value?, b: Value?, path: [Text]) {
   claim if same(a, b) { same(value_at(a, path), value_at(b, path)) }
 
+  if a is some(first) { matches_through_layers(first, b) }
   if not path.is_empty() {
     same_everywhere(child_of(a, path[0]), child_of(b, path[0]), path[1..])
   }
@@ -164,7 +198,11 @@ pub proof fn same_as_itself(value: Value) {
       same_as_itself(child)
     }
     :array(items) => prove every item in items { same(item, item) } by { same_as_itself(item) }
-    :embedded(_, root) => same_as_itself(root)
+    :embedded(_, root) => {
+      same_as_itself(root)
+      matches_through_layers(root, root)
+      matches_through_layers(root, value)
+    }
     else => {}
   }
 }
