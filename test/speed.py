@@ -13,7 +13,7 @@ def save(**roots):
 
 
 def run(*arguments):
-    done = subprocess.run([os.environ["PROGRAM"], *arguments], capture_output=True, text=True, timeout=120)
+    done = subprocess.run([os.environ["PROGRAM"], *arguments], capture_output=True, text=True, timeout=60)
     assert done.returncode == 0, done.stderr
     return done.stdout
 
@@ -44,9 +44,39 @@ def copy_beside(logo):
     os.remove("copy")
 
 
-def check_picture():
-    svg = b'<svg><image href="data:image/png;base64,' + b"A" * 8_000_000 + b'"/></svg>'
-    expect_as_fast("an SVG", lambda: copy_beside(b'<?xml version="1.0"?>' + svg), lambda: copy_beside(svg))
+def expect_as_fast_as_other_data(template, size, encoding="utf-8"):
+    xml = ('<?xml version="1.0"?>' + template.format("A" * size)).encode(encoding)
+    expect_as_fast(template, lambda: copy_beside(xml), lambda: copy_beside(bytes(len(xml))))
 
 
-check_picture()
+def check_pictures():
+    """At the larger size, time that grows faster than the size would show, however slowly it began."""
+    for size in (8_000_000, 64_000_000):
+        expect_as_fast_as_other_data('<svg><image href="data:image/png;base64,{}"/></svg>', size)
+
+
+# Each kind of place where XML can have a long run of text. ROOT is the outermost element.
+LONG_PLACES = [
+    "<!--{}--><ROOT><true/></ROOT>",
+    "<?note {}?><ROOT><true/></ROOT>",
+    '<!DOCTYPE ROOT SYSTEM "{}"><ROOT><true/></ROOT>',
+    '<!DOCTYPE ROOT [<!ENTITY photo "{}">]><ROOT><true/></ROOT>',
+    '<ROOT style="{}"><true/></ROOT>',
+    '<ROOT><string href="{}"/></ROOT>',
+    "<ROOT><{}/></ROOT>",
+    "<ROOT><string>{}</string></ROOT>",
+    "<ROOT><string><![CDATA[{}]]></string></ROOT>",
+    "<ROOT><data>{}</data></ROOT>",
+    "<ROOT><true/></ROOT><!--{}",
+]
+
+
+def check_long_xml():
+    """Whether or not it's a property list, XML takes no longer for having one long part."""
+    for place in LONG_PLACES:
+        expect_as_fast_as_other_data(place.replace("ROOT", "plist"), 2_000_000)
+        expect_as_fast_as_other_data(place.replace("ROOT", "svg"), 1_000_000, "utf-16")
+
+
+check_long_xml()
+check_pictures()
