@@ -18,6 +18,19 @@ test "embedded lists are opened wherever they are" {
   expect decode(outer()) == :embedded(:xml, root)
 }
 
+test "an embedded list is opened in each encoding that a file can have" {
+  text = `<?xml version="1.0"?><!-- first --><plist version="1.0"><true/></plist>`
+  contents = each(
+    concat(["\u{feff}", text]),
+    concat([text.replace("?>", ` encoding="windows-1252"?>`)]),
+    [0xff, 0xfe] + text.bytes.flat_map(byte => [byte, 0]),
+    [0xfe, 0xff] + text.bytes.flat_map(byte => [0, byte]),
+  )
+  list: Value = :embedded(:xml, :boolean(true))
+  expect decode(contents) == list
+  expect decode(xml(data_element(contents))) == :embedded(:xml, list)
+}
+
 test "other data stays bytes, and so does a keyed archive" {
   archive = xml("<dict><key>$archiver</key><string>NSKeyedArchiver</string></dict>")
   contents =

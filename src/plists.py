@@ -79,6 +79,16 @@ class BinaryParser(plistlib._BinaryPlistParser):
 
 
 class XmlParser(plistlib._PlistParser):
+    def parse(self, contents):
+        """plistlib gives expat 2 KB at a time, and expat scans an unfinished tag or comment again each time."""
+        self.parser = expat.ParserCreate()
+        self.parser.StartElementHandler = self.handle_begin_element
+        self.parser.EndElementHandler = self.handle_end_element
+        self.parser.CharacterDataHandler = self.handle_data
+        self.parser.EntityDeclHandler = self.handle_entity_decl
+        self.parser.Parse(contents, True)
+        return self.root
+
     def end_date(self):
         text = self.get_data()
         if text.startswith("0000"):  # Python has no year 0, but the calendar repeats after 400 years.
@@ -253,7 +263,7 @@ def parse(contents):
             check_trailer(contents)
             format, root = Format.binary, BinaryParser(len(contents)).parse(io.BytesIO(contents))
         elif plistlib._is_fmt_xml(contents):
-            format, root = Format.xml, XmlParser(dict_type=UniqueKeys).parse(io.BytesIO(contents))
+            format, root = Format.xml, XmlParser(dict_type=UniqueKeys).parse(contents)
             check_xml(contents)
         else:
             raise plistlib.InvalidFileException
