@@ -78,5 +78,18 @@ def check_long_xml():
         expect_as_fast_as_other_data(place.replace("ROOT", "svg"), 1_000_000, "utf-16")
 
 
+COUNT = 40_000
+
+
+def check_new_dictionary():
+    def extract(idle):
+        save(idle={"x": idle}, before={}, after={"x": {f"k{k}": k for k in range(COUNT)}})
+        listed = run("extract", "before", "after", "--idle", "idle", "--idle", "idle")
+        assert listed.splitlines() == [f"set x:k{k} to integer {k}" for k in range(COUNT)]
+
+    expect_as_fast("a dictionary in place of an idle array", lambda: extract(list(range(COUNT))), lambda: extract(1))
+
+
+check_new_dictionary()
 check_long_xml()
 check_pictures()
