@@ -1,5 +1,6 @@
 #!/usr/bin/env python3
 """Times the built program, $PROGRAM, on large files, each against a plainer one of the same size."""
+import itertools
 import os
 import plistlib
 import subprocess
@@ -81,15 +82,47 @@ def check_long_xml():
 COUNT = 40_000
 
 
-def check_new_dictionary():
-    def extract(idle):
-        save(idle={"x": idle}, before={}, after={"x": {f"k{k}": k for k in range(COUNT)}})
-        listed = run("extract", "before", "after", "--idle", "idle", "--idle", "idle")
-        assert listed.splitlines() == [f"set x:k{k} to integer {k}" for k in range(COUNT)]
+# Each kind of large value, with `last` at its very end, where a comparison comes to it last.
+LARGE_VALUES = {
+    "array": lambda last: [*range(COUNT), last],
+    "dictionary": lambda last: {**{f"own{k}": k for k in range(COUNT)}, "last": last},
+    "string": lambda last: "x" * 100 * COUNT + str(last),
+    "data": lambda last: bytes(100 * COUNT) + bytes([last]),
+    "embedded array": lambda last: plistlib.dumps([*range(COUNT), last], fmt=plistlib.FMT_BINARY),
+}
 
-    expect_as_fast("a dictionary in place of an idle array", lambda: extract(list(range(COUNT))), lambda: extract(1))
+# Each way to have many changes inside x: AFTER's value, the options, and the lines that are listed.
+MANY_CHANGES = {
+    "keys": ({f"k{k}": k for k in range(COUNT)}, [], [f"set x:k{k} to integer {k}" for k in range(COUNT)]),
+    "items": ([f"k{k}" for k in range(COUNT)], ["--items", "x"], [f"add x:k{k} at the end" for k in range(COUNT)]),
+}
 
 
-check_new_dictionary()
+def check_idle_value(kind, changes, has_drifted):
+    """A large idle value costs no more for being where the changes are."""
+    after, options, lines = MANY_CHANGES[changes]
+    first, second = LARGE_VALUES[kind](0), LARGE_VALUES[kind](int(has_drifted))
+    save(before={}, after={"x": after}, here1={"x": first}, here2={"x": second}, apart1={"y": first}, apart2={"y": second})
+
+    def extract(place, expected):
+        listed = run("extract", "before", "after", "--idle", f"{place}1", "--idle", f"{place}2", *options)
+        assert listed.splitlines() == expected, (kind, changes, has_drifted)
+
+    # A value that's compared part by part churns only in its last part. Any other takes all of x along.
+    is_by_parts = kind == "dictionary" if changes == "keys" else kind.endswith("array")
+    left_out = [*(f"left out: {line}" for line in lines), "no changes to copy"]
+    expect_as_fast(
+        f"new {changes} in place of an idle {kind}",
+        lambda: extract("here", left_out if has_drifted and not is_by_parts else lines),
+        lambda: extract("apart", lines),
+    )
+
+
+def check_idle_values():
+    for kind, changes, has_drifted in itertools.product(LARGE_VALUES, MANY_CHANGES, (False, True)):
+        check_idle_value(kind, changes, has_drifted)
+
+
+check_idle_values()
 check_long_xml()
 check_pictures()
