@@ -167,6 +167,7 @@ src/guarantees.stet has the claims that join extracting to applying.
   to see what's in one.
 - Typed paths, which files of a folder are read and copied, and that the snapshots, requests,
   patterns, recipe and target on the command line are the ones that are used.
-- That a large picture that's stored as data takes about as long as other data of its size.
+- That a large picture that's stored as data takes about as long as other data of its size, and that
+  a large idle value takes no longer for having many changes in its place.
 - That those library calls overwrite nothing, and that a recipe or a copy is whole or missing after
   a crash or a disk fault.

@@ -1,14 +1,28 @@
 // Leaves out the values that change by themselves, and those that are excluded.
 import ./changes { Change, changes_in, is_inside_whole, is_through_items, step_at, touches }
 import ./differences { changed_at, differs, replaced_at }
+import ./drift { Drift, describes, has_changed }
 import ./named_arrays { NamedArrays, name_path, path_to_name }
 import ./patterns { Pattern }
-import ./value { KeyPath, Value, child_of, entries_of, is_same, same, same_everywhere, value_at }
+import ./value { KeyPath, Value, child_of, same_everywhere, value_at }
 
-pub data Filter {
-  idle: List<Value>,             // Snapshots between which nobody changed anything on purpose.
-  requested: List<KeyPath>,      // These values, and all that's inside them, are kept anyway.
-  excluded: List<Pattern> = [],  // What these cover is left out, even if it's requested.
+pub type Filter {
+  pub readonly idle: List<Value>,         // Nobody changed anything on purpose between these.
+  pub readonly requested: List<KeyPath>,  // What's at or inside these is kept anyway.
+  pub readonly excluded: List<Pattern>,   // What these cover is left out, even if it's requested.
+  drifts: List<Drift?>,                   // How each idle snapshot differs from the next.
+}
+  claim @drifts.size == max(@idle.size - 1, 0)
+  claim every i in 1..@idle.size { describes(@drifts[i - 1], @idle[i - 1], @idle[i]) }
+
+pub fn Filter.new(
+  take idle: List<Value>,
+  take requested: List<KeyPath> = [],
+  take excluded: List<Pattern> = [],
+) -> Filter {
+  var drifts = List<Drift?>()
+  for i in 1..idle.size { drifts.push(drift.between(idle[i - 1], idle[i])) }
+  Filter { idle, requested, excluded, drifts }
 }
 
 pub spec fn changed_while_idle(idle: [Value], path: [Text]) -> Bool {
@@ -80,9 +94,7 @@ pub fn Filter.allows(self, step: Change, path: [Text], arrays: NamedArrays = Map
 
   if @requested.any(request => covers(request, path)) { return true }
   for i in 1..@idle.size {
-    if has_changed(@idle[i - 1], @idle[i], path, counts_keys: step is not :add(_, _, _)) {
-      return false
-    }
+    if has_changed(@drifts[i - 1], path, counts_keys: step is not :add(_, _, _)) { return false }
   }
 
   true
@@ -98,17 +110,6 @@ pub fn covers(request: [Text], path: [Text]) -> Bool {
   claim result == request.is_prefix_of(path)
 
   request.size <= path.size and path[..request.size] == request
-}
-
-// `counts_keys` says whether a dictionary at `path` changes when one of its keys does.
-fn has_changed(first: read Value?, second: read Value?, path: [Text], counts_keys: Bool) -> Bool {
-  claim result
-    == if counts_keys { changed_at(first, second, path) } else { replaced_at(first, second, path) }
-
-  if entries_of(first) is none or entries_of(second) is none { return not is_same(first, second) }
-  if path.is_empty() { return counts_keys and not is_same(first, second) }
-
-  has_changed(child_of(first, path[0]), child_of(second, path[0]), path[1..], counts_keys)
 }
 
 // Returns the steps of `change` that the filter allows, or none if there aren't any. `at` is the

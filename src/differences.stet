@@ -128,7 +128,7 @@ pub fn between(before: read Value?, after: read Value?) -> Change? {
   if changes.is_empty() and before is not none { none } else { :inside(layers_of(value), changes) }
 }
 
-fn keys_of_either(first: read Value?, second: read Value?) -> Set<Text> {
+pub fn keys_of_either(first: read Value?, second: read Value?) -> Set<Text> {
   claim every key: Text {
     result.has(key) == (child_of(first, key) is not none or child_of(second, key) is not none)
   }

@@ -98,7 +98,7 @@ fn extract(
     snapshots.read(before, after, idle, namings.flat_map(naming => copy naming.path.first_items(1)))
   arrays = named_arrays.open(edit read, namings)
   for warning in read.warnings { warn(warning) }
-  filter = Filter { idle: read.idle, requested, excluded }
+  filter = Filter(read.idle, requested, excluded)
   found = extraction.extract(read.before, read.after, arrays, filter) catch unmatched {
     fail Failure { message: "--include {key_paths.show(unmatched.path)} matches no change" }
   }
