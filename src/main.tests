@@ -1169,3 +1169,12 @@ test "a saved recipe that sets a layered dictionary whole still applies" with sc
       == :embedded(:xml, with_view(layers, window(64, 5)))
   })
 }
+
+test "a bad date is refused with its text and the file's name" with scenarios {
+  text = each("2027-01-06T10:00:00.5Z", "today")
+  with_files(() => {
+    write_file("after", plist("<key>d</key><date>{text}</date>"))
+    expect run_command("extract before after")
+      == refusal("after can't be read as a property list: a date can't be read at line 1: '{text}'")
+  })
+}
