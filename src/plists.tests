@@ -123,6 +123,35 @@ test "but a comment can go anywhere, and so can white space between elements or 
   }
 }
 
+fn reason_for(body: Str) -> Text? {
+  _ = Plists.parse(xml(body)) catch Refusal(refusal) { return refusal.reason }
+  none
+}
+
+test "a value that can't be read is refused with its type, its line and its text" {
+  (element, noun, good) = each(
+    ("date", "a date", "2027-01-06T10:00:00Z"),
+    ("date", "a date", "0000-02-29T23:59:59Z"),
+    ("integer", "an integer", "0x1f"),
+    ("real", "a real", "-1.5e3"),
+  )
+  piece = each("", "Z", "9", " ", ".5", "+05")
+  for from in 0..=good.size {
+    for to in [from, min(from + 1, good.size), good.size] {
+      text = "{good[..from]}{piece}{good[to..]}"
+      reason = reason_for("\n<{element}>{text}</{element}>") else continue
+      expect reason == "{noun} can't be read at line 2: '{text}'"
+    }
+  }
+}
+
+test "data that can't be read, and an element that's out of place, are refused with their line" {
+  expect reason_for("\n<data>{each("A", "AQ", "AQ=", "é")}</data>")
+    == "data can't be read at line 2"
+  expect reason_for(each("\n<key>a</key>", "<dict><key/></dict>\n<true/>"))
+    == "unexpected element at line 2"
+}
+
 test "other files are refused" {
   contents = each("", "hello", "bplist00", "<?xml version=\"1.0\"?><array/>")
   expect Plists.parse(contents) fails Refusal { .. }
