@@ -50,6 +50,7 @@ None.
   property list is just data.
 - A file or a recipe counts as damaged if plistlib would pass over part of it: a key that's in one
   dictionary twice, stray text, an unknown entity such as `&nbsp;`, or data that isn't base64.
+- An XML date, integer or real that can't be read is refused with its line and its text.
 - A binary list is damaged unless its table of offsets ends at its trailer, or at zeros that lead up
   to it. As a value, a damaged list is compared by all its bytes.
 - A changed file is written afresh, so it loses its XML comments and layout, and 32-bit reals are

@@ -146,7 +146,7 @@ src/guarantees.stet has the claims that join extracting to applying.
 - Reading property lists and opening the embedded ones, and looking up a key among a dictionary's
   entries, which the claims share with the code. That no layer of encoding hides them is proved.
 - That a file is refused if it's cut short, has another joined to it, would be read only in part, or
-  is past the limits in NOTES.md.
+  is past the limits in NOTES.md, and how a refusal is worded.
 - That the copy's values are all handed to plistlib, with embedded lists turned back into bytes. The
   check at run time starts after that.
 - That a changed dictionary stays stored the target's way, inline or in the same layers, that a new

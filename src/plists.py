@@ -16,12 +16,11 @@ REAL_MARKER, DATE_MARKER = b"\x23", b"\x33"
 # The end of a binary file: the size of an offset, the count of offsets, and where their table begins.
 TRAILER = struct.Struct(">6xBxQ8xQ")
 
-# Each XML element, and the text in it that plistlib either reads in full or refuses.
+# Each XML element, and the text in it that XmlParser either reads in full or refuses.
 XML_TEXT = {
     **dict.fromkeys(["plist", "dict", "array", "true", "false"], re.compile(r"\s*")),
-    **dict.fromkeys(["key", "string", "integer", "real"], re.compile(r".*", re.DOTALL)),
+    **dict.fromkeys(["key", "string", "integer", "real", "date"], re.compile(r".*", re.DOTALL)),
     "data": re.compile(r"[A-Za-z0-9+/\s]*+[=\s]*"),
-    "date": re.compile(r"[^Z]*Z\s*"),
 }
 
 # These are explained in plists.stet.
@@ -86,16 +85,46 @@ class XmlParser(plistlib._PlistParser):
         self.parser.EndElementHandler = self.handle_end_element
         self.parser.CharacterDataHandler = self.handle_data
         self.parser.EntityDeclHandler = self.handle_entity_decl
-        self.parser.Parse(contents, True)
+        try:
+            self.parser.Parse(contents, True)
+        except IndexError:  # plistlib takes it that a key is always inside something.
+            raise ValueError(f"unexpected element at line {self.parser.CurrentLineNumber}") from None
         return self.root
 
-    def end_date(self):
+    def read_text(self, noun, convert, shows_text=True):
+        """Left to itself, plistlib fails on bad text with whatever Python raises, and doesn't say where."""
         text = self.get_data()
-        if text.startswith("0000"):  # Python has no year 0, but the calendar repeats after 400 years.
-            since_epoch = plistlib._date_from_string("0400" + text[4:]) - EPOCH.replace(year=EPOCH.year + 400)
-        else:
-            since_epoch = plistlib._date_from_string(text) - EPOCH
-        self.add_object(RawFloat(DATE_MARKER, bits_of(since_epoch.total_seconds())))
+        try:
+            return convert(text)
+        except (TypeError, ValueError):
+            shown = f": {text!r}" if shows_text else ""
+            raise ValueError(f"{noun} can't be read at line {self.parser.CurrentLineNumber}{shown}") from None
+
+    def end_date(self):
+        self.add_object(self.read_text("a date", date_of))
+
+    def end_integer(self):
+        self.add_object(self.read_text("an integer", integer_of))
+
+    def end_real(self):
+        self.add_object(self.read_text("a real", float))
+
+    def end_data(self):
+        self.add_object(self.read_text("data", plistlib._decode_base64, shows_text=False))
+
+
+def date_of(text):
+    if not plistlib._dateParser.fullmatch(text.rstrip()):
+        raise ValueError
+    if text.startswith("0000"):  # Python has no year 0, but the calendar repeats after 400 years.
+        since_epoch = plistlib._date_from_string("0400" + text[4:]) - EPOCH.replace(year=EPOCH.year + 400)
+    else:
+        since_epoch = plistlib._date_from_string(text) - EPOCH
+    return RawFloat(DATE_MARKER, bits_of(since_epoch.total_seconds()))
+
+
+def integer_of(text):
+    return int(text, 16 if text.startswith(("0x", "0X")) else 10)
 
 
 class BinaryWriter(plistlib._BinaryPlistWriter):

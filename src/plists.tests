@@ -146,8 +146,8 @@ test "a value that can't be read is refused with its type, its line and its text
 }
 
 test "data that can't be read, and an element that's out of place, are refused with their line" {
-  expect reason_for("\n<data>{each("A", "AQ", "AQ=", "é")}</data>")
-    == "data can't be read at line 2"
+  expect reason_for("\n<data>{each("A", "AQ", "AQ=")}</data>") == "data can't be read at line 2"
+  expect reason_for("\n<data>é</data>") == "unexpected text in the <data> that ends at line 2"
   expect reason_for(each("\n<key>a</key>", "<dict><key/></dict>\n<true/>"))
     == "unexpected element at line 2"
 }
