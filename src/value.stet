@@ -201,7 +201,6 @@ pub proof fn same_as_itself(value: Value) {
     :embedded(_, root) => {
       same_as_itself(root)
       matches_through_layers(root, root)
-      matches_through_layers(root, value)
     }
     else => {}
   }
