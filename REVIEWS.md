@@ -1,4 +1,5 @@
 # Reviews
+The three bugs below have since been fixed. The owner has left the other behaviors as they are.
 
 ## 2027-01-07, at d88295e
 
