@@ -38,8 +38,8 @@ None.
   AFTER.
 - A file or an embedded list with the key `$archiver` is a keyed archive, which is compared by its
   bytes. A recipe that would add that key to another list is refused.
-- A saved recipe that has `set` for a whole dictionary replaces all of the target's keys there, however
-  it's encoded. To copy just the edits, extract it again.
+- An older recipe may `set` a dictionary that's encoded twice as a whole, and then replaces all of
+  the target's keys there. Extracting it again gives just the edits.
 - A recipe never deletes a file. One that's missing from AFTER gets a warning.
 - Snapshots are all files or all folders, and the target has to be the same kind.
 - In a folder, the files named *.plist count, at any depth, and are matched by their exact names. So
