@@ -10,6 +10,7 @@ prefcopy.foreign beside the program.
 ## Use
 A snapshot is a copy of one property list, or of a folder such as ~/Library/Preferences. Take two or
 more while you change nothing on purpose, one before your edits and one after. example/ has a set.
+Idle snapshots are compared only with each other. To count BEFORE as one, pass it as `--idle` too.
 
     $ tmp/prefcopy extract example/before example/after --idle example/idle --idle example/before --out tmp/recipe
     set dock.plist:autohide to true
