@@ -1,6 +1,7 @@
 // Draws values that resemble each other, as the snapshots of one machine do. Two values that are
 // generated separately seldom share a nested key.
 import random
+import ./documents
 import ./samples { date, real }
 import ./value { Format, KeyPath, Value, in_layers }
 
@@ -23,6 +24,12 @@ pub fn Draw.pattern(edit self) -> KeyPath {
 pub fn Draw.file(edit self) -> Value {
   root = if @one_in(12) { @array(3) } else { @dictionary(3) }
   :embedded(@format(), if @one_in(8) { @stored(root) } else { root })
+}
+
+// Encodes a value that `Draw.file` or `Draw.edited` returned.
+pub fn bytes_of(file: Value) -> List<u8> {
+  :embedded(format, root) = file else panic("a file is drawn as an embedded list")
+  documents.encode(format, root, none)
 }
 
 fn Draw.value(edit self, depth: Int) -> Value {

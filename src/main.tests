@@ -7,19 +7,18 @@ import server/scenarios {
 }
 import ./changes { Change }
 import ./documents
-import ./drawn { Draw }
+import ./drawn { Draw, bytes_of }
 import ./model
-import ./samples { add_tile, by_name, dictionary, inside, strings, tile }
+import ./samples { add_tile, by_name, dictionary, inside, strings, tile, xml }
 import ./steps { Step }
 import ./value { Format, KeyPath, Value, in_layers }
 
-fn plist(entries: Str) -> Text { "<plist><dict>{entries}</dict></plist>" }
-
-fn dock(autohide: Bool, x: Int, extra: Str = "") -> Text {
-  plist("<key>autohide</key><{autohide}/><key>x</key><integer>{x}</integer>{extra}")
+fn dock(autohide: Bool, x: Int, extra: Str = "") -> List<u8> {
+  xml("<dict><key>autohide</key><{autohide}/><key>x</key><integer>{x}</integer>{extra}</dict>")
 }
 
 const pinned = "<key>pinned</key><true/>"
+const only_pinned = xml("<dict>{pinned}</dict>")
 
 // The window's x drifts by itself, and autohide is turned on between before and after.
 fn with_files(scene: fn()) {
@@ -71,9 +70,9 @@ test "a request that's badly escaped is refused" with scenarios {
 
 test "two keys that differ in a control character are listed and requested apart" with scenarios {
   with_files(() => {
-    write_file("idle1", plist(""))
-    write_file("before", plist(""))
-    write_file("idle2", plist("<key>a\nb</key><true/><key>a\tb</key><true/>"))
+    write_file("idle1", xml("<dict/>"))
+    write_file("before", xml("<dict/>"))
+    write_file("idle2", xml("<dict><key>a\nb</key><true/><key>a\tb</key><true/></dict>"))
     expect run_command(`extract before idle2 --idle idle1 --idle idle2 --include 'a\u{9}b'`).stdout
         .lines()
       == [`set a\u{9}b to true`, `left out: set a\u{a}b to true`]
@@ -103,7 +102,7 @@ test "a snapshot that's missing or damaged stops the extraction" with scenarios 
 test "a recipe never replaces a file" with scenarios {
   with_files(() => {
     expect run_command("{extract_command} --out after") == refusal("after: it already exists")
-    expect read_file("after") == dock(true, 4)
+    expect contents_of("after") == dock(true, 4)
   })
 }
 
@@ -111,10 +110,9 @@ test "whatever fails, a recipe is whole or missing" with scenarios {
   with_files(() => check_all_or_nothing("{extract_command} --out recipe"))
 }
 
-// Returns the value that the file has, which is binary wherever XML can't hold `drawn`.
-fn write_drawn(path: Str, drawn: Value) -> Value {
-  :embedded(format, root) = drawn else panic("a file is drawn as an embedded list")
-  write_file(path, documents.encode(format, root, none))
+// Returns the value that the file has, which is binary wherever XML can't hold `file`.
+fn write_drawn(path: Str, file: Value) -> Value {
+  write_file(path, bytes_of(file))
   documents.decode(contents_of(path))
 }
 
@@ -185,7 +183,7 @@ test "the copy gets the change, and keeps its own other values" with scenarios {
     expect run_command("apply recipe target --out once")
       == CommandResult { stdout: "target: changed\n" }
     expect documents.decode(contents_of("once")) == documents.decode(dock(true, 70, pinned))
-    expect read_file("target") == dock(false, 70, pinned)
+    expect contents_of("target") == dock(false, 70, pinned)
   })
 }
 
@@ -201,13 +199,13 @@ test "applying twice gives the same bytes as applying once" with scenarios {
 test "a copy never replaces a file" with scenarios {
   with_recipe(() => {
     expect run_command("apply recipe target --out target") == refusal("target: it already exists")
-    expect read_file("target") == dock(false, 70, pinned)
+    expect contents_of("target") == dock(false, 70, pinned)
   })
 }
 
 test "nothing is written for a conflict, a damaged target or a bad recipe" with scenarios {
   with_recipe(() => {
-    write_file("list", "<plist><array/></plist>")
+    write_file("list", xml("<array/>"))
     expect run_command("apply recipe list --out copy")
       == refusal("list: its top level isn't a dictionary, but the recipe has changes inside it")
 
@@ -226,11 +224,11 @@ test "nothing is written for a conflict, a damaged target or a bad recipe" with 
 
 test "a keyed archive is copied whole" with scenarios {
   with_files(() => {
-    archive = plist("<key>$archiver</key><string>NSKeyedArchiver</string>")
+    archive = xml("<dict><key>$archiver</key><string>NSKeyedArchiver</string></dict>")
     write_file("after", archive)
     expect run_command("extract before after --out recipe").exit_code == 0
     expect run_command("apply recipe target --out copy").exit_code == 0
-    expect read_file("copy") == archive
+    expect contents_of("copy") == archive
   })
 }
 
@@ -247,7 +245,7 @@ fn with_folders(scene: fn()) {
       write_file("{folder}/notes.txt", folder)
     }
 
-    write_file("after/ByHost/saver.plist", plist(pinned))
+    write_file("after/ByHost/saver.plist", only_pinned)
     scene()
   })
 }
@@ -265,14 +263,14 @@ test "changes are found in every property list of a folder" with scenarios {
 
 test "a file that came or went while idle is churn" with scenarios {
   with_folders(() => {
-    write_file("idle1/ByHost/saver.plist", plist(pinned))
+    write_file("idle1/ByHost/saver.plist", only_pinned)
     expect run_command(extract_command).stdout.contains("left out: set ByHost/saver.plist:pinned")
   })
 }
 
 test "so is a new key in it, until the file is requested" with scenarios {
   with_folders(() => {
-    write_file("idle2/ByHost/saver.plist", plist(""))
+    write_file("idle2/ByHost/saver.plist", xml("<dict/>"))
     expect run_command(extract_command).stdout.contains("left out: set ByHost/saver.plist:pinned")
     expect run_command("{extract_command} --include ByHost/saver.plist").stdout
       .starts_with(folder_changes)
@@ -281,8 +279,8 @@ test "so is a new key in it, until the file is requested" with scenarios {
 
 test "a deleted file and a file with no idle snapshots get warnings" with scenarios {
   with_folders(() => {
-    write_file("before/gone.plist", plist(pinned))
-    write_file("before/ByHost/saver.plist", plist(""))
+    write_file("before/gone.plist", only_pinned)
+    write_file("before/ByHost/saver.plist", xml("<dict/>"))
     expect run_command(extract_command).stderr
       == "prefcopy: warning: ByHost/saver.plist isn't in any idle snapshot, so none of its churn is left out\n"
         + "prefcopy: warning: gone.plist is gone, but a recipe never deletes a file\n"
@@ -291,8 +289,8 @@ test "a deleted file and a file with no idle snapshots get warnings" with scenar
 
 test "a file that's a link in BEFORE isn't taken for a new one" with scenarios {
   with_folders(() => {
-    write_file("before/ByHost/real.plist", plist(pinned))
-    write_file("after/ByHost/real.plist", plist(pinned))
+    write_file("before/ByHost/real.plist", only_pinned)
+    write_file("after/ByHost/real.plist", only_pinned)
     file_details.make_symlink("real.plist", "before/ByHost/saver.plist")
     expect run_command(extract_command).stdout
       == "set dock.plist:autohide to true\nleft out: set dock.plist:x to integer 4\n"
@@ -309,7 +307,7 @@ table Presence  | is_hidden: Bool | is_absent: Bool {
 }
 
 // Returns the warning that the snapshot should get.
-fn lay_out(snapshot: Path, presence: Presence, contents: Str) -> Text {
+fn lay_out(snapshot: Path, presence: Presence, contents: [u8]) -> Text {
   write_file("{snapshot}/sub-notes.txt", "")
   skipped = match presence {
     :link => "{snapshot}/sub/a.plist"
@@ -356,7 +354,7 @@ test "a file counts as new or gone only if the other snapshot really lacks it" w
 
 test "a damaged file matters once it has changed" with scenarios {
   with_folders(() => {
-    write_file("after/damaged.plist", plist(pinned))
+    write_file("after/damaged.plist", only_pinned)
     expect run_command(extract_command)
       == refusal("before/damaged.plist can't be read as a property list: Invalid file")
   })
@@ -381,8 +379,7 @@ test "a folder's copy has the files that the recipe names, and twice equals once
     expect run_command("apply recipe target --out once")
       == CommandResult { stdout: "dock.plist: changed\nByHost/saver.plist: created\n" }
     expect documents.decode(contents_of("once/dock.plist")) == documents.decode(dock(true, 70))
-    expect documents.decode(contents_of("once/ByHost/saver.plist"))
-      == documents.decode(plist(pinned))
+    expect documents.decode(contents_of("once/ByHost/saver.plist")) == documents.decode(only_pinned)
     expect read_file("once/damaged.plist") is none and read_file("once/notes.txt") is none
 
     expect run_command("apply recipe once --out twice").exit_code == 0
@@ -395,16 +392,16 @@ test "a folder's copy has the files that the recipe names, and twice equals once
 test "a file that was extracted from can be copied, though its name has a line break"
     with scenarios {
   with_folders(() => {
-    write_file("after/a\nb.plist", plist(pinned))
+    write_file("after/a\nb.plist", only_pinned)
     expect run_command("{extract_command} --out recipe").exit_code == 0
     expect run_command("apply recipe target --out copy").exit_code == 0
-    expect documents.decode(contents_of("copy/a\nb.plist")) == documents.decode(plist(pinned))
+    expect documents.decode(contents_of("copy/a\nb.plist")) == documents.decode(only_pinned)
   })
 }
 
 test "one conflict stops the whole folder" with scenarios {
   with_folder_recipe(() => {
-    write_file("target/ByHost/saver.plist", "<plist><array/></plist>")
+    write_file("target/ByHost/saver.plist", xml("<array/>"))
     expect run_command("apply recipe target --out copy").exit_code == 1
     expect read_file("copy/dock.plist") is none
   })
@@ -413,7 +410,7 @@ test "one conflict stops the whole folder" with scenarios {
 test "a folder's copy never replaces a folder, and its recipe doesn't fit a file" with scenarios {
   with_folder_recipe(() => {
     expect run_command("apply recipe target --out target") == refusal("target: it already exists")
-    expect read_file("target/dock.plist") == dock(false, 70)
+    expect contents_of("target/dock.plist") == dock(false, 70)
     expect run_command("apply recipe target --out after/ByHost")
       == refusal("after/ByHost: it already exists")
     expect run_command("apply recipe target/dock.plist --out copy")
@@ -430,7 +427,7 @@ test "a recipe can't name a file outside the folder" with scenarios {
     name = each("../before/dock.plist", "../new.plist", "/new.plist", "")
     write_folder_recipe(name, inside([("a", :set(:boolean(true)))], [:xml]))
     expect run_command("apply recipe target --out copy").exit_code == 1
-    expect read_file("before/dock.plist") == dock(false, 3) and read_file("new.plist") is none
+    expect contents_of("before/dock.plist") == dock(false, 3) and read_file("new.plist") is none
   })
 }
 
@@ -484,7 +481,7 @@ test "each skipped item is listed once, after the files, even if its file is mis
       "skipped: missing.plist:apps:c",
       "skipped: dock.plist:apps:d",
     ]
-    expect read_file("copy/dock.plist") == dock(false, 70)
+    expect contents_of("copy/dock.plist") == dock(false, 70)
     expect read_file("copy/missing.plist") is none
   })
 }
@@ -508,9 +505,12 @@ test "nothing is written if the changes to items don't fit" with scenarios {
   })
 }
 
-// A Dock tile, whose name is at tile:id.
-fn app(name: Str, date: Int, badge: Value? = none) -> Value {
-  var entries: List<(Text, Value)> = [("tile", tile(name, [("date", :integer(date))]))]
+// A Dock tile, whose name is at tile:id. It has just those other values that are given.
+fn app(name: Str, date: Int? = none, guid: Int? = none, badge: Value? = none) -> Value {
+  var entries = List<(Text, Value)>(), in_tile = List<(Text, Value)>()
+  if guid is some(number) { entries.push(("GUID", :integer(number))) }
+  if date is some(number) { in_tile.push(("date", :integer(number))) }
+  entries.push(("tile", tile(name, in_tile)))
   if badge is some(shown) { entries.push(("badge", shown)) }
   dictionary(entries)
 }
@@ -524,27 +524,27 @@ test "the edits to the Dock are copied tile by tile" with scenarios {
     spacer = dictionary([("spacer", on)])
     for (name, date) in [("idle1", 1), ("before", 2)] {
       write_list(name, apps([
-        app("Safari", date, off),
-        app("Mail", 5),
-        app("Notes", 5, off),
-        app("Maps", date),
+        app("Safari", date: date, badge: off),
+        app("Mail", date: 5),
+        app("Notes", date: 5, badge: off),
+        app("Maps", date: date),
       ]))
     }
 
     write_list("after", apps([
-      app("Music", 7),
-      app("Safari", 3, on),
-      app("Notes", 5, on),
-      app("Terminal", 8),
-      app("News", 9),
+      app("Music", date: 7),
+      app("Safari", date: 3, badge: on),
+      app("Notes", date: 5, badge: on),
+      app("Terminal", date: 8),
+      app("News", date: 9),
     ]))
     write_list("target", apps([
-      app("News", 40, one),
-      app("Mail", 41),
+      app("News", date: 40, badge: one),
+      app("Mail", date: 41),
       spacer,
-      app("Maps", 42),
-      app("Safari", 43, off),
-      app("Xcode", 44, one),
+      app("Maps", date: 42),
+      app("Safari", date: 43, badge: off),
+      app("Xcode", date: 44, badge: one),
     ]))
     expect run_command("extract before after {idle_and_before} {by_id} --out recipe")
       == CommandResult {
@@ -570,13 +570,13 @@ test "the edits to the Dock are copied tile by tile" with scenarios {
     expect run_command("apply recipe target --out copy")
       == CommandResult { stdout: "target: changed\nskipped: apps:Notes\n" }
     wanted = apps([
-      app("Music", 7),
-      app("News", 9, one),
+      app("Music", date: 7),
+      app("News", date: 9, badge: one),
       spacer,
-      app("Maps", 42),
-      app("Safari", 43, on),
-      app("Xcode", 44, one),
-      app("Terminal", 8),
+      app("Maps", date: 42),
+      app("Safari", date: 43, badge: on),
+      app("Xcode", date: 44, badge: one),
+      app("Terminal", date: 8),
     ])
     expect documents.decode(contents_of("copy")) == :embedded(:xml, wanted)
     expect run_command("apply recipe copy --out again")
@@ -609,8 +609,8 @@ test "strings are their own names, and other arrays still go whole" with scenari
   })
 }
 
-// Extracts with no churn.
-fn extract_items(before: Value, after: Value, options: Str) -> CommandResult {
+// Writes the two snapshots, and extracts with no churn.
+fn extract_between(before: Value, after: Value, options: Str) -> CommandResult {
   write_list("before", before)
   write_list("after", after)
   run_command("extract before after --idle before --idle before {options}")
@@ -622,12 +622,12 @@ fn only_warning(message: Str) -> CommandResult {
 
 test "a new order and a change to unnamed items only get warnings" with scenarios {
   with_files(() => {
-    (mail, maps, spacer) = (app("Mail", 1), app("Maps", 1), tile("not at tile:id"))
-    expect extract_items(apps([mail, maps]), apps([maps, mail]), by_id)
+    (mail, maps, spacer) = (app("Mail", date: 1), app("Maps", date: 1), tile("not at tile:id"))
+    expect extract_between(apps([mail, maps]), apps([maps, mail]), by_id)
       == only_warning("the items of apps are in a new order, which isn't copied")
-    expect extract_items(apps([mail, spacer]), apps([mail, :string("Maps")]), by_id)
+    expect extract_between(apps([mail, spacer]), apps([mail, :string("Maps")]), by_id)
       == only_warning("the unnamed items of apps have changed, but are never copied")
-    expect extract_items(apps([mail, spacer]), apps([:embedded(:binary, spacer), mail]), by_id)
+    expect extract_between(apps([mail, spacer]), apps([:embedded(:binary, spacer), mail]), by_id)
       == CommandResult { stdout: "no changes to copy\n" }
   })
 }
@@ -635,14 +635,14 @@ test "a new order and a change to unnamed items only get warnings" with scenario
 test "an array that BEFORE lacks is empty there, and is created as AFTER stores it" with scenarios {
   with_files(() => {
     option = `--items 'd:a\u{3d}b'`
-    expect extract_items(
+    expect extract_between(
       dictionary([]),
       dictionary([("d", dictionary([("a=b", strings([]))]))]),
       option,
     ) == CommandResult { stdout: "no changes to copy\n" }
 
     after = dictionary([("d", dictionary([("a=b", :embedded(:binary, strings(["y", "x"])))]))])
-    expect extract_items(dictionary([]), after, "{option} --out recipe")
+    expect extract_between(dictionary([]), after, "{option} --out recipe")
       == CommandResult { stdout: "add d:a=b:y at the end\nadd d:a=b:x at the end\n" }
     expect run_command("apply recipe before --out copy").exit_code == 0
     expect documents.decode(contents_of("copy")) == :embedded(:xml, after)
@@ -652,7 +652,7 @@ test "an array that BEFORE lacks is empty there, and is created as AFTER stores 
 test "a whole file can be the array, and only the first = divides" with scenarios {
   with_files(() => {
     after: Value = :array([dictionary([("a=b", :string("x"))])])
-    expect extract_items(:array([]), after, "--items :=a=b --out recipe").stdout.lines()
+    expect extract_between(:array([]), after, "--items :=a=b --out recipe").stdout.lines()
       == ["add x at the end", `set x:a=b to "x"`]
     expect run_command("apply recipe before --out copy").exit_code == 0
     expect documents.decode(contents_of("copy")) == :embedded(:xml, after)
@@ -673,21 +673,21 @@ test "a PATH that isn't an array's is refused" with scenarios {
   with_files(() => {
     (list, other) =
       (apps([tile("a", [("tags", strings([]))])]), dictionary([("apps", :boolean(true))]))
-    expect extract_items(list, list, "--items langauges --out recipe")
+    expect extract_between(list, list, "--items langauges --out recipe")
       == refusal("--items langauges: AFTER has no array there")
-    expect extract_items(list, other, "--items apps")
+    expect extract_between(list, other, "--items apps")
       == refusal("--items apps: AFTER has no array there")
-    expect extract_items(other, list, "--items apps")
+    expect extract_between(other, list, "--items apps")
       == refusal("--items apps: BEFORE has something other than an array there")
-    expect extract_items(list, list, "--items apps=id --items apps:a:tags")
+    expect extract_between(list, list, "--items apps=id --items apps:a:tags")
       == refusal("--items apps:a:tags: it leads through the array apps")
 
     nested = dictionary([("apps", list)])
-    expect extract_items(list, nested, "--items apps:apps")
+    expect extract_between(list, nested, "--items apps:apps")
       == refusal("--items apps:apps: it leads through the array apps")
-    expect extract_items(other, nested, "--items apps:apps")
+    expect extract_between(other, nested, "--items apps:apps")
       == refusal("--items apps:apps: apps isn't a dictionary in BEFORE")
-    expect extract_items(list, list, `--items 'apps=\u{z}'`)
+    expect extract_between(list, list, `--items 'apps=\u{z}'`)
       == refusal(`--items \u{z} has a bad escape`)
     expect read_file("recipe") is none
   })
@@ -696,8 +696,11 @@ test "a PATH that isn't an array's is refused" with scenarios {
 test "a name that's there twice in any snapshot is refused" with scenarios {
   (twice, label) = each(("before", "BEFORE"), ("after", "AFTER"), ("idle2", "idle snapshot 2"))
   with_files(() => {
-    for name in ["idle1", "idle2", "before", "after"] { write_list(name, apps([app("Mail", 1)])) }
-    write_list(twice, apps([app("Maps", 1), app("Mail", 1), app("Maps", 2)]))
+    for name in ["idle1", "idle2", "before", "after"] {
+      write_list(name, apps([app("Mail", date: 1)]))
+    }
+
+    write_list(twice, apps([app("Maps", date: 1), app("Mail", date: 1), app("Maps", date: 2)]))
     expect run_command("{extract_command} {by_id}")
       == refusal("--items apps: {label} has the name Maps twice")
   })
@@ -705,7 +708,7 @@ test "a name that's there twice in any snapshot is refused" with scenarios {
 
 test "the same PATH twice is a wrong command line" with scenarios {
   with_files(() => {
-    ran = extract_items(
+    ran = extract_between(
       apps([]),
       apps([]),
       "--items apps --items {each("apps", "apps=id", `'\u{61}pps'`)}",
@@ -718,11 +721,11 @@ test "--items is checked in a file that has no changes, or that a link hides in 
     with scenarios {
   is_hidden = each(false, true)
   with_folders(() => {
-    write_list("after/apps.plist", apps([app("Mail", 1)]))
+    write_list("after/apps.plist", apps([app("Mail", date: 1)]))
     if is_hidden {
       file_details.make_symlink("dock.plist", "before/apps.plist")
     } else {
-      write_list("before/apps.plist", apps([app("Mail", 1)]))
+      write_list("before/apps.plist", apps([app("Mail", date: 1)]))
     }
 
     command = "{extract_command} --items apps.plist:apps=tile:id"
@@ -733,7 +736,7 @@ test "--items is checked in a file that has no changes, or that a link hides in 
     expect run_command("{command} --items other.plist:apps").stderr
       .ends_with("--items other.plist:apps: AFTER has no array there\n")
 
-    write_list("idle1/apps.plist", apps([app("Mail", 1), app("Mail", 2)]))
+    write_list("idle1/apps.plist", apps([app("Mail", date: 1), app("Mail", date: 2)]))
     expect run_command(command).stderr.ends_with("idle snapshot 1 has the name Mail twice\n")
   })
 }
@@ -790,27 +793,21 @@ test "excluded changes are listed among the churn, and create no file or diction
   })
 }
 
-fn app_with_guid(name: Str, guid: Int, badge: Bool? = none) -> Value {
-  var entries: List<(Text, Value)> = [("GUID", :integer(guid)), ("tile", tile(name))]
-  if badge is some(shown) { entries.push(("badge", :boolean(shown))) }
-  dictionary(entries)
-}
-
 fn apps_and_languages(take tiles: List<Value>, languages: [Str]) -> Value {
   dictionary([("apps", :array(tiles)), ("languages", strings(languages))])
 }
 
 test "a new item arrives without its excluded values, and an excluded one doesn't" with scenarios {
   with_files(() => {
-    before = [app_with_guid("Safari", 1, false), app_with_guid("Maps", 2)]
+    before = [app("Safari", guid: 1, badge: :boolean(false)), app("Maps", guid: 2)]
     after = [
-      app_with_guid("Safari", 11, true),
-      app_with_guid("Terminal", 3),
-      app_with_guid("Messages", 4),
-      app_with_guid("Music", 5),
+      app("Safari", guid: 11, badge: :boolean(true)),
+      app("Terminal", guid: 3),
+      app("Messages", guid: 4),
+      app("Music", guid: 5),
     ]
     options = "--exclude apps:*:GUID --exclude apps:M*s --exclude languages:de"
-    expect extract_items(
+    expect extract_between(
       apps_and_languages(before, ["en"]),
       apps_and_languages(after, ["en", "de"]),
       "{by_id} --items languages {options} --out recipe",
@@ -834,13 +831,17 @@ test "a new item arrives without its excluded values, and an excluded one doesn'
           """,
       }
 
-    (music, maps) = (app_with_guid("Music", 90), app_with_guid("Maps", 91))
-    write_list("target", apps([music, maps, app_with_guid("Safari", 92, false)]))
+    (music, maps) = (app("Music", guid: 90), app("Maps", guid: 91))
+    write_list("target", apps([music, maps, app("Safari", guid: 92, badge: :boolean(false))]))
     expect run_command("apply recipe target --out copy")
       == CommandResult { stdout: "target: changed\n" }
-    terminal = dictionary([("tile", tile("Terminal"))])
-    expect documents.decode(contents_of("copy"))
-      == :embedded(:xml, apps([music, maps, app_with_guid("Safari", 92, true), terminal]))
+    terminal = app("Terminal")
+    expect documents.decode(contents_of("copy")) == :embedded(:xml, apps([
+      music,
+      maps,
+      app("Safari", guid: 92, badge: :boolean(true)),
+      terminal,
+    ]))
   })
 }
 
@@ -876,7 +877,7 @@ test "a pattern wins over a request, which isn't refused for that" with scenario
 test "a star is no wildcard in the other options" with scenarios {
   with_files(() => {
     expect run_command("{extract_command} --include *") == refusal("--include * matches no change")
-    expect extract_items(apps([]), apps([]), "--items app*")
+    expect extract_between(apps([]), apps([]), "--items app*")
       == refusal("--items app*: AFTER has no array there")
   })
 }
@@ -911,7 +912,7 @@ test "a pattern doesn't reach inside a value that goes whole, and then only gets
       dictionary([("old", old_value), ("view", numbers([("size", 1)])), ("new", strings([]))])
     after = dictionary([("view", numbers([("size", 2)])), ("new", old_value)])
     options = "--exclude old:k --exclude view*size --exclude new:k"
-    expect extract_items(before, after, "{options} --out recipe") == CommandResult {
+    expect extract_between(before, after, "{options} --out recipe") == CommandResult {
       stdout: "remove old\nset view:size to integer 2\nset new to dictionary of 1 key\n",
       stderr: """
         prefcopy: warning: --exclude old:k matches no change
@@ -939,9 +940,9 @@ test "a new item whose name is excluded isn't added, and its values reach only o
     with scenarios {
   pattern = each("apps:*:tile:id", "apps:*:tile")
   with_files(() => {
-    after = apps([app_with_guid("Music", 1), app_with_guid("News", 2)])
+    after = apps([app("Music", guid: 1), app("News", guid: 2)])
     options = "{by_id} --include apps:News --exclude {pattern} --out recipe"
-    expect extract_items(apps([]), after, options) == CommandResult {
+    expect extract_between(apps([]), after, options) == CommandResult {
       stdout: """
         set apps:Music:GUID to integer 1
         set apps:News:GUID to integer 2
@@ -958,11 +959,10 @@ test "a new item whose name is excluded isn't added, and its values reach only o
         """,
     }
 
-    write_list("target", apps([app_with_guid("Music", 90)]))
+    write_list("target", apps([app("Music", guid: 90)]))
     expect run_command("apply recipe target --out once")
       == CommandResult { stdout: "target: changed\nskipped: apps:News\n" }
-    expect documents.decode(contents_of("once"))
-      == :embedded(:xml, apps([app_with_guid("Music", 1)]))
+    expect documents.decode(contents_of("once")) == :embedded(:xml, apps([app("Music", guid: 1)]))
     expect run_command("apply recipe once --out twice").exit_code == 0
     expect contents_of("twice") == contents_of("once")
   })
@@ -971,7 +971,7 @@ test "a new item whose name is excluded isn't added, and its values reach only o
 test "a pattern that goes on past an item's name doesn't hold the item back" with scenarios {
   with_files(() => {
     after = apps([tile("a")])
-    expect extract_items(apps([]), after, "--items apps=id --exclude apps:a:id:*")
+    expect extract_between(apps([]), after, "--items apps=id --exclude apps:a:id:*")
       == CommandResult {
         stdout: "add apps:a at the end\nset apps:a:id to \"a\"\n",
         stderr: "prefcopy: warning: --exclude apps:a:id:* matches no change\n",
@@ -1040,7 +1040,7 @@ test "as a value, a list that's cut or joined is data, and all of its bytes coun
       ("cut", :bytes(cut_dock())),
       ("joined", :bytes(first + binary(numbers([("n", 3)])))),
     ])
-    expect extract_items(before, after, "--out recipe").stdout
+    expect extract_between(before, after, "--out recipe").stdout
       == "set cut to data of 170 bytes\nset joined to data of 100 bytes\n"
     expect run_command("apply recipe before --out copy").exit_code == 0
     expect documents.decode(contents_of("copy")) == :embedded(:xml, after)
@@ -1126,9 +1126,7 @@ test "a dictionary, an array, an item and a file that the target lacks get AFTER
 }
 
 fn archived(number: Int) -> Value {
-  :bytes(
-    samples.xml("<dict><key>$archiver</key><true/><key>n</key><integer>{number}</integer></dict>")
-  )
+  :bytes(xml("<dict><key>$archiver</key><true/><key>n</key><integer>{number}</integer></dict>"))
 }
 
 test "a keyed archive, and an array that --items doesn't name, go whole inside their layers"
@@ -1142,7 +1140,7 @@ test "a keyed archive, and an array that --items doesn't name, go whole inside t
       ("k", in_layers([:binary], archived(2))),
       ("list", in_layers([:binary, :xml], strings(["a"]))),
     ])
-    expect extract_items(before, after, "--out recipe").stdout.lines() == [
+    expect extract_between(before, after, "--out recipe").stdout.lines() == [
       "set k to data of 87 bytes, stored as binary",
       "set list to array of 1 item, stored as xml, stored as binary",
     ]
@@ -1156,10 +1154,10 @@ test "a saved recipe that sets a layered dictionary whole still applies" with sc
     view = codec.base64(binary(:embedded(:binary, window(64, 5))))
     write_file(
       "recipe",
-      plist(
-        "<key>prefcopy recipe</key><integer>1</integer><key>scope</key><string>file</string>"
+      xml(
+        "<dict><key>prefcopy recipe</key><integer>1</integer><key>scope</key><string>file</string>"
           + "<key>change</key><dict><key>stored as</key><string>xml</string><key>inside</key><dict>"
-          + "<key>view</key><dict><key>set</key><data>{view}</data></dict></dict></dict>"
+          + "<key>view</key><dict><key>set</key><data>{view}</data></dict></dict></dict></dict>"
       ),
     )
     layers: List<Format> = each([], [:xml], [:binary, :xml])
@@ -1173,7 +1171,7 @@ test "a saved recipe that sets a layered dictionary whole still applies" with sc
 test "a bad date is refused with its text and the file's name" with scenarios {
   text = each("2027-01-06T10:00:00.5Z", "today")
   with_files(() => {
-    write_file("after", plist("<key>d</key><date>{text}</date>"))
+    write_file("after", xml("<dict><key>d</key><date>{text}</date></dict>"))
     expect run_command("extract before after")
       == refusal("after can't be read as a property list: a date can't be read at line 1: '{text}'")
   })

@@ -1,7 +1,7 @@
 // These tests call the real plistlib.
 import time
 import ./documents
-import ./drawn { Draw }
+import ./drawn { Draw, bytes_of }
 import ./samples { date, dictionary, real, xml }
 
 test "each XML element is read as its own type" {
@@ -157,17 +157,12 @@ test "other files are refused" {
   expect Plists.parse(contents) fails Refusal { .. }
 }
 
-fn drawn_file(edit draw: Draw) -> List<u8> {
-  :embedded(format, root) = draw.file() else panic("a file is drawn as an embedded list")
-  documents.encode(format, root, none)
-}
-
 fn is_read(contents: [u8]) -> Bool { documents.is_property_list(contents) }
 
 test "a whole file is read, and no part of it is" (seed: u64) {
   set_time_limit(120s)
   var draw = Draw.new(seed)
-  whole = drawn_file(edit draw)
+  whole = bytes_of(draw.file())
   expect is_read(whole)
 
   // XML is still whole without its last line break.
@@ -183,7 +178,7 @@ test "a whole file is read, and no part of it is" (seed: u64) {
 
 test "no file is read with another joined to it, whether either is whole or cut" (seed: u64) {
   var draw = Draw.new(seed)
-  (first, second) = (drawn_file(edit draw), drawn_file(edit draw))
+  (first, second) = (bytes_of(draw.file()), bytes_of(draw.file()))
   expect not is_read(first + each(first, second))
   expect not is_read(concat([first[..first.size / 2], second]))
   expect not is_read(concat([first, second[..second.size / 2]]))
