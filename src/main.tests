@@ -20,9 +20,12 @@ fn dock(autohide: Bool, x: Int, extra: Str = "") -> List<u8> {
 const pinned = "<key>pinned</key><true/>"
 const only_pinned = xml("<dict>{pinned}</dict>")
 
+// Plays a scene on a machine that has the program and no files.
+fn with_machine(scene: fn()) { scenarios.run(main, autostart: false, files: [], scene) }
+
 // The window's x drifts by itself, and autohide is turned on between before and after.
 fn with_files(scene: fn()) {
-  scenarios.run(main, autostart: false, files: [], () => {
+  with_machine(() => {
     write_file("idle1", dock(false, 1))
     write_file("idle2", dock(false, 2))
     write_file("before", dock(false, 3))
@@ -69,7 +72,7 @@ test "a request that's badly escaped is refused" with scenarios {
 }
 
 test "two keys that differ in a control character are listed and requested apart" with scenarios {
-  with_files(() => {
+  with_machine(() => {
     write_file("idle1", xml("<dict/>"))
     write_file("before", xml("<dict/>"))
     write_file("idle2", xml("<dict><key>a\nb</key><true/><key>a\tb</key><true/></dict>"))
@@ -124,7 +127,7 @@ test "the list has exactly the recipe's steps, and every other edit as left out"
     with scenarios {
   pattern_count = each(0, 2)
   var draw = Draw.new(seed)
-  with_files(() => {
+  with_machine(() => {
     idle1 = write_drawn("idle1", draw.file())
     idle2 = write_drawn("idle2", draw.edited(idle1, 8))
     idle3 = write_drawn("idle3", draw.edited(idle2, 8))
@@ -238,7 +241,7 @@ test "whatever fails, a file's copy is whole or missing" with scenarios {
 
 // The same story in folders, where a file in a subfolder also appears between before and after.
 fn with_folders(scene: fn()) {
-  scenarios.run(main, autostart: false, files: [], () => {
+  with_machine(() => {
     for (folder, x) in [("idle1", 1), ("idle2", 2), ("before", 3), ("after", 4), ("target", 70)] {
       write_file("{folder}/dock.plist", dock(folder == "after", x))
       write_file("{folder}/damaged.plist", "")
@@ -335,7 +338,7 @@ fn lay_out(snapshot: Path, presence: Presence, contents: [u8]) -> Text {
 
 test "a file counts as new or gone only if the other snapshot really lacks it" with scenarios {
   (before, after) = (each(Presence.all), each(Presence.all))
-  scenarios.run(main, autostart: false, files: [], () => {
+  with_machine(() => {
     var warnings = lay_out("before", before, dock(false, 1))
     warnings.add(lay_out("after", after, dock(true, 1)))
     if before is :file and after.is_absent {
@@ -487,7 +490,7 @@ test "each skipped item is listed once, after the files, even if its file is mis
 }
 
 test "nothing is written if the changes to items don't fit" with scenarios {
-  with_files(() => {
+  with_machine(() => {
     write_file("recipe", Recipe { scope: :file, change: change_apps([("a", :remove)]) }.encode())
     write_list("target", dictionary([("apps", dictionary([]))]))
     expect run_command("apply recipe target --out copy")
@@ -519,7 +522,7 @@ const by_id = "--items apps=tile:id"
 const idle_and_before = "--idle idle1 --idle before"
 
 test "the edits to the Dock are copied tile by tile" with scenarios {
-  with_files(() => {
+  with_machine(() => {
     (off, on, one) = (Value.boolean(false), Value.boolean(true), Value.integer(1))
     spacer = dictionary([("spacer", on)])
     for (name, date) in [("idle1", 1), ("before", 2)] {
@@ -586,17 +589,17 @@ test "the edits to the Dock are copied tile by tile" with scenarios {
 }
 
 test "strings are their own names, and other arrays still go whole" with scenarios {
-  with_folders(() => {
+  with_machine(() => {
     for (folder, languages, height) in [
       ("idle1", strings(["en", "it", "es", "ja"]), 2),
       ("before", strings(["es", "en"]), 2),
       ("after", strings(["de", "nl", "es", "it", "ja", "a:b"]), 3),
     ] {
       size: Value = :array([:integer(1), :integer(height)])
-      write_list("g/{folder}/g.plist", dictionary([("languages", languages), ("size", size)]))
+      write_list("{folder}/g.plist", dictionary([("languages", languages), ("size", size)]))
     }
 
-    command = "extract g/before g/after --idle g/idle1 --idle g/before --items g.plist:languages"
+    command = "extract before after {idle_and_before} --items g.plist:languages"
     expect run_command("{command} --include g.plist:languages:ja").stdout.lines() == [
       "remove g.plist:languages:en",
       "add g.plist:languages:de at the front",
@@ -621,7 +624,7 @@ fn only_warning(message: Str) -> CommandResult {
 }
 
 test "a new order and a change to unnamed items only get warnings" with scenarios {
-  with_files(() => {
+  with_machine(() => {
     (mail, maps, spacer) = (app("Mail", date: 1), app("Maps", date: 1), tile("not at tile:id"))
     expect extract_between(apps([mail, maps]), apps([maps, mail]), by_id)
       == only_warning("the items of apps are in a new order, which isn't copied")
@@ -633,7 +636,7 @@ test "a new order and a change to unnamed items only get warnings" with scenario
 }
 
 test "an array that BEFORE lacks is empty there, and is created as AFTER stores it" with scenarios {
-  with_files(() => {
+  with_machine(() => {
     option = `--items 'd:a\u{3d}b'`
     expect extract_between(
       dictionary([]),
@@ -650,7 +653,7 @@ test "an array that BEFORE lacks is empty there, and is created as AFTER stores 
 }
 
 test "a whole file can be the array, and only the first = divides" with scenarios {
-  with_files(() => {
+  with_machine(() => {
     after: Value = :array([dictionary([("a=b", :string("x"))])])
     expect extract_between(:array([]), after, "--items :=a=b --out recipe").stdout.lines()
       == ["add x at the end", `set x:a=b to "x"`]
@@ -660,7 +663,7 @@ test "a whole file can be the array, and only the first = divides" with scenario
 }
 
 test "an array that came or changed type while idle takes its items along" with scenarios {
-  with_files(() => {
+  with_machine(() => {
     write_list("idle1", each(dictionary([]), dictionary([("apps", each(:null, dictionary([])))])))
     write_list("before", apps([]))
     write_list("after", apps([:string("a")]))
@@ -670,7 +673,7 @@ test "an array that came or changed type while idle takes its items along" with 
 }
 
 test "a PATH that isn't an array's is refused" with scenarios {
-  with_files(() => {
+  with_machine(() => {
     (list, other) =
       (apps([tile("a", [("tags", strings([]))])]), dictionary([("apps", :boolean(true))]))
     expect extract_between(list, list, "--items langauges --out recipe")
@@ -695,7 +698,7 @@ test "a PATH that isn't an array's is refused" with scenarios {
 
 test "a name that's there twice in any snapshot is refused" with scenarios {
   (twice, label) = each(("before", "BEFORE"), ("after", "AFTER"), ("idle2", "idle snapshot 2"))
-  with_files(() => {
+  with_machine(() => {
     for name in ["idle1", "idle2", "before", "after"] {
       write_list(name, apps([app("Mail", date: 1)]))
     }
@@ -707,7 +710,7 @@ test "a name that's there twice in any snapshot is refused" with scenarios {
 }
 
 test "the same PATH twice is a wrong command line" with scenarios {
-  with_files(() => {
+  with_machine(() => {
     ran = extract_between(
       apps([]),
       apps([]),
@@ -757,7 +760,7 @@ fn finder(frame: Int, has_path_bar: Bool, take others: List<(Text, Value)>) -> V
 
 test "excluded changes are listed among the churn, and create no file or dictionary"
     with scenarios {
-  scenarios.run(main, autostart: false, files: [], () => {
+  with_machine(() => {
     view = dictionary([("size", :integer(64)), ("NSWindow Frame Info", :string("7 7"))])
     own_disks = dictionary([("old", :boolean(true))])
     write_list("idle1/finder.plist", finder(1, false, [("disks", numbers([("old", 1)]))]))
@@ -798,7 +801,7 @@ fn apps_and_languages(take tiles: List<Value>, languages: [Str]) -> Value {
 }
 
 test "a new item arrives without its excluded values, and an excluded one doesn't" with scenarios {
-  with_files(() => {
+  with_machine(() => {
     before = [app("Safari", guid: 1, badge: :boolean(false)), app("Maps", guid: 2)]
     after = [
       app("Safari", guid: 11, badge: :boolean(true)),
@@ -846,7 +849,7 @@ test "a new item arrives without its excluded values, and an excluded one doesn'
 }
 
 test "a pattern wins over a request, which isn't refused for that" with scenarios {
-  with_files(() => {
+  with_machine(() => {
     for (name, number) in [("idle1", 1), ("before", 2), ("after", 3)] {
       flag = Value.boolean(name == "after")
       write_list(name, dictionary([
@@ -906,7 +909,7 @@ test "a recipe whose changes are all excluded changes nothing" with scenarios {
 
 test "a pattern doesn't reach inside a value that goes whole, and then only gets a warning"
     with scenarios {
-  with_files(() => {
+  with_machine(() => {
     old_value = numbers([("k", 1)])
     before =
       dictionary([("old", old_value), ("view", numbers([("size", 1)])), ("new", strings([]))])
@@ -939,7 +942,7 @@ test "a pattern that matches only churn gets no warning, and a warning has it as
 test "a new item whose name is excluded isn't added, and its values reach only one that's there"
     with scenarios {
   pattern = each("apps:*:tile:id", "apps:*:tile")
-  with_files(() => {
+  with_machine(() => {
     after = apps([app("Music", guid: 1), app("News", guid: 2)])
     options = "{by_id} --include apps:News --exclude {pattern} --out recipe"
     expect extract_between(apps([]), after, options) == CommandResult {
@@ -969,7 +972,7 @@ test "a new item whose name is excluded isn't added, and its values reach only o
 }
 
 test "a pattern that goes on past an item's name doesn't hold the item back" with scenarios {
-  with_files(() => {
+  with_machine(() => {
     after = apps([tile("a")])
     expect extract_between(apps([]), after, "--items apps=id --exclude apps:a:id:*")
       == CommandResult {
@@ -1032,7 +1035,7 @@ test "so does a binary recipe that has another joined to it" with scenarios {
 }
 
 test "as a value, a list that's cut or joined is data, and all of its bytes count" with scenarios {
-  with_files(() => {
+  with_machine(() => {
     first = binary(numbers([("n", 1)]))
     before =
       dictionary([("cut", :integer(0)), ("joined", :bytes(first + binary(numbers([("n", 2)]))))])
@@ -1063,7 +1066,7 @@ fn own_window(icon_size: Int) -> Value {
 
 test "one edit in a dictionary that's encoded twice leaves the target its other values"
     with scenarios {
-  with_files(() => {
+  with_machine(() => {
     write_list("idle1", with_view([:binary, :binary], window(48, 1)))
     write_list("before", with_view([:binary, :binary], window(48, 310)))
     write_list("after", with_view([:binary, :binary], window(64, 5)))
@@ -1086,7 +1089,7 @@ fn list_view(layers: [Format], take columns: Value, x: Int, y: Int) -> Value {
 }
 
 test "every option reaches through layers, and their number is never a change" with scenarios {
-  with_files(() => {
+  with_machine(() => {
     flag = dictionary([("k", :boolean(true))])
     twice: List<Format> = [:binary, :binary]
     write_list("idle1", dictionary([
@@ -1131,7 +1134,7 @@ fn archived(number: Int) -> Value {
 
 test "a keyed archive, and an array that --items doesn't name, go whole inside their layers"
     with scenarios {
-  with_files(() => {
+  with_machine(() => {
     before = dictionary([
       ("k", in_layers([:binary], archived(1))),
       ("list", in_layers([:binary], strings(["a"]))),
@@ -1150,7 +1153,7 @@ test "a keyed archive, and an array that --items doesn't name, go whole inside t
 }
 
 test "a saved recipe that sets a layered dictionary whole still applies" with scenarios {
-  with_files(() => {
+  with_machine(() => {
     view = codec.base64(binary(:embedded(:binary, window(64, 5))))
     write_file(
       "recipe",
