@@ -13,7 +13,7 @@ test "a dictionary stays stored the way that it was" {
   expect apply(change, Value.embedded(:xml, dictionary([]))) == :embedded(:xml, changed)
 }
 
-test "so does one that's replaced whole" {
+test "a dictionary that's replaced whole stays stored the way that it was" {
   wanted = dictionary([("a", :null)])
   change: Change = :set(each(wanted, :embedded(:binary, wanted)))
   expect apply(change, dictionary([("mine", :null)])) == wanted

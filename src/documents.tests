@@ -31,7 +31,7 @@ test "an embedded list is opened in each encoding that a file can have" {
   expect decode(xml(data_element(contents))) == :embedded(:xml, list)
 }
 
-test "other data stays bytes, and so does a keyed archive" {
+test "a keyed archive stays bytes, and so does data that isn't a property list" {
   archive = xml("<dict><key>$archiver</key><string>NSKeyedArchiver</string></dict>")
   contents =
     each(archive, concat(["bplist00 cut short"]), concat(["<?xml version=\"1.0\"?><svg/>"]))

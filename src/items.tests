@@ -75,7 +75,7 @@ test "a change that leaves an item without its name is refused, whatever the tar
   expect conflict(by_name(["tile", "id"], [("a", change)]), current) == (["a"], :renamed)
 }
 
-test "so is a change to a string that's its own name" {
+test "a change to a string that's its own name is refused" {
   change = each(:set(:string("b")), inside([]), add_tile("a", :end))
   expect conflict(by_name([], [("a", change)]), strings(["a"])) == (["a"], :renamed)
 }

@@ -271,7 +271,8 @@ test "a file that came or went while idle is churn" with scenarios {
   })
 }
 
-test "so is a new key in it, until the file is requested" with scenarios {
+test "a new key in a file that came while idle is churn, until the file is requested"
+    with scenarios {
   with_folders(() => {
     write_file("idle2/ByHost/saver.plist", xml("<dict/>"))
     expect run_command(extract_command).stdout.contains("left out: set ByHost/saver.plist:pinned")
@@ -623,7 +624,7 @@ fn only_warning(message: Str) -> CommandResult {
   CommandResult { stdout: "no changes to copy\n", stderr: "prefcopy: warning: {message}\n" }
 }
 
-test "a new order and a change to unnamed items only get warnings" with scenarios {
+test "a new order of items and a change to unnamed ones only get warnings" with scenarios {
   with_machine(() => {
     (mail, maps, spacer) = (app("Mail", date: 1), app("Maps", date: 1), tile("not at tile:id"))
     expect extract_between(apps([mail, maps]), apps([maps, mail]), by_id)
@@ -652,7 +653,7 @@ test "an array that BEFORE lacks is empty there, and is created as AFTER stores 
   })
 }
 
-test "a whole file can be the array, and only the first = divides" with scenarios {
+test "--items can name a whole file, and only its first = divides PATH from KEY" with scenarios {
   with_machine(() => {
     after: Value = :array([dictionary([("a=b", :string("x"))])])
     expect extract_between(:array([]), after, "--items :=a=b --out recipe").stdout.lines()
@@ -672,7 +673,7 @@ test "an array that came or changed type while idle takes its items along" with 
   })
 }
 
-test "a PATH that isn't an array's is refused" with scenarios {
+test "an --items PATH that isn't an array's is refused" with scenarios {
   with_machine(() => {
     (list, other) =
       (apps([tile("a", [("tags", strings([]))])]), dictionary([("apps", :boolean(true))]))
@@ -696,7 +697,7 @@ test "a PATH that isn't an array's is refused" with scenarios {
   })
 }
 
-test "a name that's there twice in any snapshot is refused" with scenarios {
+test "an item's name that's in any snapshot's array twice is refused" with scenarios {
   (twice, label) = each(("before", "BEFORE"), ("after", "AFTER"), ("idle2", "idle snapshot 2"))
   with_machine(() => {
     for name in ["idle1", "idle2", "before", "after"] {
@@ -709,7 +710,7 @@ test "a name that's there twice in any snapshot is refused" with scenarios {
   })
 }
 
-test "the same PATH twice is a wrong command line" with scenarios {
+test "the same PATH twice in --items is a wrong command line" with scenarios {
   with_machine(() => {
     ran = extract_between(
       apps([]),
@@ -877,7 +878,7 @@ test "a pattern wins over a request, which isn't refused for that" with scenario
   })
 }
 
-test "a star is no wildcard in the other options" with scenarios {
+test "a star is no wildcard in --include or --items" with scenarios {
   with_files(() => {
     expect run_command("{extract_command} --include *") == refusal("--include * matches no change")
     expect extract_between(apps([]), apps([]), "--items app*")
@@ -1024,7 +1025,7 @@ test "a binary file that's cut short, or has another joined to it, stops the run
   })
 }
 
-test "so does a binary recipe that has another joined to it" with scenarios {
+test "a binary recipe that has another joined to it is refused" with scenarios {
   with_files(() => {
     recipe = Recipe { scope: :file, change: inside([("id", :set(:uid(1)))]) }.encode()
     write_file("recipe", recipe + recipe)

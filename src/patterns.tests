@@ -26,7 +26,7 @@ test "an escaped star is a real one" {
   expect covers(text, ["a*"]) and not covers(text, [each("a", "ab")])
 }
 
-test "nothing else is a wildcard" {
+test "nothing but a star is a wildcard" {
   text = each("?", "[ab]", `{a,b}`, "!a", "#a")
   expect covers(text, [text]) and not covers(text, ["a"])
 }

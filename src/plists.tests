@@ -76,7 +76,7 @@ test "XML that plistlib would read only in part is refused" {
 // With a DTD that it hasn't loaded, an XML parser passes over the entities that it doesn't know.
 const doctype = `<?xml version="1.0"?><!DOCTYPE plist SYSTEM "PropertyList-1.0.dtd">`
 
-test "so is XML in which plistlib would drop some of a value" {
+test "XML in which plistlib would drop some of a value is refused" {
   body = each(
     "<string>a&nbsp;b</string>",
     "<data>AQ==AgM=</data>",
@@ -112,7 +112,7 @@ test "whatever is added to a file, at any place, changes what's read or gets it 
   }
 }
 
-test "but a comment can go anywhere, and so can white space between elements or in data" {
+test "a comment can go anywhere in XML, and white space between elements or in data" {
   for at in places() {
     expect read_with("<!-- x -->", at) == Plists.parse(xml(every_element))
 
@@ -152,7 +152,7 @@ test "data that can't be read, and an element that's out of place, are refused w
     == "unexpected element at line 2"
 }
 
-test "other files are refused" {
+test "a file that isn't a property list is refused" {
   contents = each("", "hello", "bplist00", "<?xml version=\"1.0\"?><array/>")
   expect Plists.parse(contents) fails Refusal { .. }
 }

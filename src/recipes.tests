@@ -23,7 +23,7 @@ test "a recipe reads back" (scope: Scope, before: Sketch, after: Sketch) {
   expect decode(recipe.encode()) == recipe
 }
 
-test "so does one with a value that XML can't hold" {
+test "a recipe with a value that XML can't hold reads back" {
   recipe = Recipe { scope: :file, change: inside([("a", :set(date(0.25)))], [:xml]) }
   expect decode(recipe.encode()) == recipe
 }
@@ -72,7 +72,7 @@ test "a key that was pasted in twice is refused, and its first changes aren't dr
   expect decode(contents) fails BadRecipe { reason: "the key 'view' is in one dictionary twice" }
 }
 
-test "other files and other versions are refused" {
+test "a file that isn't a recipe of this version is refused" {
   newer = with_change("<dict><key>set</key><true/></dict>").replace(">1<", ">2<")
   expect decode(each(concat(["text"]), xml("<dict/>"), xml("<array/>"), newer)) fails BadRecipe {
     ..,
