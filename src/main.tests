@@ -9,39 +9,16 @@ import ./changes { Change }
 import ./documents
 import ./drawn { Draw, bytes_of }
 import ./model
-import ./samples { add_tile, by_name, dictionary, inside, strings, tile, xml }
+import ./samples { add_tile, by_name, dictionary, inside, numbers, strings, tile, xml }
 import ./steps { Step }
 import ./value { Format, KeyPath, Value, in_layers }
-
-fn dock(autohide: Bool, x: Int, extra: Str = "") -> List<u8> {
-  xml("<dict><key>autohide</key><{autohide}/><key>x</key><integer>{x}</integer>{extra}</dict>")
+import ./scenes/helpers {
+  app, apps, binary, by_id, contents_of, dock, extract_between, extract_command, idle_and_before,
+  only_pinned, only_warning, pinned, refusal, with_files, with_folders, with_recipe, write_list,
 }
-
-const pinned = "<key>pinned</key><true/>"
-const only_pinned = xml("<dict>{pinned}</dict>")
 
 // Plays a scene on a machine that has the program and no files.
-fn with_machine(scene: fn()) { scenarios.run(main, autostart: false, files: [], scene) }
-
-// The window's x drifts by itself, and autohide is turned on between before and after.
-fn with_files(scene: fn()) {
-  with_machine(() => {
-    write_file("idle1", dock(false, 1))
-    write_file("idle2", dock(false, 2))
-    write_file("before", dock(false, 3))
-    write_file("after", dock(true, 4))
-    write_file("target", dock(false, 70, pinned))
-    scene()
-  })
-}
-
-const extract_command = "extract before after --idle idle1 --idle idle2"
-
-fn refusal(message: Str) -> CommandResult {
-  CommandResult { exit_code: 1, stderr: "prefcopy: {message}\n" }
-}
-
-fn contents_of(path: Str) -> List<u8> { read_file_bytes(path) else panic("{path} is missing") }
+pub fn with_machine(scene: fn()) { scenarios.run(main, autostart: false, files: [], scene) }
 
 test "the deliberate change is in the recipe, and the churn is only listed" with scenarios {
   with_files(() => {
@@ -174,13 +151,6 @@ test "the list has exactly the recipe's steps, and every other edit as left out"
   })
 }
 
-fn with_recipe(scene: fn()) {
-  with_files(() => {
-    expect run_command("{extract_command} --out recipe").exit_code == 0
-    scene()
-  })
-}
-
 test "the copy gets the change, and keeps its own other values" with scenarios {
   with_recipe(() => {
     expect run_command("apply recipe target --out once")
@@ -237,20 +207,6 @@ test "a keyed archive is copied whole" with scenarios {
 
 test "whatever fails, a file's copy is whole or missing" with scenarios {
   with_recipe(() => check_all_or_nothing("apply recipe target --out copy"))
-}
-
-// The same story in folders, where a file in a subfolder also appears between before and after.
-fn with_folders(scene: fn()) {
-  with_machine(() => {
-    for (folder, x) in [("idle1", 1), ("idle2", 2), ("before", 3), ("after", 4), ("target", 70)] {
-      write_file("{folder}/dock.plist", dock(folder == "after", x))
-      write_file("{folder}/damaged.plist", "")
-      write_file("{folder}/notes.txt", folder)
-    }
-
-    write_file("after/ByHost/saver.plist", only_pinned)
-    scene()
-  })
 }
 
 const folder_changes = "set dock.plist:autohide to true\nset ByHost/saver.plist:pinned to true\n"
@@ -454,10 +410,6 @@ test "of two runs that write the same copy at once, one wins" with scenarios {
   })
 }
 
-fn write_list(path: Str, root: Value) { write_file(path, documents.encode(:xml, root, none)) }
-
-fn apps(take tiles: List<Value>) -> Value { dictionary([("apps", :array(tiles))]) }
-
 fn change_apps(take changes: List<(Text, Change)>) -> Change {
   inside([("apps", by_name(["id"], changes))], [:xml])
 }
@@ -508,19 +460,6 @@ test "nothing is written if the changes to items don't fit" with scenarios {
     expect read_file("copy") is none
   })
 }
-
-// A Dock tile, whose name is at tile:id. It has just those other values that are given.
-fn app(name: Str, date: Int? = none, guid: Int? = none, badge: Value? = none) -> Value {
-  var entries = List<(Text, Value)>(), in_tile = List<(Text, Value)>()
-  if guid is some(number) { entries.push(("GUID", :integer(number))) }
-  if date is some(number) { in_tile.push(("date", :integer(number))) }
-  entries.push(("tile", tile(name, in_tile)))
-  if badge is some(shown) { entries.push(("badge", shown)) }
-  dictionary(entries)
-}
-
-const by_id = "--items apps=tile:id"
-const idle_and_before = "--idle idle1 --idle before"
 
 test "the edits to the Dock are copied tile by tile" with scenarios {
   with_machine(() => {
@@ -611,17 +550,6 @@ test "strings are their own names, and other arrays still go whole" with scenari
       "left out: add g.plist:languages:it at the end",
     ]
   })
-}
-
-// Writes the two snapshots, and extracts with no churn.
-fn extract_between(before: Value, after: Value, options: Str) -> CommandResult {
-  write_list("before", before)
-  write_list("after", after)
-  run_command("extract before after --idle before --idle before {options}")
-}
-
-fn only_warning(message: Str) -> CommandResult {
-  CommandResult { stdout: "no changes to copy\n", stderr: "prefcopy: warning: {message}\n" }
 }
 
 test "a new order of items and a change to unnamed ones only get warnings" with scenarios {
@@ -743,10 +671,6 @@ test "--items is checked in a file that has no changes, or that a link hides in 
     write_list("idle1/apps.plist", apps([app("Mail", date: 1), app("Mail", date: 2)]))
     expect run_command(command).stderr.ends_with("idle snapshot 1 has the name Mail twice\n")
   })
-}
-
-fn numbers(entries: [(Text, Int)]) -> Value {
-  dictionary(entries.map(((key, number)) => (copy key, Value.integer(number))))
 }
 
 fn finder(frame: Int, has_path_bar: Bool, take others: List<(Text, Value)>) -> Value {
@@ -982,8 +906,6 @@ test "a pattern that goes on past an item's name doesn't hold the item back" wit
       }
   })
 }
-
-fn binary(root: Value) -> List<u8> { documents.encode(:binary, root, none) }
 
 // The first 170 of a file's 318 bytes, which end just where its embedded list `view` does.
 fn cut_dock() -> List<u8> {

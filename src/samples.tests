@@ -13,6 +13,10 @@ pub fn inside(take changes: List<(Text, Change)>, take layers: Layers = []) -> C
 
 pub fn strings(texts: [Str]) -> Value { :array(texts.map(text => Value.string(text))) }
 
+pub fn numbers(entries: [(Text, Int)]) -> Value {
+  dictionary(entries.map(((key, number)) => (copy key, Value.integer(number))))
+}
+
 // An item whose name is at the key "id".
 pub fn tile(name: Str, take others: List<(Text, Value)> = []) -> Value {
   dictionary([("id", :string(name))] + others)
