@@ -1,5 +1,4 @@
-// What the scenes in this folder share. A helper that only one file uses is at the top of that
-// file.
+// The helpers that several files in this folder use. Any other is at the top of its own file.
 import server/scenarios { CommandResult, read_file_bytes, run_command, write_file }
 import ../documents
 import ../main { with_machine }
