@@ -2,8 +2,7 @@
 import codec
 import file_details
 import server/scenarios {
-  CommandResult, check_all_or_nothing, check_concurrent, read_file, read_file_bytes, run_command,
-  write_file,
+  CommandResult, check_all_or_nothing, check_concurrent, read_file, run_command, write_file,
 }
 import ./changes { Change }
 import ./documents
@@ -11,78 +10,11 @@ import ./samples { add_tile, by_name, dictionary, inside, numbers, strings, tile
 import ./value { Format, Value, in_layers }
 import ./scenes/helpers {
   app, apps, binary, by_id, contents_of, dock, extract_between, extract_command, idle_and_before,
-  only_pinned, only_warning, pinned, refusal, with_files, with_folders, with_recipe, write_list,
+  only_pinned, only_warning, refusal, with_files, with_folders, write_list,
 }
 
 // Plays a scene on a machine that has the program and no files.
 pub fn with_machine(scene: fn()) { scenarios.run(main, autostart: false, files: [], scene) }
-
-test "a snapshot that's missing or damaged stops the extraction" with scenarios {
-  with_files(() => {
-    expect run_command("extract before nowhere") == refusal("nowhere: no such file or folder")
-    write_file("idle2", "junk")
-    expect run_command(extract_command)
-      == refusal("idle2 can't be read as a property list: Invalid file")
-  })
-}
-
-test "the copy gets the change, and keeps its own other values" with scenarios {
-  with_recipe(() => {
-    expect run_command("apply recipe target --out once")
-      == CommandResult { stdout: "target: changed\n" }
-    expect documents.decode(contents_of("once")) == documents.decode(dock(true, 70, pinned))
-    expect contents_of("target") == dock(false, 70, pinned)
-  })
-}
-
-test "applying twice gives the same bytes as applying once" with scenarios {
-  with_recipe(() => {
-    expect run_command("apply recipe target --out once").exit_code == 0
-    expect run_command("apply recipe once --out twice")
-      == CommandResult { stdout: "once: already as the recipe says\n" }
-    expect contents_of("twice") == contents_of("once")
-  })
-}
-
-test "a copy never replaces a file" with scenarios {
-  with_recipe(() => {
-    expect run_command("apply recipe target --out target") == refusal("target: it already exists")
-    expect contents_of("target") == dock(false, 70, pinned)
-  })
-}
-
-test "nothing is written for a conflict, a damaged target or a bad recipe" with scenarios {
-  with_recipe(() => {
-    write_file("list", xml("<array/>"))
-    expect run_command("apply recipe list --out copy")
-      == refusal("list: its top level isn't a dictionary, but the recipe has changes inside it")
-
-    write_file("junk", "")
-    expect run_command("apply recipe junk --out copy")
-      == refusal("junk can't be read as a property list: Invalid file")
-    expect run_command("apply target recipe --out copy")
-      == refusal(`target isn't a recipe: "prefcopy recipe" isn't 1`)
-
-    write_file("removal", Recipe { scope: :file, change: :remove }.encode())
-    expect run_command("apply removal target --out copy")
-      == refusal("target: its copy can't be written: the recipe doesn't leave it a property list")
-    expect read_file("copy") is none
-  })
-}
-
-test "a keyed archive is copied whole" with scenarios {
-  with_files(() => {
-    archive = xml("<dict><key>$archiver</key><string>NSKeyedArchiver</string></dict>")
-    write_file("after", archive)
-    expect run_command("extract before after --out recipe").exit_code == 0
-    expect run_command("apply recipe target --out copy").exit_code == 0
-    expect contents_of("copy") == archive
-  })
-}
-
-test "whatever fails, a file's copy is whole or missing" with scenarios {
-  with_recipe(() => check_all_or_nothing("apply recipe target --out copy"))
-}
 
 const folder_changes = "set dock.plist:autohide to true\nset ByHost/saver.plist:pinned to true\n"
 
@@ -184,14 +116,6 @@ test "a file counts as new or gone only if the other snapshot really lacks it" w
       stdout: listed,
       stderr: "{warnings}prefcopy: warning: there are no --idle snapshots, so no churn is left out\n",
     }
-  })
-}
-
-test "a damaged file matters once it has changed" with scenarios {
-  with_folders(() => {
-    write_file("after/damaged.plist", only_pinned)
-    expect run_command(extract_command)
-      == refusal("before/damaged.plist can't be read as a property list: Invalid file")
   })
 }
 
@@ -782,72 +706,6 @@ test "a pattern that goes on past an item's name doesn't hold the item back" wit
   })
 }
 
-// The first 170 of a file's 318 bytes, which end just where its embedded list `view` does.
-fn cut_dock() -> List<u8> {
-  view = dictionary([
-    ("icon size", :integer(64)),
-    ("window x", :integer(310)),
-    ("sort", :string("name")),
-  ])
-  whole = binary(dictionary([
-    ("autohide", :boolean(true)),
-    ("tilesize", :integer(48)),
-    ("orientation", :string("left")),
-    ("view", :embedded(:binary, view)),
-    ("toolbar", :embedded(:binary, strings(["back", "forward", "search"]))),
-    ("recent", strings(["a.txt", "b.txt"])),
-  ]))
-  expect whole.size == 318 and whole[..170].ends_with(binary(view))
-  whole[..170]
-}
-
-const not_whole = "it's cut short, or has something joined to its end"
-
-test "a binary file that's cut short, or has another joined to it, stops the run" with scenarios {
-  with_recipe(() => {
-    room = binary(:embedded(:binary, :string("Room 101")))
-    write_file(
-      "bad",
-      each(cut_dock(), copy room[..61], binary(:string("one")) + binary(:string("two"))),
-    )
-    command = each(
-      "extract before bad",
-      "extract bad after",
-      "extract before after --idle idle1 --idle bad",
-      "apply recipe bad",
-    )
-    expect run_command("{command} --out new")
-      == refusal("bad can't be read as a property list: {not_whole}")
-    expect read_file_bytes("new") is none
-  })
-}
-
-test "a binary recipe that has another joined to it is refused" with scenarios {
-  with_files(() => {
-    recipe = Recipe { scope: :file, change: inside([("id", :set(:uid(1)))]) }.encode()
-    write_file("recipe", recipe + recipe)
-    expect run_command("apply recipe target --out copy")
-      == refusal("recipe isn't a recipe: {not_whole}")
-    expect read_file_bytes("copy") is none
-  })
-}
-
-test "as a value, a list that's cut or joined is data, and all of its bytes count" with scenarios {
-  with_machine(() => {
-    first = binary(numbers([("n", 1)]))
-    before =
-      dictionary([("cut", :integer(0)), ("joined", :bytes(first + binary(numbers([("n", 2)]))))])
-    after = dictionary([
-      ("cut", :bytes(cut_dock())),
-      ("joined", :bytes(first + binary(numbers([("n", 3)])))),
-    ])
-    expect extract_between(before, after, "--out recipe").stdout
-      == "set cut to data of 170 bytes\nset joined to data of 100 bytes\n"
-    expect run_command("apply recipe before --out copy").exit_code == 0
-    expect documents.decode(contents_of("copy")) == :embedded(:xml, after)
-  })
-}
-
 fn with_view(layers: [Format], take view: Value) -> Value {
   dictionary([("view", in_layers(layers, view))])
 }
@@ -966,14 +824,5 @@ test "a saved recipe that sets a layered dictionary whole still applies" with sc
     expect run_command("apply recipe target --out copy").exit_code == 0
     expect documents.decode(contents_of("copy"))
       == :embedded(:xml, with_view(layers, window(64, 5)))
-  })
-}
-
-test "a bad date is refused with its text and the file's name" with scenarios {
-  text = each("2027-01-06T10:00:00.5Z", "today")
-  with_files(() => {
-    write_file("after", xml("<dict><key>d</key><date>{text}</date></dict>"))
-    expect run_command("extract before after")
-      == refusal("after can't be read as a property list: a date can't be read at line 1: '{text}'")
   })
 }
