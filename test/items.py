@@ -2,59 +2,23 @@
 """Compares the built program's --items and --exclude, in $PROGRAM, with a slow model of NOTES.md."""
 import contextlib
 import os
-import plistlib
 import random
 import re
-import subprocess
 import tempfile
 from pathlib import Path
+
+from helpers import binary, in_either_format, in_layers, layers_of, load, run, save, typed, without_layers
 
 NAMES, KEYS, LEAVES = "abcdef", ["id", "x", "y"], [True, 1, 1.0, "1", [1], [True]]
 UNNAMED = [True, {"id": 1}, {"x": "a"}, ["a"]]
 
 
-def run(*arguments):
-    done = subprocess.run([os.environ["PROGRAM"], *arguments], capture_output=True, text=True, timeout=120)
-    assert done.returncode == 0, done.stderr
-    return done
-
-
-def save(path, contents):
-    Path(path).parent.mkdir(parents=True, exist_ok=True)
-    Path(path).write_bytes(contents)
-
-
-def dump(root, rng):
-    return plistlib.dumps(root, fmt=rng.choice([plistlib.FMT_XML, plistlib.FMT_BINARY]), sort_keys=False)
-
-
-def layered(value, rng):
-    """Leaves the value inline, or encodes it one or more times."""
-    while rng.random() < 0.4:
-        value = dump(value, rng)
-    return value
-
-
 def stored(items, rng):
     """Returns a file with the array, or with none. The array and each dictionary may be in bytes."""
     if items is None:
-        return dump({}, rng)
-    array = [layered(item, rng) if isinstance(item, dict) else item for item in items]
-    return dump({"list": layered(array, rng)}, rng)
-
-
-def opened(value):
-    return opened(plistlib.loads(value)) if isinstance(value, bytes) else value
-
-
-def layers(value):
-    """Says whether each layer around the value is binary, the outermost first."""
-    return [value.startswith(b"bplist00"), *layers(plistlib.loads(value))] if isinstance(value, bytes) else []
-
-
-def typed(item):
-    """Python's == says that True, 1 and 1.0 are equal, but their reprs differ."""
-    return repr(sorted(item.items()) if isinstance(item, dict) else item)
+        return in_either_format({}, rng)
+    array = [in_layers(item, rng, 0.4) if isinstance(item, dict) else item for item in items]
+    return in_either_format({"list": in_layers(array, rng, 0.4)}, rng)
 
 
 def covers(pattern, path):
@@ -215,10 +179,10 @@ def check_against_model(patterns_per_file):
     for file, items in expected.items():
         once = Path("once", file).read_bytes()
         assert once == Path("twice", file).read_bytes(), file
-        had, has = opened(Path("target", file).read_bytes()).get("list"), opened(once).get("list")
+        had, has = without_layers(Path("target", file).read_bytes()).get("list"), without_layers(once).get("list")
         assert (has is None) == (items is None), file
-        assert [typed(opened(item)) for item in opened(has) or []] == [typed(item) for item in items or []], file
-        assert had is None or layers(had) == layers(has), file
+        assert [typed(without_layers(item)) for item in without_layers(has) or []] == [typed(item) for item in items or []], file
+        assert had is None or layers_of(had) == layers_of(has), file
 
 
 def check_large_array():
@@ -235,12 +199,12 @@ def check_large_array():
         target=tiles(reversed(range(count)), 4, False),
     )
     for name, items in arrays.items():
-        save(f"large/{name}", plistlib.dumps(items, fmt=plistlib.FMT_BINARY))
+        save(f"large/{name}", binary(items))
 
     idle = ["--idle", "large/idle", "--idle", "large/before"]
     run("extract", "large/before", "large/after", *idle, "--items", ":=id", "--out", "large/recipe")
     run("apply", "large/recipe", "large/target", "--out", "large/copy")
-    assert plistlib.loads(Path("large/copy").read_bytes()) == (
+    assert load("large/copy") == (
         tiles(range(-count // 2, 0), 3, True)
         + tiles(reversed(range(count // 2, count)), 4, False)
         + tiles(reversed(range(count // 2)), 4, True)

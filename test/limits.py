@@ -3,9 +3,9 @@
 import os
 import plistlib
 import struct
-import subprocess
 import sys
-from pathlib import Path
+
+from helpers import binary, load, run, save
 
 TOO_LARGE = "its shared references expand to too many values"
 TOO_DEEP = "it's nested too deeply"
@@ -13,20 +13,10 @@ TOO_DEEP = "it's nested too deeply"
 sys.setrecursionlimit(5000)
 
 
-def binary(root):
-    """plistlib stores equal strings and data once, and so too an array that it's given twice."""
-    return plistlib.dumps(root, fmt=plistlib.FMT_BINARY)
-
-
-def run(*arguments):
-    done = subprocess.run([os.environ["PROGRAM"], *arguments], capture_output=True, text=True, timeout=120)
-    return done.returncode, done.stderr
-
-
 def expect_refusal(contents, reason):
-    Path("file").write_bytes(contents)
-    outcome = run("extract", "file", "file")
-    assert outcome == (1, f"prefcopy: file can't be read as a property list: {reason}\n"), outcome
+    save("file", contents)
+    done = run("extract", "file", "file", exit_code=1)
+    assert done.stderr == f"prefcopy: file can't be read as a property list: {reason}\n", done.stderr
 
 
 def nested(lists, levels_each):
@@ -59,10 +49,10 @@ WAYS_TO_REPEAT = dict(
 def expect_copied(value):
     """The value has to survive as a target's own, and as an edit that goes through a recipe."""
     for name, root in dict(before={}, after={"edit": value}, target={"own": value}).items():
-        Path(name).write_bytes(binary(root))
-    assert run("extract", "before", "after", "--out", "recipe")[0] == 0
-    assert run("apply", "recipe", "target", "--out", "copy") == (0, "")
-    copy = plistlib.loads(Path("copy").read_bytes())
+        save(name, binary(root))
+    run("extract", "before", "after", "--out", "recipe")
+    assert run("apply", "recipe", "target", "--out", "copy").stderr == ""
+    copy = load("copy")
     assert list(copy) == ["own", "edit"] and copy["own"] == value
 
     # An edit's embedded lists are written afresh, and their arrays are then no longer shared.
@@ -103,12 +93,11 @@ def check_wasted_work():
 
 def check_recipe_that_adds_up():
     """Each file is within the limit, but a recipe that had both couldn't be read."""
-    for folder in ("none", "both"):
-        os.mkdir(folder)
+    os.mkdir("none")
     for name in ("a", "b"):
-        Path(f"both/{name}.plist").write_bytes(binary({"k": binary(["x" * 10_000] * 6000)}))
-    outcome = run("extract", "none", "both", "--out", "recipe")
-    assert outcome == (1, f"prefcopy: the recipe can't be written: {TOO_LARGE}\n"), outcome
+        save(f"both/{name}.plist", binary({"k": binary(["x" * 10_000] * 6000)}))
+    done = run("extract", "none", "both", "--out", "recipe", exit_code=1)
+    assert done.stderr == f"prefcopy: the recipe can't be written: {TOO_LARGE}\n", done.stderr
 
 
 check_known_cases()

@@ -4,40 +4,24 @@ import os
 import plistlib
 import random
 import struct
-import subprocess
 from datetime import datetime
 from pathlib import Path
-from plistlib import FMT_BINARY, FMT_XML
+
+from helpers import binary, in_either_format, in_layers, load, run, save, typed, without_layers, xml
 
 LEAVES = [True, False, 0, 1, 1.0, 2**64 - 1, "1", "é😀", b"\x01", datetime(2027, 1, 6), [], [1, True]]
 
 
-def run(*arguments, exit_code=0):
-    done = subprocess.run([os.environ["PROGRAM"], *arguments], capture_output=True, text=True)
-    assert done.returncode == exit_code, (arguments, done)
-    return done
-
-
-def save(path, root, format):
-    Path(path).parent.mkdir(parents=True, exist_ok=True)
-    Path(path).write_bytes(plistlib.dumps(root, fmt=format))
-
-
-def nest(settings, format):
+def nest(settings, encode):
     """Turns {(group, key): value} into a property list whose group "blob" is stored as bytes."""
     root = {"plain": {}, "blob": {}}
     for (group, key), value in settings.items():
         root[group][key] = value
-    return {**root, "blob": plistlib.dumps(root["blob"], fmt=format)}
-
-
-def typed(settings):
-    """Python's == says that True, 1 and 1.0 are equal, but their reprs differ."""
-    return {place: repr(value) for place, value in settings.items()}
+    return {**root, "blob": encode(root["blob"])}
 
 
 def load_settings(path):
-    root = plistlib.loads(Path(path).read_bytes())
+    root = load(path)
     root["blob"] = plistlib.loads(root["blob"])
     return {(group, key): value for group in root for key, value in root[group].items()}
 
@@ -64,8 +48,8 @@ def check_against_model():
         before = vary(idle2, 0.2)
         after = vary(before, 0.5)
         for folder, settings in dict(idle1=idle1, idle2=idle2, before=before, after=after, target=target).items():
-            formats = rng.choices([FMT_XML, FMT_BINARY], k=2)
-            save(f"model/{folder}/{name}", nest(settings, formats[0]), formats[1])
+            inner, outer = rng.choices([xml, binary], k=2)
+            save(f"model/{folder}/{name}", outer(nest(settings, inner)))
 
         expected[name] = target
         for place in places:
@@ -90,30 +74,22 @@ def check_against_model():
             assert once.read_bytes() == Path("model/twice", name).read_bytes(), name
 
 
-def store(value, rng, is_file=False):
-    """Draws how each dictionary is stored: the order of its keys, and inline or in layers of XML or binary."""
+def with_drawn_storage(value, rng):
+    """Draws the order of each dictionary's keys, and the layers that it's in."""
     if isinstance(value, list):
-        return [store(item, rng) for item in value]
+        return [with_drawn_storage(item, rng) for item in value]
     if not isinstance(value, dict):
         return value
-    stored = {key: store(value[key], rng) for key in rng.sample(list(value), len(value))}
-    if not is_file and rng.random() < 0.3:
-        return stored
-    for _ in range(rng.choice([1, 1, 2, 3])):
-        try:
-            stored = plistlib.dumps(stored, fmt=rng.choice([FMT_XML, FMT_BINARY]), sort_keys=False)
-        except TypeError:  # XML can't hold a UID.
-            stored = plistlib.dumps(stored, fmt=FMT_BINARY, sort_keys=False)
-    return stored
+    shuffled = {key: with_drawn_storage(value[key], rng) for key in rng.sample(list(value), len(value))}
+    return in_layers(shuffled, rng, 0.6)
 
 
-def contents_of(stored):
-    """Undoes `store`, and gives each leaf as its repr, so that == tells types apart."""
-    if isinstance(stored, bytes) and stored.startswith((b"bplist00", b"<?xml")):
-        return contents_of(plistlib.loads(stored))
-    if isinstance(stored, dict):
-        return {key: contents_of(child) for key, child in stored.items()}
-    return [contents_of(item) for item in stored] if isinstance(stored, list) else repr(stored)
+def all_inline(stored):
+    """Takes every value out of its layers, at any depth."""
+    value = without_layers(stored)
+    if isinstance(value, dict):
+        return {key: all_inline(child) for key, child in value.items()}
+    return [all_inline(item) for item in value] if isinstance(value, list) else value
 
 
 def check_nested_storage():
@@ -138,8 +114,7 @@ def check_nested_storage():
             target={"list": [own], "gone": gone, "in": {"own": own, "in": {"own": own}}},
         )
         for folder, root in roots.items():
-            Path("nested", folder).mkdir(parents=True, exist_ok=True)
-            Path("nested", folder, name).write_bytes(store(root, rng, is_file=True))
+            save(f"nested/{folder}/{name}", in_either_format(with_drawn_storage(root, rng), rng))
 
         expected[name] = {"list": [own], "in": {"own": own, "in": {"own": own, "edit": edit}}}
         lines += [
@@ -155,21 +130,21 @@ def check_nested_storage():
     run("apply", "nested/recipe", "nested/once", "--out", "nested/twice")
     for name, root in expected.items():
         once = Path("nested/once", name).read_bytes()
-        assert contents_of(once) == contents_of(root), name
+        assert typed(all_inline(once)) == typed(root), name
         assert once == Path("nested/twice", name).read_bytes(), name
 
 
 def make_flag_recipe():
-    save("before", {"flag": False}, FMT_XML)
-    save("after", {"flag": True}, FMT_XML)
+    save("before", xml({"flag": False}))
+    save("after", xml({"flag": True}))
     run("extract", "before", "after", "--out", "flag")
 
 
 def check_exact_dates():
     """plistlib can't write a date that's finer than a microsecond, so one is patched in."""
     exact = b"\x33" + struct.pack(">d", 820_000_000.1234567)
-    contents = plistlib.dumps({"flag": False, "at": datetime(2001, 1, 1)}, fmt=FMT_BINARY)
-    Path("dated").write_bytes(contents.replace(b"\x33" + bytes(8), exact))
+    contents = binary({"flag": False, "at": datetime(2001, 1, 1)})
+    save("dated", contents.replace(b"\x33" + bytes(8), exact))
     run("apply", "flag", "dated", "--out", "dated-copy")
     assert exact in Path("dated-copy").read_bytes()
     assert os.stat("dated-copy").st_mode & 0o077 == 0
@@ -177,8 +152,8 @@ def check_exact_dates():
 
 def check_links():
     """A link mustn't be mistaken for a missing file, which would be created without its contents."""
-    save("links/before/a.plist", {"flag": False}, FMT_XML)
-    save("links/after/a.plist", {"flag": True}, FMT_XML)
+    save("links/before/a.plist", xml({"flag": False}))
+    save("links/after/a.plist", xml({"flag": True}))
     os.symlink("a.plist", "links/after/b.plist")
     done = run("extract", "links/before", "links/after", "--out", "links/recipe")
     assert done.stdout == "set a.plist:flag to true\n" and "b.plist is skipped" in done.stderr
@@ -206,14 +181,12 @@ def check_large_file():
     before = {group: {**keys, **{f"key{k}": -1 for k in range(10)}} for group, keys in idle.items()}
     after = {group: {**keys, "key0": -2, "key99": True} for group, keys in before.items()}
     for name, root in dict(idle=idle, before=before, after=after).items():
-        save(f"large/{name}", root, FMT_BINARY)
+        save(f"large/{name}", binary(root))
 
     run("extract", "large/before", "large/after", "--idle", "large/idle", "--idle", "large/before", "--out", "large/recipe")
     run("apply", "large/recipe", "large/idle", "--out", "large/copy")
     expected = {group: {**keys, "key99": True} for group, keys in idle.items()}
-    assert plistlib.dumps(expected, fmt=FMT_BINARY) == plistlib.dumps(
-        plistlib.loads(Path("large/copy").read_bytes()), fmt=FMT_BINARY
-    )
+    assert typed(load("large/copy")) == typed(expected)
 
 
 check_against_model()

@@ -2,21 +2,11 @@
 """Times the built program, $PROGRAM, on large files, each against a plainer one of the same size."""
 import itertools
 import os
-import plistlib
-import subprocess
 import time
-from pathlib import Path
 
+from helpers import binary, load, run, save
 
-def save(**roots):
-    for name, root in roots.items():
-        Path(name).write_bytes(plistlib.dumps(root, fmt=plistlib.FMT_BINARY, sort_keys=False))
-
-
-def run(*arguments):
-    done = subprocess.run([os.environ["PROGRAM"], *arguments], capture_output=True, text=True, timeout=60)
-    assert done.returncode == 0, done.stderr
-    return done.stdout
+TIMEOUT = 60
 
 
 def seconds(action):
@@ -36,11 +26,12 @@ def expect_as_fast(name, action, plainer):
 
 def copy_beside(logo):
     """Copies one edit between files that each have this data too."""
-    save(before={"autohide": False, "logo": logo}, after={"autohide": True, "logo": logo})
-    listed = run("extract", "before", "after", "--idle", "before", "--idle", "before", "--out", "recipe")
-    assert listed == "set autohide to true\n"
-    run("apply", "recipe", "before", "--out", "copy")
-    assert plistlib.loads(Path("copy").read_bytes()) == {"autohide": True, "logo": logo}
+    save("before", binary({"autohide": False, "logo": logo}))
+    save("after", binary({"autohide": True, "logo": logo}))
+    done = run("extract", "before", "after", "--idle", "before", "--idle", "before", "--out", "recipe", timeout=TIMEOUT)
+    assert done.stdout == "set autohide to true\n"
+    run("apply", "recipe", "before", "--out", "copy", timeout=TIMEOUT)
+    assert load("copy") == {"autohide": True, "logo": logo}
     os.remove("recipe")
     os.remove("copy")
 
@@ -88,7 +79,7 @@ LARGE_VALUES = {
     "dictionary": lambda last: {**{f"own{k}": k for k in range(COUNT)}, "last": last},
     "string": lambda last: "x" * 100 * COUNT + str(last),
     "data": lambda last: bytes(100 * COUNT) + bytes([last]),
-    "embedded array": lambda last: plistlib.dumps([*range(COUNT), last], fmt=plistlib.FMT_BINARY),
+    "embedded array": lambda last: binary([*range(COUNT), last]),
 }
 
 # Each way to have many changes inside x: AFTER's value, the options, and the lines that are listed.
@@ -102,11 +93,13 @@ def check_idle_value(kind, changes, has_drifted):
     """A large idle value costs no more for being where the changes are."""
     after, options, lines = MANY_CHANGES[changes]
     first, second = LARGE_VALUES[kind](0), LARGE_VALUES[kind](int(has_drifted))
-    save(before={}, after={"x": after}, here1={"x": first}, here2={"x": second}, apart1={"y": first}, apart2={"y": second})
+    roots = dict(before={}, after={"x": after}, here1={"x": first}, here2={"x": second}, apart1={"y": first}, apart2={"y": second})
+    for name, root in roots.items():
+        save(name, binary(root))
 
     def extract(place, expected):
-        listed = run("extract", "before", "after", "--idle", f"{place}1", "--idle", f"{place}2", *options)
-        assert listed.splitlines() == expected, (kind, changes, has_drifted)
+        done = run("extract", "before", "after", "--idle", f"{place}1", "--idle", f"{place}2", *options, timeout=TIMEOUT)
+        assert done.stdout.splitlines() == expected, (kind, changes, has_drifted)
 
     # A value that's compared part by part churns only in its last part. Any other takes all of x along.
     is_by_parts = kind == "dictionary" if changes == "keys" else kind.endswith("array")
