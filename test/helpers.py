@@ -1,9 +1,18 @@
 """What the scripts in this folder share. With no #! line, this isn't run as one of them."""
+import contextlib
 import os
 import plistlib
 import subprocess
+import tempfile
 from pathlib import Path
 from plistlib import FMT_BINARY, FMT_XML
+
+
+def run_checks(*checks):
+    """Each check gets an empty folder, so that none can depend on the files that another leaves."""
+    for check in checks:
+        with tempfile.TemporaryDirectory(dir=".") as folder, contextlib.chdir(folder):
+            check()
 
 
 def run(*arguments, exit_code=0, timeout=120):

@@ -5,7 +5,7 @@ import plistlib
 import struct
 import sys
 
-from helpers import binary, load, run, save
+from helpers import binary, load, run, run_checks, save
 
 TOO_LARGE = "its shared references expand to too many values"
 TOO_DEEP = "it's nested too deeply"
@@ -100,8 +100,4 @@ def check_recipe_that_adds_up():
     assert done.stderr == f"prefcopy: the recipe can't be written: {TOO_LARGE}\n", done.stderr
 
 
-check_known_cases()
-check_every_repeat()
-check_every_depth()
-check_wasted_work()
-check_recipe_that_adds_up()
+run_checks(check_known_cases, check_every_repeat, check_every_depth, check_wasted_work, check_recipe_that_adds_up)

@@ -7,7 +7,7 @@ import struct
 from datetime import datetime
 from pathlib import Path
 
-from helpers import binary, in_either_format, in_layers, load, run, save, typed, without_layers, xml
+from helpers import binary, in_either_format, in_layers, load, run, run_checks, save, typed, without_layers, xml
 
 LEAVES = [True, False, 0, 1, 1.0, 2**64 - 1, "1", "é😀", b"\x01", datetime(2027, 1, 6), [], [1, True]]
 
@@ -49,7 +49,7 @@ def check_against_model():
         after = vary(before, 0.5)
         for folder, settings in dict(idle1=idle1, idle2=idle2, before=before, after=after, target=target).items():
             inner, outer = rng.choices([xml, binary], k=2)
-            save(f"model/{folder}/{name}", outer(nest(settings, inner)))
+            save(f"{folder}/{name}", outer(nest(settings, inner)))
 
         expected[name] = target
         for place in places:
@@ -63,15 +63,15 @@ def check_against_model():
             if place in after:
                 target[place] = after[place]
 
-    idle = ["--idle", "model/idle1", "--idle", "model/idle2"]
-    run("extract", "model/before", "model/after", *idle, *requests, "--out", "model/recipe")
-    run("apply", "model/recipe", "model/target", "--out", "model/once")
-    run("apply", "model/recipe", "model/once", "--out", "model/twice")
+    idle = ["--idle", "idle1", "--idle", "idle2"]
+    run("extract", "before", "after", *idle, *requests, "--out", "recipe")
+    run("apply", "recipe", "target", "--out", "once")
+    run("apply", "recipe", "once", "--out", "twice")
     for name, settings in expected.items():
-        once = Path("model/once", name)
-        assert typed(load_settings(once if once.exists() else Path("model/target", name))) == typed(settings), name
+        once = Path("once", name)
+        assert typed(load_settings(once if once.exists() else Path("target", name))) == typed(settings), name
         if once.exists():
-            assert once.read_bytes() == Path("model/twice", name).read_bytes(), name
+            assert once.read_bytes() == Path("twice", name).read_bytes(), name
 
 
 def with_drawn_storage(value, rng):
@@ -114,7 +114,7 @@ def check_nested_storage():
             target={"list": [own], "gone": gone, "in": {"own": own, "in": {"own": own}}},
         )
         for folder, root in roots.items():
-            save(f"nested/{folder}/{name}", in_either_format(with_drawn_storage(root, rng), rng))
+            save(f"{folder}/{name}", in_either_format(with_drawn_storage(root, rng), rng))
 
         expected[name] = {"list": [own], "in": {"own": own, "in": {"own": own, "edit": edit}}}
         lines += [
@@ -123,55 +123,59 @@ def check_nested_storage():
             f"left out: set {name}:drift:k to integer 1",
         ]
 
-    idle = ["--idle", "nested/idle1", "--idle", "nested/idle2"]
-    done = run("extract", "nested/before", "nested/after", *idle, "--out", "nested/recipe")
+    idle = ["--idle", "idle1", "--idle", "idle2"]
+    done = run("extract", "before", "after", *idle, "--out", "recipe")
     assert sorted(done.stdout.splitlines()) == sorted(lines)
-    run("apply", "nested/recipe", "nested/target", "--out", "nested/once")
-    run("apply", "nested/recipe", "nested/once", "--out", "nested/twice")
+    run("apply", "recipe", "target", "--out", "once")
+    run("apply", "recipe", "once", "--out", "twice")
     for name, root in expected.items():
-        once = Path("nested/once", name).read_bytes()
+        once = Path("once", name).read_bytes()
         assert typed(all_inline(once)) == typed(root), name
-        assert once == Path("nested/twice", name).read_bytes(), name
+        assert once == Path("twice", name).read_bytes(), name
 
 
-def make_flag_recipe():
-    save("before", xml({"flag": False}))
-    save("after", xml({"flag": True}))
-    run("extract", "before", "after", "--out", "flag")
+def save_flag_snapshots():
+    """The folders before and after each have a.plist, whose one flag is turned on between them."""
+    save("before/a.plist", xml({"flag": False}))
+    save("after/a.plist", xml({"flag": True}))
 
 
 def check_exact_dates():
     """plistlib can't write a date that's finer than a microsecond, so one is patched in."""
+    save_flag_snapshots()
+    run("extract", "before/a.plist", "after/a.plist", "--out", "recipe")
     exact = b"\x33" + struct.pack(">d", 820_000_000.1234567)
     contents = binary({"flag": False, "at": datetime(2001, 1, 1)})
     save("dated", contents.replace(b"\x33" + bytes(8), exact))
-    run("apply", "flag", "dated", "--out", "dated-copy")
+    run("apply", "recipe", "dated", "--out", "dated-copy")
     assert exact in Path("dated-copy").read_bytes()
     assert os.stat("dated-copy").st_mode & 0o077 == 0
 
 
 def check_links():
     """A link mustn't be mistaken for a missing file, which would be created without its contents."""
-    save("links/before/a.plist", xml({"flag": False}))
-    save("links/after/a.plist", xml({"flag": True}))
-    os.symlink("a.plist", "links/after/b.plist")
-    done = run("extract", "links/before", "links/after", "--out", "links/recipe")
+    save_flag_snapshots()
+    os.symlink("a.plist", "after/b.plist")
+    done = run("extract", "before", "after", "--out", "recipe")
     assert done.stdout == "set a.plist:flag to true\n" and "b.plist is skipped" in done.stderr
 
-    os.mkdir("links/target")
-    os.symlink("../before/a.plist", "links/target/a.plist")
-    run("apply", "links/recipe", "links/target", "--out", "links/copy", exit_code=1)
-    assert not os.path.exists("links/copy")
+    os.mkdir("target")
+    os.symlink("../before/a.plist", "target/a.plist")
+    run("apply", "recipe", "target", "--out", "copy", exit_code=1)
+    assert not os.path.exists("copy")
 
 
 def check_taken_names():
     """A plain rename would replace an empty folder, and a plain write would follow a broken link."""
+    save_flag_snapshots()
+    run("extract", "before/a.plist", "after/a.plist", "--out", "file-recipe")
+    run("extract", "before", "after", "--out", "folder-recipe")
     os.mkdir("empty")
     os.symlink("nowhere", "broken")
     for out in ("empty", "broken"):
-        run("extract", "before", "after", "--out", out, exit_code=1)
-        run("apply", "flag", "before", "--out", out, exit_code=1)
-        run("apply", "nested/recipe", "nested/target", "--out", out, exit_code=1)
+        run("extract", "before/a.plist", "after/a.plist", "--out", out, exit_code=1)
+        run("apply", "file-recipe", "before/a.plist", "--out", out, exit_code=1)
+        run("apply", "folder-recipe", "before", "--out", out, exit_code=1)
     assert os.listdir("empty") == [] and os.readlink("broken") == "nowhere" and not os.path.exists("nowhere")
 
 
@@ -181,18 +185,19 @@ def check_large_file():
     before = {group: {**keys, **{f"key{k}": -1 for k in range(10)}} for group, keys in idle.items()}
     after = {group: {**keys, "key0": -2, "key99": True} for group, keys in before.items()}
     for name, root in dict(idle=idle, before=before, after=after).items():
-        save(f"large/{name}", binary(root))
+        save(f"{name}", binary(root))
 
-    run("extract", "large/before", "large/after", "--idle", "large/idle", "--idle", "large/before", "--out", "large/recipe")
-    run("apply", "large/recipe", "large/idle", "--out", "large/copy")
+    run("extract", "before", "after", "--idle", "idle", "--idle", "before", "--out", "recipe")
+    run("apply", "recipe", "idle", "--out", "copy")
     expected = {group: {**keys, "key99": True} for group, keys in idle.items()}
-    assert typed(load("large/copy")) == typed(expected)
+    assert typed(load("copy")) == typed(expected)
 
 
-check_against_model()
-check_nested_storage()
-make_flag_recipe()
-check_exact_dates()
-check_links()
-check_taken_names()
-check_large_file()
+run_checks(
+    check_against_model,
+    check_nested_storage,
+    check_exact_dates,
+    check_links,
+    check_taken_names,
+    check_large_file,
+)

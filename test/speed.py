@@ -4,7 +4,7 @@ import itertools
 import os
 import time
 
-from helpers import binary, load, run, save
+from helpers import binary, load, run, run_checks, save
 
 TIMEOUT = 60
 
@@ -116,6 +116,4 @@ def check_idle_values():
         check_idle_value(kind, changes, has_drifted)
 
 
-check_idle_values()
-check_long_xml()
-check_pictures()
+run_checks(check_idle_values, check_long_xml, check_pictures)
