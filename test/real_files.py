@@ -185,7 +185,7 @@ def check_large_file():
     before = {group: {**keys, **{f"key{k}": -1 for k in range(10)}} for group, keys in idle.items()}
     after = {group: {**keys, "key0": -2, "key99": True} for group, keys in before.items()}
     for name, root in dict(idle=idle, before=before, after=after).items():
-        save(f"{name}", binary(root))
+        save(name, binary(root))
 
     run("extract", "before", "after", "--idle", "idle", "--idle", "before", "--out", "recipe")
     run("apply", "recipe", "idle", "--out", "copy")
