@@ -1,7 +1,7 @@
 // Leaves out the values that change by themselves, and those that are excluded.
 import ./changes { Change, changes_in, is_inside_whole, is_through_items, step_at, touches }
 import ./differences { changed_at, differs, replaced_at }
-import ./drift { Drift, describes, has_changed }
+import ./drift { Drift, describes, has_changed, was_replaced }
 import ./named_arrays { NamedArrays, name_path, path_to_name }
 import ./patterns { Pattern }
 import ./value { KeyPath, Value, child_of, same_everywhere, value_at }
@@ -94,7 +94,14 @@ pub fn Filter.allows(self, step: Change, path: [Text], arrays: NamedArrays = Map
 
   if @requested.any(request => covers(request, path)) { return true }
   for i in 1..@idle.size {
-    if has_changed(@drifts[i - 1], path, counts_keys: step is not :add(_, _, _)) { return false }
+    found = @drifts[i - 1]
+    is_churn = if step is :add(_, _, _) {
+      was_replaced(found, path)
+    } else {
+      has_changed(found, path)
+    }
+
+    if is_churn { return false }
   }
 
   true

@@ -51,16 +51,30 @@ pub fn between(first: read Value?, second: read Value?) -> Drift? {
   if drifted.is_empty() { none } else { :inside(drifted) }
 }
 
-// `counts_keys` says whether a dictionary at `path` changes when one of its keys does.
-pub fn has_changed(drift: read Drift?, path: [Text], counts_keys: Bool) -> Bool {
+// Did anything differ at, around or inside `path`?
+pub fn has_changed(drift: read Drift?, path: [Text]) -> Bool {
+  claim every first: Value?, second: Value? {
+    if describes(drift, first, second) { result == changed_at(first, second, path) }
+  }
+
+  drift_at(drift, path) is not none
+}
+
+// Did the value at `path`, or one around it, appear, disappear or get replaced?
+pub fn was_replaced(drift: read Drift?, path: [Text]) -> Bool {
+  claim every first: Value?, second: Value? {
+    if describes(drift, first, second) { result == replaced_at(first, second, path) }
+  }
+
+  drift_at(drift, path) is some(:replaced)
+}
+
+// Every path inside a value that was replaced counts as replaced too.
+fn drift_at(drift: read Drift?, path: [Text]) -> read Drift? {
   claim every first: Value?, second: Value? {
     if describes(drift, first, second) {
-      result
-        == if counts_keys {
-          changed_at(first, second, path)
-        } else {
-          replaced_at(first, second, path)
-        }
+      (result is not none) == changed_at(first, second, path)
+        and (result is some(:replaced)) == replaced_at(first, second, path)
     }
   }
 
@@ -72,9 +86,8 @@ pub fn has_changed(drift: read Drift?, path: [Text], counts_keys: Bool) -> Bool 
     unchanged_if_same(first, second, path)
   }
 
-  found = drift else return false
-  :inside(keys) = found else return true
-  if path.is_empty() { counts_keys } else { has_changed(keys.get(path[0]), path[1..], counts_keys) }
+  some(:inside(keys)) = drift else return drift
+  if path.is_empty() { drift } else { drift_at(keys.get(path[0]), path[1..]) }
 }
 
 proof fn unchanged_if_same(first: Value?, second: Value?, path: [Text]) {
