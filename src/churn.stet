@@ -1,230 +1,75 @@
-// Leaves out the values that change by themselves, and those that are excluded.
-import ./changes { Change, changes_in, is_inside_whole, is_through_items, step_at, touches }
+// Says which values change by themselves, as the idle snapshots show.
 import ./differences { changed_at, differs, replaced_at }
-import ./drift { Drift, describes, has_changed, was_replaced }
-import ./named_arrays { NamedArrays, name_path, path_to_name }
-import ./patterns { Pattern }
-import ./value { KeyPath, Value, child_of, same_everywhere, value_at }
+import ./drift { Drift, describes }
+import ./value { Value, child_of, same_everywhere, value_at }
 
-pub type Filter {
-  pub readonly idle: List<Value>,         // Nobody changed anything on purpose between these.
-  pub readonly requested: List<KeyPath>,  // What's at or inside these is kept anyway.
-  pub readonly excluded: List<Pattern>,   // What these cover is left out, even if it's requested.
-  drifts: List<Drift?>,                   // How each idle snapshot differs from the next.
+pub type Churn {
+  pub readonly idle: List<Value>,  // Nobody changed anything on purpose between these.
+  drifts: List<Drift?>,            // How each idle snapshot differs from the next.
 }
   claim @drifts.size == max(@idle.size - 1, 0)
   claim every i in 1..@idle.size { describes(@drifts[i - 1], @idle[i - 1], @idle[i]) }
 
-pub fn Filter.new(
-  take idle: List<Value>,
-  take requested: List<KeyPath> = [],
-  take excluded: List<Pattern> = [],
-) -> Filter {
+pub fn Churn.new(take idle: List<Value>) -> Churn {
   var drifts = List<Drift?>()
   for i in 1..idle.size { drifts.push(drift.between(idle[i - 1], idle[i])) }
-  Filter { idle, requested, excluded, drifts }
+  Churn { idle, drifts }
 }
 
+// Did anything change at, around or inside `path`?
 pub spec fn changed_while_idle(idle: [Value], path: [Text]) -> Bool {
   any i in 1..idle.size { changed_at(idle[i - 1], idle[i], path) }
 }
 
-pub spec fn is_requested(requested: [KeyPath], path: [Text]) -> Bool {
-  any request in requested { request.is_prefix_of(path) }
+// Did the value at `path`, or one around it, appear, disappear or get replaced?
+pub spec fn replaced_while_idle(idle: [Value], path: [Text]) -> Bool {
+  any i in 1..idle.size { replaced_at(idle[i - 1], idle[i], path) }
 }
 
-pub spec fn is_excluded(filter: Filter, path: [Text]) -> Bool {
-  any pattern in filter.excluded { patterns.is_covered(pattern, path) }
+// Did this very value change?
+pub spec fn differed_while_idle(idle: [Value], path: [Text]) -> Bool {
+  any i in 1..idle.size {
+    differs(value_at(idle[i - 1], path), value_at(idle[i], path))
+  }
 }
 
-pub spec fn is_wanted(filter: Filter, path: [Text]) -> Bool {
-  opaque
-  not is_excluded(filter, path)
-    and (is_requested(filter.requested, path) or not changed_while_idle(filter.idle, path))
+pub fn Churn.has_changed(self, path: [Text]) -> Bool {
+  claim result == changed_while_idle(@idle, path)
+
+  for i in 1..@idle.size {
+    if drift.has_changed(@drifts[i - 1], path) { return true }
+  }
+
+  false
 }
 
-// An item is added unless it came or went while idle, whatever its values did. It needs its name.
-pub spec fn is_item_wanted(filter: Filter, path: [Text], arrays: NamedArrays) -> Bool {
-  opaque
-  not is_excluded(filter, path)
-    and not is_excluded(filter, path_to_name(arrays, path))
-    and (is_requested(filter.requested, path)
-      or not any i in 1..filter.idle.size { replaced_at(filter.idle[i - 1], filter.idle[i], path) })
-}
+pub fn Churn.was_replaced(self, path: [Text]) -> Bool {
+  claim result == replaced_while_idle(@idle, path)
 
-pub spec fn is_step_wanted(
-  filter: Filter,
-  step: Change,
-  path: [Text],
-  arrays: NamedArrays,
-) -> Bool {
-  if step is :add(_, _, _) { is_item_wanted(filter, path, arrays) } else { is_wanted(filter, path) }
-}
+  for i in 1..@idle.size {
+    if drift.was_replaced(@drifts[i - 1], path) { return true }
+  }
 
-pub spec fn wanted_step(
-  filter: Filter,
-  step: Change?,
-  path: [Text],
-  arrays: NamedArrays,
-) -> Change? {
-  claim if is_excluded(filter, path) { result is none }
-
-  if step is some(found) and is_step_wanted(filter, found, path, arrays) { step } else { none }
+  false
 }
 
 // Is one path at or inside the other?
 pub spec fn overlap(a: [Text], b: [Text]) -> Bool { a.is_prefix_of(b) or b.is_prefix_of(a) }
 
-// Did this very value change while idle, with no request at, around or inside it? This says what
-// has to be protected, apart from `is_wanted`, which says how.
-pub spec fn is_unrequested_churn(filter: Filter, path: [Text]) -> Bool {
-  opaque
-  (any i in 1..filter.idle.size {
-    differs(value_at(filter.idle[i - 1], path), value_at(filter.idle[i], path))
-  }) and every request in filter.requested { not overlap(request, path) }
-}
+// A value that changed while idle makes churn of every path around it and inside it.
+pub proof fn spreads_along_path(idle: [Value], path: [Text], other: [Text]) {
+  require differed_while_idle(idle, path), overlap(other, path)
 
-pub fn Filter.allows(self, step: Change, path: [Text], arrays: NamedArrays = Map()) -> Bool {
-  claim result == is_step_wanted(self, step, path, arrays)
+  claim changed_while_idle(idle, other)
+  claim if path.is_prefix_of(other) { replaced_while_idle(idle, other) }
 
-  if @excludes(path) { return false }
-
-  // An item that was added without its name would be added again by a second run.
-  if step is :add(_, _, _) and @excludes(name_path(arrays, path)) { return false }
-
-  if @requested.any(request => covers(request, path)) { return true }
-  for i in 1..@idle.size {
-    found = @drifts[i - 1]
-    is_churn = if step is :add(_, _, _) {
-      was_replaced(found, path)
-    } else {
-      has_changed(found, path)
-    }
-
-    if is_churn { return false }
-  }
-
-  true
-}
-
-pub fn Filter.excludes(self, path: [Text]) -> Bool {
-  claim result == is_excluded(self, path)
-
-  @excluded.any(pattern => pattern.covers(path))
-}
-
-pub fn covers(request: [Text], path: [Text]) -> Bool {
-  claim result == request.is_prefix_of(path)
-
-  request.size <= path.size and path[..request.size] == request
-}
-
-// Returns the steps of `change` that the filter allows, or none if there aren't any. `at` is the
-// path that `change` applies to.
-pub fn Filter.keep(self, change: Change, at: [Text], arrays: NamedArrays = Map()) -> Change? {
-  claim every path: [Text] {
-    identical(step_at(result, path), wanted_step(self, step_at(change, path), at + path, arrays))
-  }
-
-  claim every path: [Text] {
-    if result is some(allowed) and touches(allowed, path) { touches(change, path) }
-  }
-
-  claim every path: [Text] {
-    if is_through_items(result, path) { is_through_items(change, path) }
-  }
-
-  // Nothing that's kept is inside unrequested churn, or on the way to it.
-  claim every path: [Text] {
-    if is_unrequested_churn(self, path) and result is some(allowed) {
-      not path.is_prefix_of(at)
-        and not (at.is_prefix_of(path) and touches(allowed, path[at.size..]))
-    }
-  }
-
-  // Nothing that's kept leads to an excluded path, unless it's a value around it that goes whole.
-  claim every path: [Text] {
-    if is_excluded(self, at + path) and result is some(allowed) and touches(allowed, path) {
-      is_inside_whole(allowed, path)
-    }
-  }
-
-  var kept = Map<Text, Change>()
-  if changes_in(change) is some(changes) {
-    for key, inner in changes {
-      invariant every done, _ in kept { changes.has(done) and not _rest.has(done) }
-      invariant every done, below in changes {
-        _rest.has(done) or every path: [Text] {
-          identical(
-            step_at(kept.get(done), path),
-            wanted_step(self, step_at(below, path), at + [done] + path, arrays),
-          )
-        }
-      }
-
-      invariant every done, allowed in kept {
-        every path: [Text] {
-          if is_unrequested_churn(self, path) {
-            not path.is_prefix_of(at + [done])
-              and not ((at + [done]).is_prefix_of(path) and touches(allowed, path[at.size + 1..]))
-          }
-        }
-      }
-
-      invariant every done, allowed in kept {
-        every path: [Text] {
-          if is_excluded(self, at + [done] + path) and touches(allowed, path) {
-            is_inside_whole(allowed, path)
-          }
-        }
-      }
-
-      if @keep(inner, at + [key], arrays) is some(allowed) { kept[key] = allowed }
-    }
-  }
-
-  prove every path: [Text] {
-    path.is_empty()
-      or identical(
-        step_at(kept.get(path[0]), path[1..]),
-        wanted_step(self, step_at(change, path), at + path, arrays),
-      )
-  }
-
-  prove every path: [Text] {
-    if is_unrequested_churn(self, path) and overlap(at, path) {
-      not is_wanted(self, at)
-        and (not path.is_prefix_of(at) or not is_item_wanted(self, at, arrays))
+  prove every i in 1..idle.size {
+    if differs(value_at(idle[i - 1], path), value_at(idle[i], path)) {
+      changed_at(idle[i - 1], idle[i], other)
+        and (not path.is_prefix_of(other) or replaced_at(idle[i - 1], idle[i], other))
     }
   } by {
-    no_step_overlaps_churn(self, path, at, arrays)
-  }
-
-  if change.is_step() and @allows(change, at, arrays) {
-    return if change is :add(place, layers, _) { :add(place, layers, kept) } else { change }
-  }
-
-  if kept.is_empty() { return none }
-  match change {
-    :items(layers, key, _) => :items(layers, key, kept)
-    :inside(layers, _) | :add(_, layers, _) => :inside(layers, kept)
-    :set(_) | :remove => none
-  }
-}
-
-proof fn no_step_overlaps_churn(filter: Filter, path: [Text], step: [Text], arrays: NamedArrays) {
-  require is_unrequested_churn(filter, path), overlap(step, path)
-
-  claim not is_wanted(filter, step)
-  claim if path.is_prefix_of(step) { not is_item_wanted(filter, step, arrays) }
-
-  prove every i in 1..filter.idle.size {
-    if differs(value_at(filter.idle[i - 1], path), value_at(filter.idle[i], path)) {
-      changed_at(filter.idle[i - 1], filter.idle[i], step)
-        and (not path.is_prefix_of(step) or replaced_at(filter.idle[i - 1], filter.idle[i], step))
-    }
-  } by {
-    changed_along_path(filter.idle[i - 1], filter.idle[i], path, step)
+    changed_along_path(idle[i - 1], idle[i], path, other)
   }
 }
 

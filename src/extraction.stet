@@ -3,7 +3,7 @@ import ./changes {
   Change, is_applied, is_inside_whole, is_through_items, step_at, step_is_applied, touches,
   without_items,
 }
-import ./churn { Filter, covers, is_excluded, is_unrequested_churn, is_wanted, wanted_step }
+import ./filters { Filter, covers, is_excluded, is_unrequested_churn, is_wanted, wanted_step }
 import ./differences { changed_at, is_edit }
 import ./named_arrays { NamedArrays, is_in_array, is_new_item, name_path }
 import ./patterns { Pattern, is_covered }

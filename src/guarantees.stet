@@ -5,7 +5,7 @@ import ./changes {
   Change, apply, is_applied, is_inside_whole, is_skipped, step_at, step_is_applied, value_by_names,
   without_items,
 }
-import ./churn { Filter, is_excluded, is_unrequested_churn, is_wanted }
+import ./filters { Filter, is_excluded, is_unrequested_churn, is_wanted }
 import ./differences { changed_at, is_edit }
 import ./extraction { extract }
 import ./named_arrays { NamedArrays, is_in_array, is_new_item }

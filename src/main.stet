@@ -6,7 +6,7 @@ import file_trees
 import io
 import printf
 import system
-import ./churn { Filter }
+import ./filters { Filter }
 import ./copies
 import ./extraction
 import ./failure { Failure }

@@ -82,7 +82,7 @@ test "another machine keeps its own value for whatever changed while idle" (seed
   kept = filter.keep(change, []) else return
   applied = apply(kept, target) catch _ { return }  // A conflict changes nothing.
 
-  (first, second) = (contents_by_path(filter.idle[0]), contents_by_path(filter.idle[1]))
+  (first, second) = (contents_by_path(filter.churn.idle[0]), contents_by_path(filter.churn.idle[1]))
   had = contents_by_path(target)
   has = contents_by_path(applied else panic("the root isn't removed"))
   for path in first.keys() + second.keys() {
