@@ -3,9 +3,11 @@ import ./changes {
   Change, is_applied, is_inside_whole, is_through_items, step_at, step_is_applied, touches,
   without_items,
 }
-import ./filters { Filter, covers, is_excluded, is_unrequested_churn, is_wanted, wanted_step }
+import ./filters {
+  Filter, covers, is_excluded, is_step_wanted, is_unrequested_churn, is_wanted, wanted_step,
+}
 import ./differences { changed_at, is_edit }
-import ./named_arrays { NamedArrays, is_in_array, is_new_item, name_path }
+import ./named_arrays { is_in_array, is_new_item }
 import ./patterns { Pattern, is_covered }
 import ./steps { Step, steps_of }
 import ./value { KeyPath, Value, value_at }
@@ -13,27 +15,27 @@ import ./value { KeyPath, Value, value_at }
 pub data Extraction {
   kept: Change?,
   left_out: List<Step>,
-  unmatched: List<Pattern>,  // These cover no change, kept or left out.
-  nameless: List<KeyPath>,   // These new items aren't excluded themselves, but their names are.
+  // These cover no change, kept or left out.
+  unmatched: List<Pattern>,
+  // These new items aren't excluded themselves, but their names are.
+  items_with_excluded_names: List<KeyPath>,
 }
 
 // A request that no change is at or inside.
 pub data UnmatchedRequest { path: KeyPath }
 
-// The snapshots, the idle ones included, have a dictionary in place of each of the `arrays`.
-pub fn extract(before: Value, after: Value, arrays: NamedArrays, filter: Filter) -> Extraction {
+// The snapshots, the idle ones included, have a dictionary in place of each of the filter's
+// `arrays`.
+pub fn extract(before: Value, after: Value, filter: Filter) -> Extraction {
+  spec arrays = filter.arrays
+
   // **A value that changed while idle is left out unless it's requested,** and so is one that's
   // excluded. No other is.
   claim if succeeds {
     every path: [Text] {
       identical(
         step_at(result.kept, path),
-        wanted_step(
-          filter,
-          step_at(named_arrays.between(before, after, arrays), path),
-          path,
-          arrays,
-        ),
+        wanted_step(filter, step_at(named_arrays.between(before, after, arrays), path), path),
       )
     }
   }
@@ -113,7 +115,7 @@ pub fn extract(before: Value, after: Value, arrays: NamedArrays, filter: Filter)
     }
   }
 
-  found = named_arrays.between(before, after, arrays)
+  found = named_arrays.between(before, after, filter.arrays)
   spec plain = differences.between(before, after)
   prove every path: [Text] {
     if step_at(plain, path) is some(step) and step is :set(_) | :remove {
@@ -131,22 +133,26 @@ pub fn extract(before: Value, after: Value, arrays: NamedArrays, filter: Filter)
     }
   }
 
+  var left_out = List<Step>(), items_with_excluded_names = List<KeyPath>()
+  for at, step in all_steps {
+    invariant identical(
+      left_out,
+      all_steps[..at].filter(done => not is_step_wanted(filter, done.change, done.path)),
+    )
+
+    reason = filter.reason_to_leave_out(step.change, step.path) else continue
+    left_out.push(step)
+    if reason is :name_excluded { items_with_excluded_names.push(step.path) }
+  }
+
   Extraction {
-    kept: if found is some(change) { filter.keep(change, [], arrays) } else { none },
-    left_out: all_steps.filter(step => not filter.allows(step.change, step.path, arrays)),
+    kept: if found is some(change) { filter.keep(change, []) } else { none },
+    left_out,
     unmatched: filter.excluded.filter(
       pattern => not all_steps.any(step => pattern.covers(step.path))
     ),
-    nameless: all_steps
-      .filter(step => loses_only_name(step, arrays, filter))
-      .map(step => copy step.path),
+    items_with_excluded_names,
   }
-}
-
-fn loses_only_name(step: Step, arrays: NamedArrays, filter: Filter) -> Bool {
-  step.change is :add(_, _, _)
-    and filter.excludes(name_path(arrays, step.path))
-    and not filter.excludes(step.path)
 }
 
 // The lines that an administrator approves a recipe by.

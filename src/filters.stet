@@ -5,21 +5,20 @@ import ./churn {
 }
 import ./named_arrays { NamedArrays, name_path, path_to_name }
 import ./patterns { Pattern }
-import ./value { KeyPath, Value }
+import ./value { KeyPath }
 
-pub type Filter {
-  pub readonly churn: Churn,              // This is left out.
-  pub readonly requested: List<KeyPath>,  // What's at or inside these is kept anyway.
-  pub readonly excluded: List<Pattern>,   // What these cover is left out, even if it's requested.
+pub data Filter {
+  churn: Churn,                   // This is left out.
+  arrays: NamedArrays,            // These say where each item has its name.
+  requested: List<KeyPath> = [],  // What's at or inside these is kept anyway.
+  excluded: List<Pattern> = [],   // What these cover is left out, even if it's requested.
 }
 
-pub fn Filter.new(
-  take idle: List<Value>,
-  take requested: List<KeyPath> = [],
-  take excluded: List<Pattern> = [],
-) -> Filter {
-  Filter { churn: Churn(idle), requested, excluded }
-}
+// Why a step is left out.
+pub type Reason =
+  | excluded
+  | name_excluded  // It adds an item that isn't excluded itself, but whose name is.
+  | churn
 
 pub spec fn is_requested(requested: [KeyPath], path: [Text]) -> Bool {
   any request in requested { request.is_prefix_of(path) }
@@ -36,31 +35,21 @@ pub spec fn is_wanted(filter: Filter, path: [Text]) -> Bool {
 }
 
 // An item is added unless it came or went while idle, whatever its values did. It needs its name.
-pub spec fn is_item_wanted(filter: Filter, path: [Text], arrays: NamedArrays) -> Bool {
+pub spec fn is_item_wanted(filter: Filter, path: [Text]) -> Bool {
   opaque
   not is_excluded(filter, path)
-    and not is_excluded(filter, path_to_name(arrays, path))
+    and not is_excluded(filter, path_to_name(filter.arrays, path))
     and (is_requested(filter.requested, path) or not replaced_while_idle(filter.churn.idle, path))
 }
 
-pub spec fn is_step_wanted(
-  filter: Filter,
-  step: Change,
-  path: [Text],
-  arrays: NamedArrays,
-) -> Bool {
-  if step is :add(_, _, _) { is_item_wanted(filter, path, arrays) } else { is_wanted(filter, path) }
+pub spec fn is_step_wanted(filter: Filter, step: Change, path: [Text]) -> Bool {
+  if step is :add(_, _, _) { is_item_wanted(filter, path) } else { is_wanted(filter, path) }
 }
 
-pub spec fn wanted_step(
-  filter: Filter,
-  step: Change?,
-  path: [Text],
-  arrays: NamedArrays,
-) -> Change? {
+pub spec fn wanted_step(filter: Filter, step: Change?, path: [Text]) -> Change? {
   claim if is_excluded(filter, path) { result is none }
 
-  if step is some(found) and is_step_wanted(filter, found, path, arrays) { step } else { none }
+  if step is some(found) and is_step_wanted(filter, found, path) { step } else { none }
 }
 
 // Did this very value change while idle, with no request at, around or inside it? This says what
@@ -71,19 +60,22 @@ pub spec fn is_unrequested_churn(filter: Filter, path: [Text]) -> Bool {
     and every request in filter.requested { not overlap(request, path) }
 }
 
-pub fn Filter.allows(self, step: Change, path: [Text], arrays: NamedArrays = Map()) -> Bool {
-  claim result == is_step_wanted(self, step, path, arrays)
+// Returns none if the step is kept.
+pub fn Filter.reason_to_leave_out(self, step: Change, path: [Text]) -> Reason? {
+  claim (result is none) == is_step_wanted(self, step, path)
 
-  if @excludes(path) { return false }
+  if @excludes(path) { return :excluded }
 
   // An item that was added without its name would be added again by a second run.
-  if step is :add(_, _, _) and @excludes(name_path(arrays, path)) { return false }
+  adds_item = step is :add(_, _, _)
+  if adds_item and @excludes(name_path(@arrays, path)) { return :name_excluded }
 
-  if @requested.any(request => covers(request, path)) { return true }
-  if step is :add(_, _, _) { not @churn.was_replaced(path) } else { not @churn.has_changed(path) }
+  if @requested.any(request => covers(request, path)) { return none }
+  is_churn = if adds_item { @churn.was_replaced(path) } else { @churn.has_changed(path) }
+  if is_churn { :churn } else { none }
 }
 
-pub fn Filter.excludes(self, path: [Text]) -> Bool {
+fn Filter.excludes(self, path: [Text]) -> Bool {
   claim result == is_excluded(self, path)
 
   @excluded.any(pattern => pattern.covers(path))
@@ -97,9 +89,9 @@ pub fn covers(request: [Text], path: [Text]) -> Bool {
 
 // Returns the steps of `change` that the filter allows, or none if there aren't any. `at` is the
 // path that `change` applies to.
-pub fn Filter.keep(self, change: Change, at: [Text], arrays: NamedArrays = Map()) -> Change? {
+pub fn Filter.keep(self, change: Change, at: [Text]) -> Change? {
   claim every path: [Text] {
-    identical(step_at(result, path), wanted_step(self, step_at(change, path), at + path, arrays))
+    identical(step_at(result, path), wanted_step(self, step_at(change, path), at + path))
   }
 
   claim every path: [Text] {
@@ -133,7 +125,7 @@ pub fn Filter.keep(self, change: Change, at: [Text], arrays: NamedArrays = Map()
         _rest.has(done) or every path: [Text] {
           identical(
             step_at(kept.get(done), path),
-            wanted_step(self, step_at(below, path), at + [done] + path, arrays),
+            wanted_step(self, step_at(below, path), at + [done] + path),
           )
         }
       }
@@ -155,7 +147,7 @@ pub fn Filter.keep(self, change: Change, at: [Text], arrays: NamedArrays = Map()
         }
       }
 
-      if @keep(inner, at + [key], arrays) is some(allowed) { kept[key] = allowed }
+      if @keep(inner, at + [key]) is some(allowed) { kept[key] = allowed }
     }
   }
 
@@ -163,20 +155,19 @@ pub fn Filter.keep(self, change: Change, at: [Text], arrays: NamedArrays = Map()
     path.is_empty()
       or identical(
         step_at(kept.get(path[0]), path[1..]),
-        wanted_step(self, step_at(change, path), at + path, arrays),
+        wanted_step(self, step_at(change, path), at + path),
       )
   }
 
   prove every path: [Text] {
     if is_unrequested_churn(self, path) and overlap(at, path) {
-      not is_wanted(self, at)
-        and (not path.is_prefix_of(at) or not is_item_wanted(self, at, arrays))
+      not is_wanted(self, at) and (not path.is_prefix_of(at) or not is_item_wanted(self, at))
     }
   } by {
-    no_step_overlaps_churn(self, path, at, arrays)
+    no_step_overlaps_churn(self, path, at)
   }
 
-  if change.is_step() and @allows(change, at, arrays) {
+  if change.is_step() and @reason_to_leave_out(change, at) is none {
     return if change is :add(place, layers, _) { :add(place, layers, kept) } else { change }
   }
 
@@ -188,11 +179,11 @@ pub fn Filter.keep(self, change: Change, at: [Text], arrays: NamedArrays = Map()
   }
 }
 
-proof fn no_step_overlaps_churn(filter: Filter, path: [Text], step: [Text], arrays: NamedArrays) {
+proof fn no_step_overlaps_churn(filter: Filter, path: [Text], step: [Text]) {
   require is_unrequested_churn(filter, path), overlap(step, path)
 
   claim not is_wanted(filter, step)
-  claim if path.is_prefix_of(step) { not is_item_wanted(filter, step, arrays) }
+  claim if path.is_prefix_of(step) { not is_item_wanted(filter, step) }
 
   spreads_along_path(filter.churn.idle, path, step)
 }

@@ -1,6 +1,7 @@
 // What becomes of a target's values when a recipe is extracted and then applied. These claims are
 // about the snapshots and the copy, and not about the recipe's steps. The snapshots have a
-// dictionary in place of each of the `arrays`, while the target and the copy have real ones.
+// dictionary in place of each of the filter's `arrays`, while the target and the copy have real
+// ones.
 import ./changes {
   Change, apply, is_applied, is_inside_whole, is_skipped, step_at, step_is_applied, value_by_names,
   without_items,
@@ -8,7 +9,7 @@ import ./changes {
 import ./filters { Filter, is_excluded, is_unrequested_churn, is_wanted }
 import ./differences { changed_at, is_edit }
 import ./extraction { extract }
-import ./named_arrays { NamedArrays, is_in_array, is_new_item }
+import ./named_arrays { is_in_array, is_new_item }
 import ./value { Value, same, same_as_itself, value_at }
 
 // Does the copy have the target's own value at `path`, be it through dictionaries or through items?
@@ -21,11 +22,10 @@ spec fn is_kept(change: Change, target: Value?, copied: Value?, path: [Text]) ->
 pub proof fn churn_never_reaches_the_target(
   before: Value,
   after: Value,
-  arrays: NamedArrays,
   filter: Filter,
   target: Value?,
 ) {
-  claim if extract(before, after, arrays, filter) returns found
+  claim if extract(before, after, filter) returns found
       and found.kept is some(change)
       and apply(change, target) returns copied {
     every path: [Text] {
@@ -39,11 +39,10 @@ pub proof fn churn_never_reaches_the_target(
 pub proof fn nothing_excluded_reaches_the_target(
   before: Value,
   after: Value,
-  arrays: NamedArrays,
   filter: Filter,
   target: Value?,
 ) {
-  claim if extract(before, after, arrays, filter) returns found
+  claim if extract(before, after, filter) returns found
       and found.kept is some(change)
       and apply(change, target) returns copied {
     every path: [Text] {
@@ -58,11 +57,10 @@ pub proof fn nothing_excluded_reaches_the_target(
 pub proof fn only_edits_reach_the_target(
   before: Value,
   after: Value,
-  arrays: NamedArrays,
   filter: Filter,
   target: Value?,
 ) {
-  claim if extract(before, after, arrays, filter) returns found
+  claim if extract(before, after, filter) returns found
       and found.kept is some(change)
       and apply(change, target) returns copied {
     every path: [Text] {
@@ -76,17 +74,18 @@ pub proof fn only_edits_reach_the_target(
 pub proof fn every_wanted_edit_reaches_the_target(
   before: Value,
   after: Value,
-  arrays: NamedArrays,
   filter: Filter,
   target: Value?,
   path: [Text],
 ) {
-  require is_edit(before, after, path), is_wanted(filter, path), not is_new_item(arrays, path)
+  require is_edit(before, after, path),
+    is_wanted(filter, path),
+    not is_new_item(filter.arrays, path)
 
-  claim if extract(before, after, arrays, filter) returns found {
+  claim if extract(before, after, filter) returns found {
     found.kept is some(change)
       and if apply(change, target) returns copied {
-        if is_in_array(arrays, path) {
+        if is_in_array(filter.arrays, path) {
           is_skipped(change, copied, path)
             or same(value_by_names(change, copied, path), value_at(after, path))
         } else {
@@ -95,7 +94,7 @@ pub proof fn every_wanted_edit_reaches_the_target(
       }
   }
 
-  if extract(before, after, arrays, filter) returns found
+  if extract(before, after, filter) returns found
       and found.kept is some(change)
       and step_at(change, path) is some(step)
       and apply(change, target) returns copied {

@@ -6,10 +6,11 @@ import file_trees
 import io
 import printf
 import system
-import ./filters { Filter }
+import ./churn { Churn }
 import ./copies
 import ./extraction
 import ./failure { Failure }
+import ./filters { Filter }
 import ./key_paths
 import ./named_arrays { Naming }
 import ./patterns { Pattern }
@@ -98,13 +99,13 @@ fn extract(
     snapshots.read(before, after, idle, namings.flat_map(naming => copy naming.path.first_items(1)))
   arrays = named_arrays.open(edit read, namings)
   for warning in read.warnings { warn(warning) }
-  filter = Filter(read.idle, requested, excluded)
-  found = extraction.extract(read.before, read.after, arrays, filter) catch unmatched {
+  filter = Filter { churn: Churn(read.idle), arrays, requested, excluded }
+  found = extraction.extract(read.before, read.after, filter) catch unmatched {
     fail Failure { message: "--include {key_paths.show(unmatched.path)} matches no change" }
   }
 
   for pattern in found.unmatched { warn("--exclude {pattern.typed} matches no change") }
-  for item in found.nameless {
+  for item in found.items_with_excluded_names {
     warn("{key_paths.show(item)} isn't added, since its name is excluded")
   }
 
