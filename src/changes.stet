@@ -1,5 +1,5 @@
 // What a recipe does to a value. Changes nest as dictionaries do, so no two of them can overlap.
-import ./items { is_present_after, others, preserves_name, reaches }
+import ./items { is_present_after, others, keeps_name_spec, reaches }
 import ./value {
   KeyPath, Layers, Value, child_of, entries_of, in_layers, item_named, items_in, items_of,
   layers_of, value_at, with_name,
@@ -87,7 +87,7 @@ pub spec fn is_applied(change: Change, value: Value?) -> Bool {
     :items(_, key, changes) => (value is none or items_of(value) is not none)
       and every name, inner in changes {
         item = item_named(value, key, name)
-        preserves_name(inner, key, name)
+        keeps_name_spec(inner, key, name)
           and with_name(items_in(value), key, name).size <= 1
           and (item is not none or inner is not :add(_, _, _))
           and (not reaches(inner, key, item) or is_applied(inner, item))
@@ -117,7 +117,7 @@ pub spec fn has_conflict(change: Change, value: Value?) -> Bool {
     :items(_, key, changes) => (value is not none and items_of(value) is none)
       or any name, inner in changes {
         item = item_named(value, key, name)
-        not preserves_name(inner, key, name)
+        not keeps_name_spec(inner, key, name)
           or with_name(items_in(value), key, name).size > 1
           or (reaches(inner, key, item) and has_conflict(inner, item))
       }

@@ -205,8 +205,8 @@ test "items that are pushed along keep their stored bytes and the order of their
   had: Value = :array(gone + others + [dictionary([("z", blob), ("id", :string("changed"))])])
   stored: Value = if in_bytes { :embedded(:binary, had) } else { had }
   target = file_of(:embedded(:binary, dictionary([("list", stored)])))
-  edits = by_name(["id"], [("first", first), ("changed", inside([("n", :set(:integer(1)))]))])
-  copied = applied(inside([("list", edits)]), target).contents
+  change = by_name(["id"], [("first", first), ("changed", inside([("n", :set(:integer(1)))]))])
+  copied = applied(inside([("list", change)]), target).contents
 
   changed = dictionary([("z", blob), ("id", :string("changed")), ("n", :integer(1))])
   has: Value = :array(front + others + [changed])

@@ -3,7 +3,7 @@ import ./changes { Change, changes_in, is_inside_whole, is_through_items, step_a
 import ./churn {
   Churn, changed_while_idle, differed_while_idle, overlap, replaced_while_idle, spreads_along_path,
 }
-import ./named_arrays { NamedArrays, name_path, path_to_name }
+import ./named_arrays { NamedArrays, name_path, name_path_spec }
 import ./patterns { Pattern }
 import ./value { KeyPath }
 
@@ -38,7 +38,7 @@ pub spec fn is_wanted(filter: Filter, path: [Text]) -> Bool {
 pub spec fn is_item_wanted(filter: Filter, path: [Text]) -> Bool {
   opaque
   not is_excluded(filter, path)
-    and not is_excluded(filter, path_to_name(filter.arrays, path))
+    and not is_excluded(filter, name_path_spec(filter.arrays, path))
     and (is_requested(filter.requested, path) or not replaced_while_idle(filter.churn.idle, path))
 }
 

@@ -8,8 +8,8 @@ import ./value {
 }
 
 // The items that the changes don't name, unnamed ones included.
-pub spec fn others(items: [Value], key: [Text], edits: Map<Text, Change>) -> [Value] {
-  items.filter(item => not (name_at(item, key) is some(name) and edits.has(name)))
+pub spec fn others(items: [Value], key: [Text], changes: Map<Text, Change>) -> [Value] {
+  items.filter(item => not (name_at(item, key) is some(name) and changes.has(name)))
 }
 
 // Is the change applied to its item as to any value? One that isn't is skipped, or adds a string.
@@ -22,25 +22,25 @@ pub spec fn is_present_after(change: Change, item: Value?) -> Bool {
 }
 
 // An item that lost its name wouldn't be found by a second run, which would then add it again.
-pub spec fn preserves_name(change: Change, key: [Text], name: Text) -> Bool {
+pub spec fn keeps_name_spec(change: Change, key: [Text], name: Text) -> Bool {
   match change {
     :remove => true
-    :add(_, _, edits) => if key.is_empty() {
-      edits.is_empty()
+    :add(_, _, changes) => if key.is_empty() {
+      changes.is_empty()
     } else {
-      ends_with_name(change, key, name, false)
+      leaves_name_spec(change, key, name, false)
     }
-    else => ends_with_name(change, key, name, true)
+    else => leaves_name_spec(change, key, name, true)
   }
 }
 
 // Is `name` at `key` after the change? `was_there` says whether it's known to be there before.
-spec fn ends_with_name(change: Change, key: [Text], name: Text, was_there: Bool) -> Bool {
+spec fn leaves_name_spec(change: Change, key: [Text], name: Text, was_there: Bool) -> Bool {
   match change {
     :set(value) => name_at(value, key) == name
-    :inside(_, edits) | :add(_, _, edits) => not key.is_empty()
-      and if edits.get(key[0]) is some(inner) {
-        ends_with_name(inner, key[1..], name, was_there)
+    :inside(_, changes) | :add(_, _, changes) => not key.is_empty()
+      and if changes.get(key[0]) is some(inner) {
+        leaves_name_spec(inner, key[1..], name, was_there)
       } else {
         was_there
       }
@@ -52,10 +52,10 @@ spec fn ends_with_name(change: Change, key: [Text], name: Text, was_there: Bool)
 pub fn apply(
   layers: Layers,
   key: KeyPath,
-  edits: Map<Text, Change>,
+  changes: Map<Text, Change>,
   current: read Value?,
 ) -> Value? {
-  spec whole = Change.items(layers, key, edits)
+  spec whole = Change.items(layers, key, changes)
   claim fails == has_conflict(whole, current)
   claim if succeeds {
     is_applied(whole, result) and has_right_items(whole, current, result)
@@ -75,24 +75,24 @@ pub fn apply(
     items = items_of(current) else fail Conflict { path: [], problem: :not_array }
   }
 
-  had = named_items(items, key, edits)
-  var changed = Map<Text, Value>()
-  for name, change in edits {
-    invariant every done, item in changed {
-      edits.has(done) and not _rest.has(done) and name_at(item, key) == done
+  had = named_items(items, key, changes)
+  var outcomes = Map<Text, Value>()
+  for name, change in changes {
+    invariant every done, item in outcomes {
+      changes.has(done) and not _rest.has(done) and name_at(item, key) == done
     }
 
-    invariant every done, change_there in edits {
-      _rest.has(done) or is_outcome(change_there, key, done, had.get(done), changed.get(done))
+    invariant every done, change_there in changes {
+      _rest.has(done) or is_outcome(change_there, key, done, had.get(done), outcomes.get(done))
     }
 
     outcome = apply_to_item(change, key, name, had.get(name)) catch e { fail e.under(name) }
-    if outcome is some(item) { changed[name] = item }
+    if outcome is some(item) { outcomes[name] = item }
   }
 
-  arranged = arrange(items, key, edits, had, changed)
+  arranged = arrange(items, key, changes, had, outcomes)
   prove if is_applied(whole, current) {
-    every name: Text { identical(changed.get(name), had.get(name)) }
+    every name: Text { identical(outcomes.get(name), had.get(name)) }
   }
 
   prove if is_applied(whole, current) { identical(arranged, items) }
@@ -103,20 +103,20 @@ pub fn apply(
   }
 
   prove identical(items_in(array), new_order) and identical(items_in(current), items)
-  prove every name, _ in edits {
+  prove every name, _ in changes {
     identical(item_named(current, key, name), had.get(name))
-      and identical(item_named(array, key, name), changed.get(name))
+      and identical(item_named(array, key, name), outcomes.get(name))
   }
 
   prove every name: Text {
-    edits.has(name) or identical(item_named(array, key, name), item_named(current, key, name))
+    changes.has(name) or identical(item_named(array, key, name), item_named(current, key, name))
   }
 
   prove every path: [Text] {
     touches(whole, path)
       or identical(
-        value_by_names(edits.get(path[0]), item_named(array, key, path[0]), path[1..]),
-        value_by_names(edits.get(path[0]), item_named(current, key, path[0]), path[1..]),
+        value_by_names(changes.get(path[0]), item_named(array, key, path[0]), path[1..]),
+        value_by_names(changes.get(path[0]), item_named(current, key, path[0]), path[1..]),
       )
   }
 
@@ -124,15 +124,15 @@ pub fn apply(
 }
 
 // Finds the items that the changes name. Any other name may be there twice.
-fn named_items(items: [Value], key: [Text], edits: Map<Text, Change>) -> Map<Text, Value> {
-  claim fails == any name, _ in edits { with_name(items, key, name).size > 1 }
-  claim if succeeds { holds_exactly(items, key, edits, result) }
+fn named_items(items: [Value], key: [Text], changes: Map<Text, Change>) -> Map<Text, Value> {
+  claim fails == any name, _ in changes { with_name(items, key, name).size > 1 }
+  claim if succeeds { holds_exactly(items, key, changes, result) }
 
   var found = Map<Text, Value>()
   for at, item in items {
-    invariant holds_exactly(items[..at], key, edits, found)
+    invariant holds_exactly(items[..at], key, changes, found)
 
-    if name_of(item, key) is some(name) and edits.has(name) {
+    if name_of(item, key) is some(name) and changes.has(name) {
       if found.has(name) { fail Conflict { path: [name], problem: :repeated_name } }
       found[name] = item
     }
@@ -145,11 +145,11 @@ fn named_items(items: [Value], key: [Text], edits: Map<Text, Change>) -> Map<Tex
 spec fn holds_exactly(
   items: [Value],
   key: [Text],
-  edits: Map<Text, Change>,
+  changes: Map<Text, Change>,
   named: Map<Text, Value>,
 ) -> Bool {
-  (every name, item in named { edits.has(name) and name_at(item, key) == name })
-    and every name, _ in edits {
+  (every name, item in named { changes.has(name) and name_at(item, key) == name })
+    and every name, _ in changes {
       identical(with_name(items, key, name), as_list(named.get(name)))
     }
 }
@@ -164,7 +164,7 @@ pub spec fn as_list(item: Value?) -> [Value] {
 
 // What holds once a change has turned the item `before` into `after`.
 spec fn is_outcome(change: Change, key: [Text], name: Text, before: Value?, after: Value?) -> Bool {
-  preserves_name(change, key, name)
+  keeps_name_spec(change, key, name)
     and not (reaches(change, key, before) and has_conflict(change, before))
     and (after is not none) == is_present_after(change, before)
     and (not reaches(change, key, after) or is_applied(change, after))
@@ -182,13 +182,13 @@ spec fn is_outcome(change: Change, key: [Text], name: Text, before: Value?, afte
 fn apply_to_item(change: Change, key: [Text], name: Text, item: read Value?) -> Value? {
   spec is_named = item is none or name_at(item, key) == name
   claim fails
-    == (not preserves_name(change, key, name)
+    == (not keeps_name_spec(change, key, name)
       or (reaches(change, key, item) and has_conflict(change, item)))
   claim if is_named and succeeds {
     is_outcome(change, key, name, item, result) and (result is none or name_at(result, key) == name)
   }
 
-  claim if preserves_name(change, key, name)
+  claim if keeps_name_spec(change, key, name)
       and (not reaches(change, key, item) or is_applied(change, item)) {
     succeeds
   }
@@ -197,18 +197,18 @@ fn apply_to_item(change: Change, key: [Text], name: Text, item: read Value?) -> 
   if change is not :add(_, _, _) and item is none { return none }
   if change is :add(_, _, _) and key.is_empty() { return :string(name) }
 
-  changed = changes.apply(change, item)
-  proof name_survives(change, key, name, change is not :add(_, _, _), item, changed)
-  changed
+  outcome = changes.apply(change, item)
+  proof name_survives(change, key, name, change is not :add(_, _, _), item, outcome)
+  outcome
 }
 
 fn keeps_name(change: Change, key: [Text], name: Text) -> Bool {
-  claim result == preserves_name(change, key, name)
+  claim result == keeps_name_spec(change, key, name)
 
   match change {
     :remove => true
-    :add(_, _, edits) => if key.is_empty() {
-      edits.is_empty()
+    :add(_, _, changes) => if key.is_empty() {
+      changes.is_empty()
     } else {
       leaves_name(change, key, name, false)
     }
@@ -217,13 +217,13 @@ fn keeps_name(change: Change, key: [Text], name: Text) -> Bool {
 }
 
 fn leaves_name(change: Change, key: [Text], name: Text, was_there: Bool) -> Bool {
-  claim result == ends_with_name(change, key, name, was_there)
+  claim result == leaves_name_spec(change, key, name, was_there)
 
   match change {
     :set(value) => name_of(value, key) == name
-    :inside(_, edits) | :add(_, _, edits) => {
+    :inside(_, changes) | :add(_, _, changes) => {
       if key.is_empty() { return false }
-      inner = edits.get(key[0]) else return was_there
+      inner = changes.get(key[0]) else return was_there
       leaves_name(inner, key[1..], name, was_there)
     }
     :remove | :items(_, _, _) => false
@@ -238,16 +238,16 @@ proof fn name_survives(
   before: Value?,
   after: Value?,
 ) {
-  claim if ends_with_name(change, key, name, was_there)
+  claim if leaves_name_spec(change, key, name, was_there)
       and (not was_there or name_at(before, key) == name)
       and is_applied(change, after)
       and (touches(change, key) or identical(value_at(after, key), value_at(before, key))) {
     name_at(after, key) == name
   }
 
-  if change is :inside(_, edits) | :add(_, _, edits)
+  if change is :inside(_, changes) | :add(_, _, changes)
       and not key.is_empty()
-      and edits.get(key[0]) is some(inner) {
+      and changes.get(key[0]) is some(inner) {
     name_survives(
       inner,
       key[1..],
@@ -259,32 +259,32 @@ proof fn name_survives(
   }
 }
 
-// Returns the array with the items in `changed` in place of those in `had`.
+// Returns the array with the items in `outcomes` in place of those in `had`.
 fn arrange(
   items: [Value],
   key: [Text],
-  edits: Map<Text, Change>,
+  changes: Map<Text, Change>,
   had: Map<Text, Value>,
-  changed: Map<Text, Value>,
+  outcomes: Map<Text, Value>,
 ) -> List<Value> {
-  claim if holds_exactly(items, key, edits, had)
-      and is_by_name(changed, key)
-      and every name, _ in changed {
-        edits.has(name) and (had.has(name) or edits.get(name) is some(:add(_, _, _)))
+  claim if holds_exactly(items, key, changes, had)
+      and is_by_name(outcomes, key)
+      and every name, _ in outcomes {
+        changes.has(name) and (had.has(name) or changes.get(name) is some(:add(_, _, _)))
       } {
-    holds_exactly(result, key, edits, changed)
-      and identical(others(result, key, edits), others(items, key, edits))
+    holds_exactly(result, key, changes, outcomes)
+      and identical(others(result, key, changes), others(items, key, changes))
       and (every name: Text {
-        edits.has(name) or identical(with_name(result, key, name), with_name(items, key, name))
+        changes.has(name) or identical(with_name(result, key, name), with_name(items, key, name))
       })
-      and if every name: Text { identical(changed.get(name), had.get(name)) } {
+      and if every name: Text { identical(outcomes.get(name), had.get(name)) } {
         identical(result, items)
       }
   }
 
-  new_items(:front, key, edits, had, changed)
-    + updated(items, key, edits, changed)
-    + new_items(:end, key, edits, had, changed)
+  new_items(:front, key, changes, had, outcomes)
+    + updated(items, key, changes, outcomes)
+    + new_items(:end, key, changes, had, outcomes)
 }
 
 fn goes_to(place: Place, change: read Change?) -> Bool {
@@ -294,17 +294,17 @@ fn goes_to(place: Place, change: read Change?) -> Bool {
 fn new_items(
   place: Place,
   key: [Text],
-  edits: Map<Text, Change>,
+  changes: Map<Text, Change>,
   had: Map<Text, Value>,
-  changed: Map<Text, Value>,
+  outcomes: Map<Text, Value>,
 ) -> List<Value> {
-  claim if every name, _ in changed { had.has(name) } { result.is_empty() }
-  claim if is_by_name(changed, key) {
-    others(result, key, edits).is_empty() and every name: Text {
+  claim if every name, _ in outcomes { had.has(name) } { result.is_empty() }
+  claim if is_by_name(outcomes, key) {
+    others(result, key, changes).is_empty() and every name: Text {
       identical(
         with_name(result, key, name),
-        if not had.has(name) and goes_to(place, edits.get(name)) {
-          as_list(changed.get(name))
+        if not had.has(name) and goes_to(place, changes.get(name)) {
+          as_list(outcomes.get(name))
         } else {
           []
         },
@@ -313,14 +313,14 @@ fn new_items(
   }
 
   var added = List<Value>()
-  for name, item in changed {
-    invariant if every other, _ in changed { had.has(other) } { added.is_empty() }
-    invariant if is_by_name(changed, key) {
-      others(added, key, edits).is_empty() and every other: Text {
+  for name, item in outcomes {
+    invariant if every other, _ in outcomes { had.has(other) } { added.is_empty() }
+    invariant if is_by_name(outcomes, key) {
+      others(added, key, changes).is_empty() and every other: Text {
         identical(
           with_name(added, key, other),
-          if not _rest.has(other) and not had.has(other) and goes_to(place, edits.get(other)) {
-            as_list(changed.get(other))
+          if not _rest.has(other) and not had.has(other) and goes_to(place, changes.get(other)) {
+            as_list(outcomes.get(other))
           } else {
             []
           },
@@ -328,7 +328,7 @@ fn new_items(
       }
     }
 
-    if not had.has(name) and goes_to(place, edits.get(name)) { added.push(item) }
+    if not had.has(name) and goes_to(place, changes.get(name)) { added.push(item) }
   }
 
   added
@@ -338,19 +338,19 @@ fn new_items(
 fn updated(
   items: [Value],
   key: [Text],
-  edits: Map<Text, Change>,
-  changed: Map<Text, Value>,
+  changes: Map<Text, Change>,
+  outcomes: Map<Text, Value>,
 ) -> List<Value> {
-  spec has_unique_names = is_by_name(changed, key)
-    and every name, _ in edits { with_name(items, key, name).size <= 1 }
-  claim if has_unique_names { is_updated(result, items, key, edits, changed) }
+  spec has_unique_names = is_by_name(outcomes, key)
+    and every name, _ in changes { with_name(items, key, name).size <= 1 }
+  claim if has_unique_names { is_updated(result, items, key, changes, outcomes) }
 
   var kept = List<Value>()
   for at, item in items {
-    invariant if has_unique_names { is_updated(kept, items[..at], key, edits, changed) }
+    invariant if has_unique_names { is_updated(kept, items[..at], key, changes, outcomes) }
 
-    if name_of(item, key) is some(name) and edits.has(name) {
-      if changed.get(name) is some(replacement) { kept.push(replacement) }
+    if name_of(item, key) is some(name) and changes.has(name) {
+      if outcomes.get(name) is some(replacement) { kept.push(replacement) }
     } else {
       kept.push(item)
     }
@@ -363,19 +363,21 @@ spec fn is_updated(
   kept: [Value],
   items: [Value],
   key: [Text],
-  edits: Map<Text, Change>,
-  changed: Map<Text, Value>,
+  changes: Map<Text, Change>,
+  outcomes: Map<Text, Value>,
 ) -> Bool {
-  identical(others(kept, key, edits), others(items, key, edits))
+  identical(others(kept, key, changes), others(items, key, changes))
     and (every name: Text {
       had = with_name(items, key, name)
       identical(
         with_name(kept, key, name),
-        if edits.has(name) and not had.is_empty() { as_list(changed.get(name)) } else { had },
+        if changes.has(name) and not had.is_empty() { as_list(outcomes.get(name)) } else { had },
       )
     })
     and if every item in items {
-      if name_at(item, key) is some(name) and edits.has(name) { identical(changed.get(name), item) }
+      if name_at(item, key) is some(name) and changes.has(name) {
+        identical(outcomes.get(name), item)
+      }
     } {
       identical(kept, items)
     }
@@ -385,13 +387,13 @@ spec fn is_updated(
 pub fn skipped(change: Change, current: read Value?) -> List<KeyPath> {
   var paths = List<KeyPath>()
   match change {
-    :inside(_, edits) | :add(_, _, edits) => for key, inner in edits {
+    :inside(_, changes) | :add(_, _, changes) => for key, inner in changes {
       for path in skipped(inner, child_of(current, key)) { paths.push([key] + path) }
     }
-    :items(_, key, edits) => {
+    :items(_, key, changes) => {
       items: [Value] = items_of(current) else []
-      had = named_items(items, key, edits)
-      for name, inner in edits {
+      had = named_items(items, key, changes)
+      for name, inner in changes {
         item: read Value? = had.get(name)
         if item is none and inner is not :add(_, _, _) | :remove {
           paths.push([name])

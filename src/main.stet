@@ -97,7 +97,7 @@ fn extract(
   excluded = exclude.map(text => parse_pattern(text))
   var read =
     snapshots.read(before, after, idle, namings.flat_map(naming => copy naming.path.first_items(1)))
-  arrays = named_arrays.open(edit read, namings)
+  arrays = named_arrays.to_dictionaries(edit read, namings)
   for warning in read.warnings { warn(warning) }
   filter = Filter { churn: Churn(read.idle), arrays, requested, excluded }
   found = extraction.extract(read.before, read.after, filter) catch unmatched {

@@ -18,7 +18,7 @@ pub data NamedArray { key: KeyPath, new_items: Map<Text, Place> }
 pub type NamedArrays = Map<KeyPath, NamedArray>
 
 // Replaces the arrays in every snapshot, and adds warnings for the edits that can't be copied.
-pub fn open(edit snapshots: Snapshots, namings: [Naming]) -> NamedArrays {
+pub fn to_dictionaries(edit snapshots: Snapshots, namings: [Naming]) -> NamedArrays {
   // This comes first, since a path could lead through an array once it has been replaced.
   for naming in namings {
     require_array(snapshots.before, snapshots.after, naming.path)
@@ -26,10 +26,10 @@ pub fn open(edit snapshots: Snapshots, namings: [Naming]) -> NamedArrays {
 
   var arrays = Map<KeyPath, NamedArray>()
   for naming in namings {
-    before = open_array(edit snapshots.before, naming, "BEFORE")
-    after = open_array(edit snapshots.after, naming, "AFTER")
+    before = to_dictionary(edit snapshots.before, naming, "BEFORE")
+    after = to_dictionary(edit snapshots.after, naming, "AFTER")
     for at, edit idle in snapshots.idle {
-      _ = open_array(edit idle, naming, "idle snapshot {at + 1}")
+      _ = to_dictionary(edit idle, naming, "idle snapshot {at + 1}")
     }
 
     shown = key_paths.show(naming.path)
@@ -77,7 +77,7 @@ fn refusal(path: [Text], reason: Str) -> Failure {
 data Layout { names: List<Text> = [], unnamed: List<Value> = [] }
 
 // A missing array stays missing, and has no items. `label` names the snapshot in a refusal.
-fn open_array(edit snapshot: Value, naming: Naming, label: Str) -> Layout {
+fn to_dictionary(edit snapshot: Value, naming: Naming, label: Str) -> Layout {
   found = find(snapshot, naming.path) else return Layout {}
   items = items_of(found) else {
     // Only an idle snapshot gets here. Its value is wrapped, so that it can't pass for the items.
@@ -159,7 +159,7 @@ fn places(before: Set<Text>, after: [Text]) -> Map<Text, Place> {
 }
 
 // The path of the name of the item at `path`, or just `path` if it isn't an item's.
-pub spec fn path_to_name(arrays: NamedArrays, path: [Text]) -> [Text] {
+pub spec fn name_path_spec(arrays: NamedArrays, path: [Text]) -> [Text] {
   if not path.is_empty() and arrays.get(path[..path.size - 1]) is some(array) {
     path + array.key
   } else {
@@ -168,7 +168,7 @@ pub spec fn path_to_name(arrays: NamedArrays, path: [Text]) -> [Text] {
 }
 
 pub fn name_path(arrays: NamedArrays, path: [Text]) -> KeyPath {
-  claim result == path_to_name(arrays, path)
+  claim result == name_path_spec(arrays, path)
 
   if path.is_empty() { return [] }
   array = arrays.get(path[..path.size - 1]) else return path
@@ -208,7 +208,7 @@ pub spec fn corresponds(
     })
 }
 
-// Finds the change between two snapshots whose arrays have been opened.
+// Finds the change between two snapshots whose arrays have been turned into dictionaries.
 pub fn between(before: Value, after: Value, arrays: NamedArrays) -> Change? {
   claim every path: [Text] {
     corresponds(result, differences.between(before, after), [], path, arrays)
