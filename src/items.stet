@@ -75,7 +75,7 @@ pub fn apply(
     items = items_of(current) else fail Conflict { path: [], problem: :not_array }
   }
 
-  had = named_items(items, key, changes)
+  had = items_to_change(items, key, changes)
   var outcomes = Map<Text, Value>()
   for name, change in changes {
     invariant every done, item in outcomes {
@@ -123,22 +123,50 @@ pub fn apply(
   array
 }
 
-// Finds the items that the changes name. Any other name may be there twice.
-fn named_items(items: [Value], key: [Text], changes: Map<Text, Change>) -> Map<Text, Value> {
-  claim fails == any name, _ in changes { with_name(items, key, name).size > 1 }
-  claim if succeeds { holds_exactly(items, key, changes, result) }
+pub data RepeatedName { name: Text }
+
+// Finds the items that have the wanted names. Any other name may be there twice.
+pub fn index_by_name(
+  items: [Value],
+  key: [Text],
+  is_wanted: pure fn(Str) -> Bool,
+) -> Map<Text, Value> {
+  claim fails == any name: Text { is_wanted(name) and with_name(items, key, name).size > 1 }
+  claim if succeeds {
+    every name: Text {
+      identical(
+        as_list(result.get(name)),
+        if is_wanted(name) { with_name(items, key, name) } else { [] },
+      )
+    }
+  }
 
   var found = Map<Text, Value>()
   for at, item in items {
-    invariant holds_exactly(items[..at], key, changes, found)
+    invariant every name: Text {
+      identical(
+        as_list(found.get(name)),
+        if is_wanted(name) { with_name(items[..at], key, name) } else { [] },
+      )
+    }
 
-    if name_of(item, key) is some(name) and changes.has(name) {
-      if found.has(name) { fail Conflict { path: [name], problem: :repeated_name } }
+    if name_of(item, key) is some(name) and is_wanted(name) {
+      if found.has(name) { fail RepeatedName { name } }
       found[name] = item
     }
   }
 
   found
+}
+
+// Finds the items that the changes name.
+fn items_to_change(items: [Value], key: [Text], changes: Map<Text, Change>) -> Map<Text, Value> {
+  claim fails == any name, _ in changes { with_name(items, key, name).size > 1 }
+  claim if succeeds { holds_exactly(items, key, changes, result) }
+
+  index_by_name(items, key, name => changes.has(name)) catch repeated {
+    fail Conflict { path: [repeated.name], problem: :repeated_name }
+  }
 }
 
 // Of the items that the changes name, does the array have those in `named` once, and no others?
@@ -158,7 +186,7 @@ spec fn is_by_name(named: Map<Text, Value>, key: [Text]) -> Bool {
   every name, item in named { name_at(item, key) == name }
 }
 
-pub spec fn as_list(item: Value?) -> [Value] {
+spec fn as_list(item: Value?) -> [Value] {
   if item is some(found) { [found] } else { [] }
 }
 
@@ -392,7 +420,7 @@ pub fn skipped(change: Change, current: read Value?) -> List<KeyPath> {
     }
     :items(_, key, changes) => {
       items: [Value] = items_of(current) else []
-      had = named_items(items, key, changes)
+      had = items_to_change(items, key, changes)
       for name, inner in changes {
         item: read Value? = had.get(name)
         if item is none and inner is not :add(_, _, _) | :remove {

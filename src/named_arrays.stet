@@ -3,11 +3,11 @@
 import ./changes { Change, Place, is_through_items, step_at, touches }
 import ./differences
 import ./failure { Failure }
-import ./items { as_list }
+import ./items { index_by_name }
 import ./key_paths
 import ./snapshots { Snapshots }
 import ./value {
-  KeyPath, Value, entries_of, find, in_layers, is_same, items_of, layers_of, name_of, with_name,
+  KeyPath, Value, entries_of, find, in_layers, is_same, items_of, layers_of, name_of,
 }
 
 // The array at `path` holds items whose names are at `key`.
@@ -85,7 +85,7 @@ fn to_dictionary(edit snapshot: Value, naming: Naming, label: Str) -> Layout {
     return Layout {}
   }
 
-  named = by_name(items, naming.key) catch repeated {
+  named = index_by_name(items, naming.key, _ => true) catch repeated {
     fail refusal(naming.path, "{label} has the name {key_paths.show([repeated.name])} twice")
   }
 
@@ -96,30 +96,6 @@ fn to_dictionary(edit snapshot: Value, naming: Naming, label: Str) -> Layout {
 
   put(edit snapshot, naming.path, in_layers(layers_of(found), :dictionary(named)))
   layout
-}
-
-data RepeatedName { name: Text }
-
-fn by_name(items: [Value], key: [Text]) -> Map<Text, Value> {
-  claim fails == any name: Text { with_name(items, key, name).size > 1 }
-  claim if succeeds {
-    every name: Text {
-      identical(with_name(items, key, name), as_list(result.get(name)))
-    }
-  }
-
-  var named = Map<Text, Value>()
-  for at, item in items {
-    invariant every name: Text {
-      identical(with_name(items[..at], key, name), as_list(named.get(name)))
-    }
-
-    name = name_of(item, key) else continue
-    if named.has(name) { fail RepeatedName { name } }
-    named[name] = item
-  }
-
-  named
 }
 
 // Replaces the value at a path that exists.
