@@ -27,15 +27,17 @@ pub data UnmatchedRequest { path: KeyPath }
 // The snapshots, the idle ones included, have a dictionary in place of each of the filter's
 // `arrays`.
 pub fn extract(before: Value, after: Value, filter: Filter) -> Extraction {
-  spec arrays = filter.arrays
-
   // **A value that changed while idle is left out unless it's requested,** and so is one that's
   // excluded. No other is.
   claim if succeeds {
     every path: [Text] {
       identical(
         step_at(result.kept, path),
-        wanted_step(filter, step_at(named_arrays.between(before, after, arrays), path), path),
+        wanted_step(
+          filter,
+          step_at(named_arrays.between(before, after, filter.arrays), path),
+          path,
+        ),
       )
     }
   }
@@ -67,7 +69,7 @@ pub fn extract(before: Value, after: Value, filter: Filter) -> Extraction {
     every path: [Text] {
       if is_edit(before, after, path)
           and is_wanted(filter, path)
-          and not is_new_item(arrays, path) {
+          and not is_new_item(filter.arrays, path) {
         step_at(result.kept, path) is some(step)
           and step is :set(_) | :remove
           and is_applied(step, value_at(after, path))
@@ -77,21 +79,21 @@ pub fn extract(before: Value, after: Value, filter: Filter) -> Extraction {
 
   claim if succeeds {
     every path: [Text] {
-      is_in_array(arrays, path) or not is_through_items(result.kept, path)
+      is_in_array(filter.arrays, path) or not is_through_items(result.kept, path)
     }
   }
 
   // Every other step is listed as left out, and no step that's kept is.
   claim if succeeds {
     every step in result.left_out {
-      identical(step_at(named_arrays.between(before, after, arrays), step.path), step.change)
+      identical(step_at(named_arrays.between(before, after, filter.arrays), step.path), step.change)
         and step_at(result.kept, step.path) is none
     }
   }
 
   claim if succeeds {
     every path: [Text] {
-      step_at(named_arrays.between(before, after, arrays), path) is none
+      step_at(named_arrays.between(before, after, filter.arrays), path) is none
         or step_at(result.kept, path) is not none
         or any step in result.left_out { step.path == path }
     }
@@ -101,7 +103,7 @@ pub fn extract(before: Value, after: Value, filter: Filter) -> Extraction {
   claim succeeds == every request in filter.requested {
     any path: [Text] {
       request.is_prefix_of(path)
-        and step_at(named_arrays.between(before, after, arrays), path) is not none
+        and step_at(named_arrays.between(before, after, filter.arrays), path) is not none
     }
   }
 
@@ -110,7 +112,7 @@ pub fn extract(before: Value, after: Value, filter: Filter) -> Extraction {
     every pattern in filter.excluded {
       result.unmatched.has(pattern) == every path: [Text] {
         not is_covered(pattern, path)
-          or step_at(named_arrays.between(before, after, arrays), path) is none
+          or step_at(named_arrays.between(before, after, filter.arrays), path) is none
       }
     }
   }
