@@ -7,16 +7,15 @@ import io
 import printf
 import system
 import ./churn { Churn }
+import ./command_line { Command, ExtractOptions }
 import ./copies
 import ./extraction
 import ./failure { Failure }
 import ./filters { Filter }
 import ./key_paths
-import ./named_arrays { Naming }
-import ./patterns { Pattern }
+import ./named_arrays
 import ./recipes { Recipe }
 import ./snapshots
-import ./value { KeyPath }
 
 // **No file is overwritten.** These calls only create what doesn't exist, whole or not at all.
 claim never uses files except [
@@ -28,54 +27,7 @@ claim never uses files except [
 
 claim before file_trees.save_tree_with(_, options, _) { not options.replace_target }
 
-// Copies deliberate preference changes between property list files.
-type Command =
-  | extract(before: cli.File, after: cli.File, ExtractOptions)  // find the changes, for a recipe
-  | apply(recipe: cli.File, target: cli.File, ApplyOptions)  // write a copy with the changes made
-
-data ExtractOptions {
-  idle: IdleSnapshots,  // a snapshot from a time when nothing was changed on purpose
-  // copy the array at PATH item by item, each named by the string at KEY in it
-  items: ItemsOptions,
-  include: List<Text>,  // copy the changes at or inside PATH even if they changed while idle
-  // leave out the changes at or inside a path like PATTERN, where * is any run within one key
-  exclude: List<Text>,
-  out: cli.File?,  // the new file to write. Without it, the changes are only listed
-}
-
-type IdleSnapshots = List<cli.File> where it.size != 1, "needs at least two snapshots to compare"
-
-type ItemsOptions = List<Text> where not repeats_a_path(it), "has the same PATH twice"
-
-fn repeats_a_path(items: [Text]) -> Bool {
-  paths = items.filter_map(text => key_paths.parse(text.cut('=').0))
-  Set.of(paths).size < paths.size
-}
-
-data ApplyOptions {
-  out: cli.File,  // where to write the copy, which mustn't exist yet
-}
-
-Command is cli.Cli
-ApplyOptions is cli.Cli { out as "--out COPY" }
-
-ExtractOptions is cli.Cli {
-  idle as "--idle SNAPSHOT",
-  items as "--items PATH[=KEY]",
-  include as "--include PATH",
-  exclude as "--exclude PATTERN",
-  out as "--out RECIPE"
-}
-
-fn extract(
-  before: Path,
-  after: Path,
-  idle: [Path],
-  items: [Text],
-  include: [Text],
-  exclude: [Text],
-  out: Path?,
-) {
+fn extract(before: Path, after: Path, options: ExtractOptions) {
   // **The recipe that's saved and the list that's printed come from one extraction.**
   claim extraction.extract.calls.size <= 1
   claim before Recipe.encode(recipe) {
@@ -86,20 +38,29 @@ fn extract(
     last Recipe.encode returned encoded and saved == encoded
   }
 
-  claim if succeeds and out is not none { io.save_new_private returned _ }
+  claim if succeeds and options.out is not none { io.save_new_private returned _ }
 
   claim if succeeds {
     last extraction.extract returned extracted and io.printed() == joined_lines(extracted.listing())
   }
 
-  namings = items.map(text => parse_naming(text))
-  requested = include.map(text => parse_path("--include", text))
-  excluded = exclude.map(text => parse_pattern(text))
-  var read =
-    snapshots.read(before, after, idle, namings.flat_map(naming => copy naming.path.first_items(1)))
-  arrays = named_arrays.to_dictionaries(edit read, namings)
+  choices = options.choices()
+  idle = options.idle.map(file => file.path())
+  var read = snapshots.read(
+    before,
+    after,
+    idle,
+    choices.namings.flat_map(naming => copy naming.path.first_items(1)),
+  )
+  arrays = named_arrays.to_dictionaries(edit read, choices.namings)
   for warning in read.warnings { warn(warning) }
-  filter = Filter { churn: Churn(read.idle), arrays, requested, excluded }
+  filter = Filter {
+    churn: Churn(read.idle),
+    arrays,
+    requested: choices.requested,
+    excluded: choices.excluded,
+  }
+
   found = extraction.extract(read.before, read.after, filter) catch unmatched {
     fail Failure { message: "--include {key_paths.show(unmatched.path)} matches no change" }
   }
@@ -109,7 +70,7 @@ fn extract(
     warn("{key_paths.show(item)} isn't added, since its name is excluded")
   }
 
-  if out is some(recipe_file) {
+  if options.out?.path() is some(recipe_file) {
     contents = Recipe { scope: read.scope, change: found.kept }.encode() catch refusal {
       fail Failure { message: "the recipe can't be written: {refusal.reason}" }
     }
@@ -122,27 +83,6 @@ fn extract(
   }
 
   print_lines(found.listing())
-}
-
-fn parse_naming(text: Str) -> Naming {
-  (path, key) = text.cut('=')
-  Naming {
-    path: parse_path("--items", path),
-    key: if key is some(given) { parse_path("--items", given) } else { [] },
-  }
-}
-
-fn parse_path(option: Str, text: Str) -> KeyPath {
-  key_paths.parse(text) else fail bad_escape(option, text)
-}
-
-fn parse_pattern(text: Str) -> Pattern {
-  patterns.parse(text) else fail bad_escape("--exclude", text)
-}
-
-fn bad_escape(option: Str, text: Str) -> Failure {
-  problem = if text.contains(`\u{`) { "has a bad escape" } else { "ends with a lone backslash" }
-  Failure { message: "{option} {text} {problem}" }
 }
 
 spec fn joined_lines(lines: [Text]) -> [u8] { lines.flat_map(line => "{line}\n".bytes) }
@@ -175,18 +115,7 @@ fn report(exit_code: u8, message: Str) -> u8 {
 
 fn run(command: Command) {
   match command {
-    :extract(before, after, options) => {
-      idle = options.idle.map(file => file.path())
-      extract(
-        before.path(),
-        after.path(),
-        idle,
-        options.items,
-        options.include,
-        options.exclude,
-        options.out?.path(),
-      )
-    }
+    :extract(before, after, options) => extract(before.path(), after.path(), options)
     :apply(recipe, target, options) => apply(recipe.path(), target.path(), options.out.path())
   }
 }
