@@ -7,6 +7,7 @@ import ./filters {
   Filter, covers, is_excluded, is_step_wanted, is_unrequested_churn, is_wanted, wanted_step,
 }
 import ./differences { changed_at, is_edit }
+import ./key_paths
 import ./named_arrays { is_in_array, is_new_item }
 import ./patterns { Pattern, is_covered }
 import ./steps { Step, steps_of }
@@ -155,6 +156,13 @@ pub fn extract(before: Value, after: Value, filter: Filter) -> Extraction {
     ),
     items_with_excluded_names,
   }
+}
+
+pub fn Extraction.warnings(self) -> List<Text> {
+  @unmatched.map(pattern => "--exclude {pattern.typed} matches no change")
+    + @items_with_excluded_names.map(
+      item => "{key_paths.show(item)} isn't added, since its name is excluded"
+    )
 }
 
 // The lines that an administrator approves a recipe by.

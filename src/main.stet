@@ -7,15 +7,15 @@ import io
 import printf
 import system
 import ./churn { Churn }
-import ./command_line { Command, ExtractOptions }
+import ./command_line { Choices, Command, ExtractOptions }
 import ./copies
-import ./extraction
+import ./extraction { Extraction }
 import ./failure { Failure }
 import ./filters { Filter }
 import ./key_paths
 import ./named_arrays
 import ./recipes { Recipe }
-import ./snapshots
+import ./snapshots { Snapshots }
 
 // **No file is overwritten.** These calls only create what doesn't exist, whole or not at all.
 claim never uses files except [
@@ -46,14 +46,25 @@ fn extract(before: Path, after: Path, options: ExtractOptions) {
 
   choices = options.choices()
   idle = options.idle.map(file => file.path())
-  var read = snapshots.read(
-    before,
-    after,
-    idle,
-    choices.namings.flat_map(naming => copy naming.path.first_items(1)),
-  )
+  read = snapshots.read(before, after, idle, named_arrays.files_of(choices.namings))
+  scope = read.scope
+  found = find_changes(read, choices)
+  if options.out is some(file) {
+    save_recipe(Recipe { scope, change: found.kept }, file.path())
+  }
+
+  if idle.is_empty() {
+    warn("there are no --idle snapshots, so no churn is left out")
+  }
+
+  print_lines(found.listing())
+}
+
+// The snapshots' warnings come first, since one of them may explain why a request is refused.
+fn find_changes(take read: Snapshots, take choices: Choices) -> Extraction {
   arrays = named_arrays.to_dictionaries(edit read, choices.namings)
   for warning in read.warnings { warn(warning) }
+
   filter = Filter {
     churn: Churn(read.idle),
     arrays,
@@ -65,24 +76,16 @@ fn extract(before: Path, after: Path, options: ExtractOptions) {
     fail Failure { message: "--include {key_paths.show(unmatched.path)} matches no change" }
   }
 
-  for pattern in found.unmatched { warn("--exclude {pattern.typed} matches no change") }
-  for item in found.items_with_excluded_names {
-    warn("{key_paths.show(item)} isn't added, since its name is excluded")
+  for warning in found.warnings() { warn(warning) }
+  found
+}
+
+fn save_recipe(recipe: Recipe, out: Path) {
+  contents = recipe.encode() catch refusal {
+    fail Failure { message: "the recipe can't be written: {refusal.reason}" }
   }
 
-  if options.out?.path() is some(recipe_file) {
-    contents = Recipe { scope: read.scope, change: found.kept }.encode() catch refusal {
-      fail Failure { message: "the recipe can't be written: {refusal.reason}" }
-    }
-
-    io.save_new_private(recipe_file, contents)
-  }
-
-  if idle.is_empty() {
-    warn("there are no --idle snapshots, so no churn is left out")
-  }
-
-  print_lines(found.listing())
+  io.save_new_private(out, contents)
 }
 
 spec fn joined_lines(lines: [Text]) -> [u8] { lines.flat_map(line => "{line}\n".bytes) }

@@ -17,6 +17,12 @@ pub data Naming { path: KeyPath, key: KeyPath }
 pub data NamedArray { key: KeyPath, new_items: Map<Text, Place> }
 pub type NamedArrays = Map<KeyPath, NamedArray>
 
+// In a folder, a path begins with its file's name. These files have to be read even if they haven't
+// changed, so that each array can be found and checked. A path with no keys names no file.
+pub fn files_of(namings: [Naming]) -> List<Text> {
+  namings.flat_map(naming => copy naming.path.first_items(1))
+}
+
 // Replaces the arrays in every snapshot, and adds warnings for the edits that can't be copied.
 pub fn to_dictionaries(edit snapshots: Snapshots, namings: [Naming]) -> NamedArrays {
   // This comes first, since a path could lead through an array once it has been replaced.
