@@ -1,4 +1,8 @@
-"""The Python side of plists.stet."""
+"""The Python side of plists.stet, whose port is `parse` and `write`.
+
+plistlib does the work, but left to itself it passes over some damage and alters some values. The parts below
+prevent that: one each for reading binary, reading XML, the limits and writing.
+"""
 import io
 import plistlib
 import re
@@ -13,23 +17,42 @@ from stet import Document, Format, Refusal, Value
 EPOCH = datetime(2001, 1, 1)
 REAL_MARKER, DATE_MARKER = b"\x23", b"\x33"
 
-# The end of a binary file: the size of an offset, the count of offsets, and where their table begins.
-TRAILER = struct.Struct(">6xBxQ8xQ")
 
-# Each XML element, and the text in it that XmlParser either reads in full or refuses.
-XML_TEXT = {
-    **dict.fromkeys(["plist", "dict", "array", "true", "false"], re.compile(r"\s*")),
-    **dict.fromkeys(["key", "string", "integer", "real", "date"], re.compile(r".*", re.DOTALL)),
-    "data": re.compile(r"[A-Za-z0-9+/\s]*+[=\s]*"),
-}
+# ---- The port ----
 
-# These are explained in plists.stet.
-VALUE_SIZE = 100
-MAX_REPEATED_VALUES = 1_000_000
 
-# Deeper values can't cross between Python and Stet.
-MAX_LEVELS = 256
-sys.setrecursionlimit(8 * MAX_LEVELS)  # Reading a binary file takes several calls for each level.
+def parse(contents):
+    try:
+        if contents.startswith(b"bplist00"):
+            format, root = Format.binary, read_binary(contents)
+        elif plistlib._is_fmt_xml(contents):
+            format, root = Format.xml, read_xml(contents)
+        else:
+            raise plistlib.InvalidFileException
+        check_values(root, VALUE_SIZE * (len(contents) + MAX_REPEATED_VALUES))
+        return Document(format, to_value(root))
+    except RecursionError:
+        raise Refusal("it's nested too deeply") from None
+    except Exception as error:  # plistlib raises many kinds of exception for damaged input.
+        raise Refusal(str(error) or type(error).__name__) from None
+
+
+def write(document):
+    output = io.BytesIO()
+    try:
+        root = from_value(document.root, document.format)
+        if document.format == Format.binary:
+            BinaryWriter(output, sort_keys=False, skipkeys=False).write(root)
+        else:
+            plistlib.dump(root, output, sort_keys=False)
+    except RecursionError:
+        raise Refusal("it's nested too deeply") from None
+    except (OverflowError, TypeError, ValueError) as error:
+        raise Refusal(f"the format can't hold one of its values: {error}") from None
+    return output.getvalue()
+
+
+# ---- Values, in either format ----
 
 
 @dataclass
@@ -37,7 +60,7 @@ class RawFloat:
     """A real or a date, as a binary file stores it.
 
     Left to itself, plistlib rounds dates to microseconds, can't read Apple's "distant past", and
-    writes -0.0 as 0.0 if a file has both. The parsers and the writer below prevent that.
+    writes -0.0 as 0.0 if a file has both. The parsers and the writer prevent that.
     """
 
     marker: bytes
@@ -51,6 +74,64 @@ class UniqueKeys(dict):
         if key in self:
             raise ValueError(f"the key {key!r} is in one dictionary twice")
         super().__setitem__(key, value)
+
+
+def bits_of(number):
+    return struct.unpack(">Q", struct.pack(">d", number))[0]
+
+
+def float_of(bits):
+    return struct.unpack(">d", struct.pack(">Q", bits))[0]
+
+
+def to_value(item):
+    match item:
+        case str():
+            return Value.string(item)
+        case bool():  # This has to come before int, since Python's True is also an int.
+            return Value.boolean(item)
+        case int():
+            return Value.integer(item)
+        case dict():
+            return Value.dictionary({key: to_value(child) for key, child in item.items()})
+        case list():
+            return Value.array([to_value(child) for child in item])
+        case RawFloat(marker, bits):
+            return Value.real(bits) if marker == REAL_MARKER else Value.date(bits)
+        case float():
+            return Value.real(bits_of(item))
+        case bytes():
+            return Value.bytes(item)
+        case plistlib.UID():
+            return Value.uid(item.data)
+        case None:
+            return Value.null
+    raise TypeError(f"plistlib returned a {type(item).__name__}")
+
+
+# ---- Reading binary ----
+
+# The end of a binary file: the size of an offset, the count of offsets, and where their table begins.
+TRAILER = struct.Struct(">6xBxQ8xQ")
+
+
+def read_binary(contents):
+    check_trailer(contents)
+    return BinaryParser(len(contents)).parse(io.BytesIO(contents))
+
+
+def check_trailer(contents):
+    """plistlib trusts the last bytes, though they may be the trailer of an embedded or a joined list.
+
+    That one counts from its own start, so its table seems to end early, with more than padding after it.
+    """
+    trailer_at = len(contents) - TRAILER.size
+    if trailer_at > 0:
+        offset_size, offset_count, table_at = TRAILER.unpack_from(contents, trailer_at)
+        table_end = table_at + offset_size * offset_count
+        if table_end <= trailer_at and not any(contents[table_end:trailer_at]):
+            return
+    raise ValueError("it's cut short, or has something joined to its end")
 
 
 class BinaryParser(plistlib._BinaryPlistParser):
@@ -75,6 +156,27 @@ class BinaryParser(plistlib._BinaryPlistParser):
         if b"\x15" <= marker <= b"\x1f":
             raise ValueError("an integer has over 16 bytes")
         return super()._read_object(ref)
+
+
+# ---- Reading XML ----
+
+# Each XML element, and the text in it that XmlParser either reads in full or refuses.
+XML_TEXT = {
+    **dict.fromkeys(["plist", "dict", "array", "true", "false"], re.compile(r"\s*")),
+    **dict.fromkeys(["key", "string", "integer", "real", "date"], re.compile(r".*", re.DOTALL)),
+    "data": re.compile(r"[A-Za-z0-9+/\s]*+[=\s]*"),
+}
+
+
+def read_xml(contents):
+    """Takes two passes, since plistlib's parser builds the values but keeps no track of what it skips.
+
+    XmlParser has to go first. It refuses any entity that the file declares, which check_xml would expand,
+    perhaps to gigabytes. And where both would refuse a file, it's XmlParser's message that the user gets.
+    """
+    root = XmlParser(dict_type=UniqueKeys).parse(contents)
+    check_xml(contents)
+    return root
 
 
 class XmlParser(plistlib._PlistParser):
@@ -127,36 +229,6 @@ def integer_of(text):
     return int(text, 16 if text.startswith(("0x", "0X")) else 10)
 
 
-class BinaryWriter(plistlib._BinaryPlistWriter):
-    def _write_object(self, item):
-        if not isinstance(item, RawFloat):
-            return super()._write_object(item)
-        self._object_offsets[self._getrefnum(item)] = self._fp.tell()
-        self._fp.write(item.marker + struct.pack(">Q", item.bits))
-
-
-def bits_of(number):
-    return struct.unpack(">Q", struct.pack(">d", number))[0]
-
-
-def float_of(bits):
-    return struct.unpack(">d", struct.pack(">Q", bits))[0]
-
-
-def check_trailer(contents):
-    """plistlib trusts the last bytes, though they may be the trailer of an embedded or a joined list.
-
-    That one counts from its own start, so its table seems to end early, with more than padding after it.
-    """
-    trailer_at = len(contents) - TRAILER.size
-    if trailer_at > 0:
-        offset_size, offset_count, table_at = TRAILER.unpack_from(contents, trailer_at)
-        table_end = table_at + offset_size * offset_count
-        if table_end <= trailer_at and not any(contents[table_end:trailer_at]):
-            return
-    raise ValueError("it's cut short, or has something joined to its end")
-
-
 @dataclass
 class OpenElement:
     name: str
@@ -200,6 +272,17 @@ def check_xml(contents):
     parser.Parse(contents, True)
 
 
+# ---- The limits, in either format ----
+
+# These are explained in plists.stet.
+VALUE_SIZE = 100
+MAX_REPEATED_VALUES = 1_000_000
+
+# Deeper values can't cross between Python and Stet.
+MAX_LEVELS = 256
+sys.setrecursionlimit(8 * MAX_LEVELS)  # Reading a binary file takes several calls for each level.
+
+
 def check_values(root, max_size):
     """Looks at a shared array or dictionary just once, so a refusal never waits for it to expand."""
     measured = {}
@@ -240,29 +323,7 @@ def check_values(root, max_size):
         raise ValueError("its shared references expand to too many values")
 
 
-def to_value(item):
-    match item:
-        case str():
-            return Value.string(item)
-        case bool():  # This has to come before int, since Python's True is also an int.
-            return Value.boolean(item)
-        case int():
-            return Value.integer(item)
-        case dict():
-            return Value.dictionary({key: to_value(child) for key, child in item.items()})
-        case list():
-            return Value.array([to_value(child) for child in item])
-        case RawFloat(marker, bits):
-            return Value.real(bits) if marker == REAL_MARKER else Value.date(bits)
-        case float():
-            return Value.real(bits_of(item))
-        case bytes():
-            return Value.bytes(item)
-        case plistlib.UID():
-            return Value.uid(item.data)
-        case None:
-            return Value.null
-    raise TypeError(f"plistlib returned a {type(item).__name__}")
+# ---- Writing ----
 
 
 def from_value(value, format):
@@ -286,34 +347,9 @@ def from_value(value, format):
     raise AssertionError(f"{value.name} can't be written")
 
 
-def parse(contents):
-    try:
-        if contents.startswith(b"bplist00"):
-            check_trailer(contents)
-            format, root = Format.binary, BinaryParser(len(contents)).parse(io.BytesIO(contents))
-        elif plistlib._is_fmt_xml(contents):
-            format, root = Format.xml, XmlParser(dict_type=UniqueKeys).parse(contents)
-            check_xml(contents)
-        else:
-            raise plistlib.InvalidFileException
-        check_values(root, VALUE_SIZE * (len(contents) + MAX_REPEATED_VALUES))
-        return Document(format, to_value(root))
-    except RecursionError:
-        raise Refusal("it's nested too deeply") from None
-    except Exception as error:  # plistlib raises many kinds of exception for damaged input.
-        raise Refusal(str(error) or type(error).__name__) from None
-
-
-def write(document):
-    output = io.BytesIO()
-    try:
-        root = from_value(document.root, document.format)
-        if document.format == Format.binary:
-            BinaryWriter(output, sort_keys=False, skipkeys=False).write(root)
-        else:
-            plistlib.dump(root, output, sort_keys=False)
-    except RecursionError:
-        raise Refusal("it's nested too deeply") from None
-    except (OverflowError, TypeError, ValueError) as error:
-        raise Refusal(f"the format can't hold one of its values: {error}") from None
-    return output.getvalue()
+class BinaryWriter(plistlib._BinaryPlistWriter):
+    def _write_object(self, item):
+        if not isinstance(item, RawFloat):
+            return super()._write_object(item)
+        self._object_offsets[self._getrefnum(item)] = self._fp.tell()
+        self._fp.write(item.marker + struct.pack(">Q", item.bits))

@@ -89,6 +89,22 @@ test "XML in which plistlib would drop some of a value is refused" {
   expect Plists.parse(concat([doctype, xml(body)])) fails Refusal { .. }
 }
 
+test "XML that declares an entity is refused before anything expands it" {
+  var entities = `<!ENTITY e0 "ha">`
+  for level in 1..=12 {
+    entities.add("<!ENTITY e{level} \"{"&e{level - 1};".repeat(10)}\">")
+  }
+
+  contents = concat([
+    `<?xml version="1.0"?>`,
+    "<!DOCTYPE plist [{entities}]>",
+    xml("<string>&e12;</string>"),
+  ])
+  expect Plists.parse(contents) fails Refusal {
+    reason: "XML entity declarations are not supported in plist files",
+  }
+}
+
 const every_element = "<dict><key>a</key><array><true/><false></false><integer>1</integer>"
   + "<real>1.5</real><string>s</string><data>MQ==</data><date>2001-01-01T00:00:01Z</date></array>"
   + "<key>b</key><dict></dict></dict>"
