@@ -91,7 +91,7 @@ fn changed_copy(change: read Change?, original: [u8]?, name: Str) -> (FileCopy?,
 
   if current is none and changed is none { return (none, skipped) }
   contents = to_contents(changed, original, wanted) catch refusal {
-    fail Failure { message: "{name}: its copy can't be written: {refusal.reason}" }
+    fail Failure { message: "{name}: its copy can't be written: {refusal.reason()}" }
   }
 
   outcome: Outcome = match original {
@@ -112,6 +112,6 @@ fn to_contents(value: Value?, original: [u8]?, change: Change) -> List<u8> {
   match value {
     some(:embedded(format, root)) => documents.encode(format, root, original, change)
     some(:bytes(archive)) if documents.is_property_list(archive) => archive
-    else => fail Refusal { reason: "the recipe doesn't leave it a property list" }
+    else => fail Refusal.other("the recipe doesn't leave it a property list")
   }
 }

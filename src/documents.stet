@@ -12,17 +12,13 @@ pub fn decode(contents: [u8]) -> Value { open_file(contents, Plists.parse(conten
 
 fn open_file(contents: [u8], take document: Document) -> Value {
   var room = plists.value_size * (contents.size + plists.max_repeated_values)
-  open_list(contents, document, edit room) catch TooDeep(_) {
-    fail Refusal { reason: "it's nested too deeply" }
-  }
+  open_list(contents, document, edit room) catch TooDeep(_) { fail Refusal.too_deep }
 }
 
 // `room` is the size that the file's values may still take up, in this list and all its others.
 fn open_list(contents: [u8], take document: Document, edit room: Int) -> Value {
   room -= size_of(document.root)
-  if room < 0 {
-    fail Refusal { reason: "its shared references expand to too many values" }
-  }
+  if room < 0 { fail Refusal.too_large }
 
   if is_archive(document.root) { return :bytes(contents) }
 
@@ -79,7 +75,7 @@ fn encode_list(
 ) -> (List<u8>, Document) {
   // It would be read back as data, so the same recipe couldn't be applied to it again.
   if is_archive(root) {
-    fail Refusal { reason: "the key $archiver would make it a keyed archive" }
+    fail Refusal.other("the key $archiver would make it a keyed archive")
   }
 
   previous: Document? = if original is some(contents) { try_parse(contents) } else { none }
@@ -108,7 +104,7 @@ fn try_parse(contents: [u8]) -> Document? {
 
 // Turns each embedded list back into bytes. `previous` is what was stored in the same place.
 fn close_embedded(value: Value, previous: read Value?, change: read Change?, level: Int) -> Value {
-  if level > plists.max_levels { fail Refusal { reason: "it's nested too deeply" } }
+  if level > plists.max_levels { fail Refusal.too_deep }
 
   match value {
     :embedded(format, root) => {
@@ -188,7 +184,7 @@ fn stored_name(stored: Value, key: [Text]) -> Text? {
 fn write_exactly(take document: Document) -> (List<u8>, Document) {
   contents = Plists.write(document)
   if Plists.parse(contents) != document {
-    fail Refusal { reason: "writing it would change one of its values" }
+    fail Refusal.other("writing it would change one of its values")
   }
 
   (contents, document)

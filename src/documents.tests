@@ -59,14 +59,14 @@ test "a value that XML would change or can't hold is written in binary" {
 
 test "bytes that don't read back the same are never returned" {
   Plists.write.answer_next(xml("<integer>1</integer>"))
-  expect encode(:binary, :boolean(true), none) fails Refusal {
-    reason: "writing it would change one of its values",
-  }
+  expect encode(:binary, :boolean(true), none) fails Refusal.other(
+    "writing it would change one of its values"
+  )
 }
 
 test "a value that's too deep for Python is refused" {
   var root: Value = :boolean(true)
   for _ in 1..plists.max_levels { root = :array([root]) }
   expect decode(encode(:binary, root, none)) == :embedded(:binary, root)
-  expect encode(:binary, :array([root]), none) fails Refusal { reason: "it's nested too deeply" }
+  expect encode(:binary, :array([root]), none) fails Refusal.too_deep
 }

@@ -82,7 +82,7 @@ fn find_changes(take read: Snapshots, take choices: Choices) -> Extraction {
 
 fn save_recipe(recipe: Recipe, out: Path) {
   contents = recipe.encode() catch refusal {
-    fail Failure { message: "the recipe can't be written: {refusal.reason}" }
+    fail Failure { message: "the recipe can't be written: {refusal.reason()}" }
   }
 
   io.save_new_private(out, contents)

@@ -31,10 +31,12 @@ def parse(contents):
             raise plistlib.InvalidFileException
         check_values(root, VALUE_SIZE * (len(contents) + MAX_REPEATED_VALUES))
         return Document(format, to_value(root))
-    except RecursionError:
-        raise Refusal("it's nested too deeply") from None
+    except Refusal:
+        raise
+    except RecursionError:  # A binary file can be too deep for plistlib to read, and so to be measured.
+        raise Refusal.too_deep() from None
     except Exception as error:  # plistlib raises many kinds of exception for damaged input.
-        raise Refusal(str(error) or type(error).__name__) from None
+        raise Refusal.other(str(error) or type(error).__name__) from None
 
 
 def write(document):
@@ -46,9 +48,9 @@ def write(document):
         else:
             plistlib.dump(root, output, sort_keys=False)
     except RecursionError:
-        raise Refusal("it's nested too deeply") from None
+        raise Refusal.too_deep() from None
     except (OverflowError, TypeError, ValueError) as error:
-        raise Refusal(f"the format can't hold one of its values: {error}") from None
+        raise Refusal.other(f"the format can't hold one of its values: {error}") from None
     return output.getvalue()
 
 
@@ -300,13 +302,13 @@ def check_values(root, max_size):
             measured[id(item)] = None
             measured[id(item)] = measure_container(item, level)
         if measured[id(item)] is None:  # It's inside itself.
-            raise RecursionError
+            raise Refusal.too_deep()
         return measured[id(item)]
 
     def measure_container(item, level):
         keys, children = (item, item.values()) if isinstance(item, dict) else ((), item)
         if level > MAX_LEVELS:
-            raise RecursionError
+            raise Refusal.too_deep()
         if not all(isinstance(key, str) for key in keys):
             raise ValueError("a key isn't a string")
 
@@ -318,9 +320,9 @@ def check_values(root, max_size):
 
     size, levels = measure(root, 1)
     if levels > MAX_LEVELS:
-        raise RecursionError
+        raise Refusal.too_deep()
     if size > max_size:
-        raise ValueError("its shared references expand to too many values")
+        raise Refusal.too_large()
 
 
 # ---- Writing ----

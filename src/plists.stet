@@ -14,7 +14,17 @@ pub const value_size = 100
 
 // One property list as it's stored: any that are embedded in it are still bytes.
 pub data Document { format: Format, root: Value }
-pub data Refusal { reason: Text }
+
+// Why a list can't be read or written. Both sides hold it to the limits, and only this words them.
+pub type Refusal = too_deep | too_large | other(Text)
+
+pub fn Refusal.reason(self) -> Text {
+  match self {
+    :too_deep => "it's nested too deeply"
+    :too_large => "its shared references expand to too many values"
+    :other(reason) => reason
+  }
+}
 
 pub port Plists {
   parse(contents: [u8]) readonly -> Document fails Refusal

@@ -43,7 +43,7 @@ test "binary keeps what XML can't hold" {
   root: Value = :array([:null, :uid(7), :string("\r\0"), date(0.000_000_1), distant_past])
   document = Document { format: :binary, root }
   expect Plists.parse(Plists.write(document)) == document
-  expect Plists.write(Document { format: :xml, root }) fails Refusal { .. }
+  expect Plists.write(Document { format: :xml, root }) fails Refusal(_)
 }
 
 test "the distant past is read from XML too" {
@@ -70,7 +70,7 @@ test "XML that plistlib would read only in part is refused" {
     "<dict><key>a</key></dict>",
     "<integer>18446744073709551616</integer>",
   )
-  expect Plists.parse(xml(body)) fails Refusal { .. }
+  expect Plists.parse(xml(body)) fails Refusal(_)
 }
 
 // With a DTD that it hasn't loaded, an XML parser passes over the entities that it doesn't know.
@@ -86,7 +86,7 @@ test "XML in which plistlib would drop some of a value is refused" {
     "<date>2020-01-01T00:00:00Z+05</date>",
     "<dict><key>a</key><dict><key/></dict><true/></dict>",
   )
-  expect Plists.parse(concat([doctype, xml(body)])) fails Refusal { .. }
+  expect Plists.parse(concat([doctype, xml(body)])) fails Refusal(_)
 }
 
 test "XML that declares an entity is refused before anything expands it" {
@@ -100,9 +100,9 @@ test "XML that declares an entity is refused before anything expands it" {
     "<!DOCTYPE plist [{entities}]>",
     xml("<string>&e12;</string>"),
   ])
-  expect Plists.parse(contents) fails Refusal {
-    reason: "XML entity declarations are not supported in plist files",
-  }
+  expect Plists.parse(contents) fails Refusal.other(
+    "XML entity declarations are not supported in plist files"
+  )
 }
 
 const every_element = "<dict><key>a</key><array><true/><false></false><integer>1</integer>"
@@ -140,7 +140,7 @@ test "a comment can go anywhere in XML, and white space between elements or in d
 }
 
 fn reason_for(body: Str) -> Text? {
-  _ = Plists.parse(xml(body)) catch Refusal(refusal) { return refusal.reason }
+  _ = Plists.parse(xml(body)) catch Refusal(refusal) { return refusal.reason() }
   none
 }
 
@@ -170,7 +170,7 @@ test "data that can't be read, and an element that's out of place, are refused w
 
 test "a file that isn't a property list is refused" {
   contents = each("", "hello", "bplist00", "<?xml version=\"1.0\"?><array/>")
-  expect Plists.parse(contents) fails Refusal { .. }
+  expect Plists.parse(contents) fails Refusal(_)
 }
 
 fn is_read(contents: [u8]) -> Bool { documents.is_property_list(contents) }
@@ -226,11 +226,11 @@ test "a binary file is whole though it has an unused object, or zeros before its
 
 test "a binary dictionary that has a key twice is refused" {
   contents = binary_file([[0xd2, 1, 1, 2, 3], [0x51, 'a'], [0x08], [0x09]])
-  expect Plists.parse(contents) fails Refusal { .. }
+  expect Plists.parse(contents) fails Refusal(_)
 }
 
 test "an array that holds itself is refused" {
-  expect Plists.parse(binary_file([[0xa1, 0]])) fails Refusal { reason: "it's nested too deeply" }
+  expect Plists.parse(binary_file([[0xa1, 0]])) fails Refusal.too_deep
 }
 
 test "a tiny file that stands for a trillion values is refused" {
@@ -238,9 +238,7 @@ test "a tiny file that stands for a trillion values is refused" {
   var objects = List<List<u8>>()
   for next in 1..=40 { objects.push([0xa2, u8(next), u8(next)]) }
   objects.push([0x09])
-  expect Plists.parse(binary_file(objects)) fails Refusal {
-    reason: "its shared references expand to too many values",
-  }
+  expect Plists.parse(binary_file(objects)) fails Refusal.too_large
 }
 
 fn nested_arrays(levels: Size) -> List<u8> {
@@ -250,7 +248,8 @@ fn nested_arrays(levels: Size) -> List<u8> {
 test "256 levels cross from Python and back, and more are refused" {
   document = Document { ..Plists.parse(nested_arrays(256)), format: each(Format.all) }
   expect Plists.parse(Plists.write(document)) == document
-  expect Plists.parse(nested_arrays(each(257, 5000))) fails Refusal {
-    reason: "it's nested too deeply",
-  }
+  expect Plists.parse(nested_arrays(each(257, 5000))) fails Refusal.too_deep
 }
+
+expect Refusal.too_deep.reason() == "it's nested too deeply"
+expect Refusal.too_large.reason() == "its shared references expand to too many values"

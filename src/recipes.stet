@@ -1,6 +1,7 @@
 // The recipe's file, which is a property list itself, so that each value in it carries its type.
 import ./changes { Change, Place }
 import ./documents
+import ./plists { Refusal }
 import ./value { Format, KeyPath, Layers, Value }
 
 const version_key = "prefcopy recipe"
@@ -16,7 +17,7 @@ pub data BadRecipe { reason: Text }
 pub fn Recipe.encode(self) -> List<u8> { documents.encode(:xml, to_value(self), none) }
 
 pub fn decode(contents: [u8]) -> Recipe {
-  decoded = documents.decode(contents) catch refusal { fail BadRecipe { reason: refusal.reason } }
+  decoded = documents.decode(contents) catch refusal { fail BadRecipe { reason: refusal.reason() } }
   from_value(decoded)
 }
 
@@ -90,7 +91,7 @@ fn from_value(value: Value) -> Recipe {
 
   change = change_from_value(fields.get("change") else return Recipe { scope, change: none })
   if layer_depth(change) > documents.max_total_levels {
-    fail BadRecipe { reason: "it's nested too deeply" }
+    fail BadRecipe { reason: Refusal.too_deep.reason() }
   }
 
   Recipe { scope, change }

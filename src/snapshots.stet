@@ -48,7 +48,7 @@ fn read_file(path: Path) -> Value { decode(io.read(path), "{path}") }
 // `name` is the file's name, for the message if it's damaged.
 pub fn decode(contents: [u8], name: Str) -> Value {
   documents.decode(contents) catch refusal {
-    fail Failure { message: "{name} can't be read as a property list: {refusal.reason}" }
+    fail Failure { message: "{name} can't be read as a property list: {refusal.reason()}" }
   }
 }
 
