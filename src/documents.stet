@@ -1,6 +1,6 @@
 // Turns a file's bytes into one tree of values, with its embedded property lists opened, and back.
 import ./changes { Change, change_of }
-import ./plists { Document, Plists, Refusal }
+import ./plists { Document, Plists, Refusal, may_be_list }
 import ./value { Format, Value, name_of }
 
 // How deeply a file's values can nest, through all of its embedded lists.
@@ -89,13 +89,6 @@ fn encode_list(
 }
 
 pub fn is_property_list(contents: [u8]) -> Bool { try_parse(contents) is not none }
-
-// Other XML, such as an SVG, is kept from the parser, which is slow on a tag of many megabytes.
-fn may_be_list(contents: [u8]) -> Bool {
-  contents.starts_with("bplist")
-    or contents.contains("<plist")
-    or contents.contains("<\0p\0l\0i\0s\0t")  // This is UTF-16, in either byte order.
-}
 
 fn try_parse(contents: [u8]) -> Document? {
   if not may_be_list(contents) { return none }

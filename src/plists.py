@@ -22,6 +22,7 @@ REAL_MARKER, DATE_MARKER = b"\x23", b"\x33"
 
 
 def parse(contents):
+    """To accept another format or encoding, also have may_be_list in plists.stet let it through."""
     try:
         if contents.startswith(b"bplist00"):
             format, root = Format.binary, read_binary(contents)

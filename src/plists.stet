@@ -27,8 +27,18 @@ pub fn Refusal.reason(self) -> Text {
 }
 
 pub port Plists {
+  // Whatever this accepts, `may_be_list` has to let through.
   parse(contents: [u8]) readonly -> Document fails Refusal
 
   // XML can't hold every value, and plistlib may change one silently, so read the result back.
   write(document: Document) readonly -> List<u8> fails Refusal
+}
+
+// A quick test that keeps other data from `parse`, which is slow on XML such as an SVG with a tag
+// of many megabytes. It has to be true of all that `parse` accepts. Otherwise such a list would be
+// read as a file but be plain data when it's embedded, and would then be copied whole.
+pub fn may_be_list(contents: [u8]) -> Bool {
+  contents.starts_with("bplist")
+    or contents.contains("<plist")
+    or contents.contains("<\0p\0l\0i\0s\0t")  // This is UTF-16, in either byte order.
 }

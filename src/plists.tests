@@ -173,6 +173,20 @@ test "a file that isn't a property list is refused" {
   expect Plists.parse(contents) fails Refusal(_)
 }
 
+test "may_be_list lets through whatever is parsed, however the file begins or is encoded" {
+  declaration = each("", `<?xml version="1.0"?>`, `<?xml version="1.0" encoding="latin1"?>`)
+  text = declaration + each("", "\n<!-- first -->") + each("<plist><true/></plist>", "<true/>")
+  contents = each(
+    concat([each("", "\u{feff}"), text]),
+    each([], [0xff, 0xfe]) + text.bytes.flat_map(byte => [byte, 0]),
+    each([], [0xfe, 0xff]) + text.bytes.flat_map(byte => [0, byte]),
+    [0xff, 0xfe, 0, 0] + text.bytes.flat_map(byte => [byte, 0, 0, 0]),
+    binary_file([[0x09]]),
+  )
+  _ = Plists.parse(contents) catch Refusal(_) { return }
+  expect may_be_list(contents)
+}
+
 fn is_read(contents: [u8]) -> Bool { documents.is_property_list(contents) }
 
 test "a whole file is read, and no part of it is" (seed: u64) {
