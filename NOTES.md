@@ -39,7 +39,7 @@ These are the ones that neither SPEC.md nor README.md gives.
 - A new dictionary is added key by key. A dictionary or an item that's removed, or a dictionary
   that's replaced by another type, goes whole, with any keys that only the target has. It's left out
   whole if anything in it is churn.
-- A file or an embedded list with the key `$archiver` is a keyed archive, which is compared by its
+- A keyed archive is any file or embedded list with the key `$archiver`, and is compared by its
   bytes. A recipe that would add that key to another list is refused.
 - An `inside` with no changes in it, as an edited recipe may have, adds the dictionary.
 
@@ -48,10 +48,10 @@ These are the ones that neither SPEC.md nor README.md gives.
   number of times that a dictionary is encoded, even inside an array, or an array that `--items`
   names. For any other value, that number is a change.
 - A file, a dictionary or a named array that the target has stays stored the target's way, with each
-  layer in its own format, even if it's set whole or left empty. One that the target lacks is created
-  as AFTER stores it, and so is what's inside a value that's set whole.
-- A file, a dictionary or a named array is created only to set or add something in it, so not for
-  changes that are all removals or are all left out.
+  layer in its own format, even if it's set whole or left empty. One that the target lacks is
+  created as AFTER stores it, and so is what's inside a value that's set whole.
+- A missing file or dictionary isn't created for changes that are all removals or are all left out.
+  A missing named array is created only to add an item.
 - An older recipe may `set` a dictionary that's encoded twice as a whole, and then replaces all of
   the target's keys there. Extracting it again gives just the edits.
 - A changed file is written afresh, so it loses its XML comments and layout, and 32-bit reals are
@@ -67,8 +67,8 @@ These are the ones that neither SPEC.md nor README.md gives.
   does XML with a literal escape character, and a binary list whose table of offsets doesn't end at
   its trailer, or at zeros that lead up to it.
 - An XML date, integer or real that can't be read is refused with its line and its text.
-- A property list is refused if it nests over 256 levels, which is all that can cross from Python, or
-  if its shared references expand to a million more values than it has bytes. Every 100 bytes of
+- A property list is refused if it nests over 256 levels, which is all that can cross from Python,
+  or if its shared references expand to a million more values than it has bytes. Every 100 bytes of
   strings, keys or data count as one more value.
 - An embedded list that's damaged, or is past those limits by itself, is just data, and is compared
   by all its bytes. The others count toward their file's values, and with them it may nest 1,024
@@ -90,15 +90,15 @@ These are the ones that neither SPEC.md nor README.md gives.
   twice in any snapshot. That holds in a file that hasn't changed, too.
 - An array that BEFORE lacks counts as empty there. So if it has no named items in AFTER, it isn't
   created, and nor is a new dictionary that holds nothing else.
-- BEFORE's items are listed in BEFORE's order, then new ones in AFTER's. A new item's keys are listed
-  after it, its name included.
+- BEFORE's items are listed in BEFORE's order, then new ones in AFTER's. A new item's keys are
+  listed after it, its name included.
 - A new item goes at the front if AFTER has named items that BEFORE had, and it precedes them all.
-  Otherwise it goes at the end. New items reach the target in the recipe's order. One that the target
-  already has stays in its place, and gets the recipe's values key by key.
+  Otherwise it goes at the end. New items reach the target in the recipe's order. One that the
+  target already has stays in its place, and gets the recipe's values key by key.
 - Churn is judged by name, and moving isn't churn. A new item goes without its churned values. One
   that came or went while idle is added only by a request at or around it.
-- If a new item's `add` is left out, as churn or because its name is excluded, any of its values that
-  are kept go to a target that has the item already, and are skipped for others.
+- If a new item's `add` is left out, as churn or because its name is excluded, any of its values
+  that are kept go to a target that has the item already, and are skipped for others.
 - The warning of a new order is about the items that both snapshots have. The one for unnamed items
   comes if BEFORE's and AFTER's differ, taken in order.
 - A skipped item is listed once, after the files' lines, even if its whole file is missing, and a
